@@ -1,0 +1,59 @@
+// Walks the surveyed folder. It reads names and metadata, and follows no symbolic link.
+import file_trees { WalkAction, WalkEntry }
+import io
+import system
+import ./ledger { Ledger, Sighting }
+import ./survey { Hold, Run, Survey }
+
+const bytes_per_block = 512  // The unit of st_blocks, whatever the disk's own block size.
+
+type Scan { runs: List<Run> = [], ledger: Ledger }
+
+// Each folder directly inside `top` is a run.
+pub fn scan(top: io.Folder) -> Survey {
+  var found = Scan { ledger: Ledger.new() }
+  file_trees.walk_in(top, entry => found.visit(entry))
+  Survey { runs: take found.runs, groups: found.ledger.into_groups() }
+}
+
+fn Scan.visit(edit self, entry: WalkEntry) -> WalkAction {
+  if entry.event is :leaving(_) { return :skip }
+  path = system.decode_file_name(entry.relative_path)
+  if not path.has('/') {
+    // A link that lies beside the runs is never counted, so its file counts as linked elsewhere.
+    if entry.event is :found(kind) and kind is not :folder { return :skip }
+    if @runs.last()?.name != path { @runs.push(Run { name: path }) }
+  }
+
+  if entry.event is :failed(reason) { return @hold_run(:unreadable(path, reason)) }
+  @measure(entry, path) catch e { @hold_run(:unreadable(path, e.reason)) }
+}
+
+fn Scan.measure(edit self, entry: WalkEntry, path: Str) -> WalkAction {
+  metadata = file_trees.metadata_of(entry) else return :skip
+  run = @runs.size - 1
+
+  // A sparse or compressed file gives back its blocks, and not its length.
+  bytes = metadata.blocks * bytes_per_block
+  if metadata.kind is :folder {
+    @ledger.add_own(run, bytes)
+  } else {
+    sighting = Sighting {
+      inode: metadata.inode,
+      links: metadata.links,
+      changed: metadata.changed,
+      bytes,
+    }
+
+    @ledger.add_link(run, path, sighting)
+  }
+
+  :enter
+}
+
+// Keeps the run that's being walked out of every plan. The first reason is the one that's reported.
+fn Scan.hold_run(edit self, take hold: Hold) -> WalkAction {
+  edit run = @runs[@runs.size - 1]
+  if run.hold is none { run.hold = hold }
+  :skip
+}

@@ -1,0 +1,42 @@
+import system { FakeDisk }
+import ./disks { kib, store, symlink }
+import ./ledger { Group }
+
+with Fs, Disk, FileInfo, FileControl = FakeDisk.new()
+
+fn scan_runs() -> Survey { scan(io.Folder.open_to_read("runs")) }
+
+fn linked_groups() -> List<Group> { scan_runs().groups.filter(group => group.example != "") }
+
+test "only the folders at the top are runs" {
+  store(kib, ["runs/b/deep/log", "runs/a/log", "runs/readme"])
+  symlink("runs/latest", to: "b")
+  expect scan_runs().runs == [Run { name: "a" }, Run { name: "b" }]
+}
+
+test "hard links join runs, however deep they are" {
+  store(8 * kib, ["runs/a/in/winds", "runs/c/winds"])
+  store(4 * kib, ["runs/b/log"])
+  expect linked_groups() == [Group { holders: [0, 2], bytes: 8 * kib, example: "a/in/winds" }]
+}
+
+test "a hard link outside the runs is noticed" {
+  store(8 * kib, ["runs/a/coast", each("runs/coast", "charts/coast")])
+  expect linked_groups()
+    == [Group { holders: [0], is_linked_elsewhere: true, bytes: 8 * kib, example: "a/coast" }]
+}
+
+test "what a symbolic link leads to isn't counted" {
+  store(400 * kib, ["charts/coast"])
+  symlink("runs/a/charts", to: each("/here/charts", "/here/charts/coast"))
+  expect scan_runs().groups.sum(group => group.bytes) <= 8 * kib
+}
+
+test "a run that can't be read in full stays, and so does its data" {
+  store(8 * kib, ["runs/a/in/winds", "runs/b/winds"])
+  locked = each("a", "a/in")
+  Fs.denied = ["runs/{locked}"]
+  expect scan_runs().runs
+    == [Run { name: "a", hold: :unreadable(locked, :denied) }, Run { name: "b" }]
+  expect linked_groups().map(group => group.is_linked_elsewhere) == [true]
+}
