@@ -5,6 +5,6 @@ import ./ledger { Group }
 // Why no plan may remove a run.
 pub type Hold = unreadable(path: Text, reason: FsError)
 
-pub data Run { name: Text, hold: Hold? = none }
+pub data Run { name: Text, cost: Size = 1, hold: Hold? = none }
 
 pub data Survey { runs: List<Run>, groups: List<Group> }
