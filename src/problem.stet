@@ -86,3 +86,8 @@ pub fn Problem.trim(self, runs: [Size]) -> List<Size>? {
 
   needed.sorted()
 }
+
+// Roughly the work of looking at every lot and ranking every run, in the unit of a search's budget.
+pub fn Problem.steps_per_pass(self) -> Int {
+  50 + 10 * @costs.size + @lots.sum(lot => 2 + lot.holders.size)
+}
