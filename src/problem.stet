@@ -91,3 +91,13 @@ pub fn Problem.trim(self, runs: [Size]) -> List<Size>? {
 pub fn Problem.steps_per_pass(self) -> Int {
   50 + 10 * @costs.size + @lots.sum(lot => 2 + lot.holders.size)
 }
+
+// For each run, the positions of the lots that it holds.
+pub fn Problem.lots_of_each_run(self) -> List<List<Size>> {
+  var lots_of = List.filled(@costs.size, List<Size>())
+  for at, lot in @lots {
+    for run in lot.holders { lots_of[run].push(at) }
+  }
+
+  lots_of
+}

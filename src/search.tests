@@ -85,3 +85,74 @@ test "the first plan is the cheapest of all" {
     expect found.plans.all(plan => possible.has(plan.runs))
   }
 }
+
+test "a target within reach gets a plan, even with no time to search" {
+  var rng = random.new(2)
+  for _ in 0..500 {
+    survey = small_survey(edit rng)
+    target = 1 + rng.below(1 + survey.groups.sum(group => group.bytes))
+    possible = plans_with_nothing_to_spare(survey, target)
+    found = offer(survey, target, steps: 0)
+    expect found.plans.is_empty() == possible.is_empty()
+    expect found.plans.all(plan => possible.has(plan.runs))
+    expect found.is_cheapest_certain == possible.is_empty()
+  }
+}
+
+// Families of runs that each share one input. That's simple enough to be solved exactly at any
+// size.
+data Family { input: Size, members: List<Member> }
+data Member { cost: Size, output: Size }
+
+fn families_survey(families: [Family]) -> Survey {
+  var survey = Survey { runs: [], groups: [] }
+  for family in families {
+    holders: List<Size> = List.filled_by(family.members.size, at => survey.runs.size + at)
+    survey.groups.push(Group { holders, bytes: family.input })
+    for member in family.members {
+      survey.groups.push(Group { holders: [survey.runs.size], bytes: member.output })
+      survey.runs.push(Run { name: "run", cost: member.cost })
+    }
+  }
+
+  survey
+}
+
+fn least_cost(families: [Family], target: Int) -> Int {
+  // The most that can be freed for each cost, from the families so far.
+  var most = List.filled(1 + families.sum(family => family.members.sum(member => member.cost)), 0)
+  for family in families {
+    before = copy most
+    for member in family.members {
+      for cost in reverse member.cost..most.size {
+        most[cost] = max(most[cost], most[cost - member.cost] + member.output)
+      }
+    }
+
+    all_cost = family.members.sum(member => member.cost)
+    all_bytes = family.input + family.members.sum(member => member.output)
+    for cost in all_cost..most.size {
+      most[cost] = max(most[cost], before[cost - all_cost] + all_bytes)
+    }
+  }
+
+  most.find_where(bytes => bytes >= target) else panic("the target is within reach")
+}
+
+test "among hundreds of runs, the first plan is within 1% of the cheapest" {
+  set_time_limit(120s)
+  var rng = random.new(each(0..4))
+  families = List.filled_by(60, _ => {
+    members = List.filled_by(rng.between(1, 12), _ => Member {
+      cost: rng.between(1, 10),
+      output: rng.below(2000),
+    })
+
+    Family { input: members.size * rng.between(2000, 9000), members }
+  })
+
+  survey = families_survey(families)
+  target = survey.groups.sum(group => group.bytes) / each(2, 10)
+  expect offer(survey, target, usual_steps).plans[0].cost * 100
+    <= least_cost(families, target) * 101
+}

@@ -1,0 +1,78 @@
+// Makes a quick plan by peeling: begin with all of them removed, and keep sparing the one that
+// gives up the least space for its cost. Runs that only pay together then stay side by side.
+//
+// One peeling can be misled, since the first holder to be spared bears the whole loss of a lot. So
+// each later one charges a run for its earlier losses too, as in the Greedy++ algorithm for dense
+// subgraphs.
+import ./problem { Problem }
+import ./shares
+
+const max_rounds = 100
+
+// Roughly the work of one round, in passes over the problem.
+const passes_per_round = 10
+
+pub data Peeled {
+  runs: List<Size>,     // a set that reaches the target, with none to spare
+  ranking: List<Size>,  // all the runs that hold something, from the best to remove to the worst
+}
+
+type Peeler { lots_of: List<List<Size>>, weights: List<F64>, past_losses: List<F64> }
+
+type Candidate { run: Size, loss_per_cost: F64 }
+
+fn is_before(a: Candidate, b: Candidate) -> Bool { a.loss_per_cost < b.loss_per_cost }
+
+// Returns none only if the target is out of reach. It makes one round however few `steps` it has.
+pub fn peel(problem: Problem, steps: Int) -> Peeled? {
+  var peeler = Peeler.new(problem)
+  var ranking = peeler.next_ranking(problem)
+  var best = try problem.trim(ranking)
+  for _ in 1..min(steps / (passes_per_round * problem.steps_per_pass()), max_rounds) {
+    ranking = peeler.next_ranking(problem)
+    runs = problem.trim(ranking) else panic("every ranking has the same runs")
+    if problem.cost_of(runs) < problem.cost_of(best) { best = runs }
+  }
+
+  Peeled { runs: best, ranking }
+}
+
+fn Peeler.new(problem: Problem) -> Peeler {
+  Peeler {
+    lots_of: problem.lots_of_each_run(),
+    weights: shares.cost_weights(problem),
+    past_losses: List.filled(problem.costs.size, 0.0),
+  }
+}
+
+fn Peeler.next_ranking(edit self, problem: Problem) -> List<Size> {
+  var worth = problem.lots.map(lot => min(lot.bytes, problem.target))
+  var losses = @lots_of.map(lots => lots.sum(at => worth[at]))
+  var queue = Heap<Candidate>(), is_spared = List.filled(losses.size, false), order = List<Size>()
+  for run, loss in losses {
+    if loss > 0 { queue.push(@candidate(run, loss), is_before) }
+  }
+
+  // A run's loss only falls, so its newest entry comes out before the older ones.
+  while queue.pop(is_before) is some(Candidate { run, .. }) {
+    if is_spared[run] { continue }
+    is_spared[run] = true
+    order.push(run)
+    @past_losses[run] += F64(losses[run])
+    var partners = Set<Size>()
+    for at in @lots_of[run] {
+      lost = replace(edit worth[at], 0)
+      if lost == 0 { continue }
+      for holder in problem.lots[at].holders { losses[holder] -= lost }
+      partners.extend(problem.lots[at].holders)
+    }
+
+    for partner in partners { queue.push(@candidate(partner, losses[partner]), is_before) }
+  }
+
+  order.reversed()
+}
+
+fn Peeler.candidate(self, run: Size, loss: Int) -> Candidate {
+  Candidate { run, loss_per_cost: (@past_losses[run] + F64(loss)) / @weights[run] }
+}
