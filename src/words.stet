@@ -5,6 +5,8 @@ import system
 
 pub fn size(bytes: Int) -> Text { printf.format_size(bytes, :binary) }
 
+pub fn exact_size(bytes: Int) -> Text { "{size(bytes)} ({bytes.with_noun("byte")})" }
+
 // Writes a name so that it's safe to print, and so that bash reads it back as that very name. Two
 // names never look alike just because of a byte that can't be shown.
 pub fn name(text: Str) -> Text {
