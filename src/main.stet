@@ -1,10 +1,14 @@
 // make-room: reads the command line, surveys the folder and prints the report.
 import cli
+import error
 import io
 import settings
+import system
+import ./costs { Cost }
 import ./report
 import ./scan
 import ./search
+import ./words
 
 // The survey changes nothing on any disk.
 claim never uses files except [files.read]
@@ -12,7 +16,9 @@ claim never uses files except [files.read]
 // Offers cheap sets of runs whose removal would free the target. It deletes nothing.
 data Options {
   folder: cli.File,
-  target: Target,  // the space to free, such as 500G or 1.5T, in powers of 1,024
+  target: Target,       // the space to free, such as 500G or 1.5T, in powers of 1,024
+  costs: cli.File?,     // a CSV file with the columns run and cost. Without it, every run costs 1
+  default_cost: Cost?,  // the cost of a run that isn't listed. Without it, such a run stays
 }
 
 Options is cli.Cli { folder as "FOLDER", target as "-t --target SIZE" }
@@ -30,10 +36,28 @@ Target is Shown, FromText {
   }
 }
 
+fn read_costs(file: cli.File) -> Map<Text, Cost> {
+  // A name that isn't UTF-8 then matches its folder's.
+  text = system.decode_file_name(io.reader(file.path()).read_all())
+  costs.parse(text) catch e { fail error.other("{file}: {system.unquoted_line("{e}")}") }
+}
+
 // Returns the exit code, which is 1 if the target is out of reach.
 fn survey_and_report(options: Options) -> u8 {
   target = options.target.bytes
-  survey = scan.scan(io.Folder.open_to_read(options.folder.path()))
+  listed = if options.costs is some(file) { read_costs(file) } else { Map() }
+  var survey = scan.scan(io.Folder.open_to_read(options.folder.path()))
+  default_cost = if options.costs is none {
+    options.default_cost else 1
+  } else {
+    options.default_cost
+  }
+
+  costs.assign(edit survey.runs, listed, default_cost)
+  for name in costs.unknown_names(survey.runs, listed) {
+    io.print_error("make-room: warning: {words.name(name)} has a cost, but isn't a run")
+  }
+
   offer = search.offer(survey, target, search.usual_steps)
   io.write_stdout(report.report(survey, target, offer))
   if offer.plans.is_empty() { 1 } else { 0 }

@@ -1,5 +1,5 @@
 // These tests run the real main on a simulated machine.
-import server/scenarios { CommandResult, run_command }
+import server/scenarios { CommandResult, run_command, write_file }
 
 // A folder takes 4 KiB on this machine, so run a holds 8 KiB and run b holds 12 KiB.
 fn with_runs(scene: fn()) {
@@ -57,5 +57,32 @@ test "the target has to be a size above zero" with scenarios {
       expect run_command("runs -t {target}")
         == refusal("--target must be a size above zero, such as 500G (see --help)")
     }
+  })
+}
+
+test "the costs decide which run goes" with scenarios {
+  with_runs(() => {
+    write_file("costs.csv", "run,cost\na,9\nb,4\n")
+    expect run_command("runs -t 8K --costs costs.csv").stdout
+      .contains("Plan 1: remove 1 run at a cost of 4, to free 12.0 KiB")
+  })
+}
+
+test "a misspelled run gets a warning, and the real one stays" with scenarios {
+  with_runs(() => {
+    write_file("costs.csv", "run,cost\na,9\nbb,4\n")
+    result = run_command("runs -t 12K --costs costs.csv")
+    expect result.exit_code == 1 and result.stdout.contains("  b  it has no cost")
+    expect result.stderr == "make-room: warning: bb has a cost, but isn't a run\n"
+    expect run_command("runs -t 12K --costs costs.csv --default-cost 2").stdout
+      .contains("Plan 1: remove 1 run at a cost of 2,")
+  })
+}
+
+test "a mistake in the costs is an error" with scenarios {
+  with_runs(() => {
+    write_file("costs.csv", "run,cost\na,9\na,4\n")
+    expect run_command("runs -t 1 --costs costs.csv")
+      == refusal("costs.csv: \"a\" has more than one cost")
   })
 }

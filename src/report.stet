@@ -52,6 +52,7 @@ fn verdict(survey: Survey, target: Int, offer: Offer) -> Text {
 fn reason(hold: Hold) -> Text {
   match hold {
     :unreadable(path, why) => "{name(path)} can't be read: {why}"
+    :no_cost => "it has no cost (list it, or give --default-cost)"
   }
 }
 

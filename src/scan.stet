@@ -51,9 +51,8 @@ fn Scan.measure(edit self, entry: WalkEntry, path: Str) -> WalkAction {
   :enter
 }
 
-// Keeps the run that's being walked out of every plan. The first reason is the one that's reported.
+// Keeps the run that's being walked out of every plan.
 fn Scan.hold_run(edit self, take hold: Hold) -> WalkAction {
-  edit run = @runs[@runs.size - 1]
-  if run.hold is none { run.hold = hold }
+  @runs[@runs.size - 1].keep(hold)
   :skip
 }
