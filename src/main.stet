@@ -5,6 +5,7 @@ import io
 import settings
 import system
 import ./costs { Cost }
+import ./protection { Protection }
 import ./report
 import ./scan
 import ./search
@@ -16,12 +17,15 @@ claim never uses files except [files.read]
 // Offers cheap sets of runs whose removal would free the target. It deletes nothing.
 data Options {
   folder: cli.File,
-  target: Target,       // the space to free, such as 500G or 1.5T, in powers of 1,024
-  costs: cli.File?,     // a CSV file with the columns run and cost. Without it, every run costs 1
+  target: Target,  // the space to free, such as 500G or 1.5T, in powers of 1,024
+  protect: List<cli.File>,  // a folder to keep, along with all that its symbolic links need
+  costs: cli.File?,  // a CSV file with the columns run and cost. Without it, every run costs 1
   default_cost: Cost?,  // the cost of a run that isn't listed. Without it, such a run stays
 }
 
-Options is cli.Cli { folder as "FOLDER", target as "-t --target SIZE" }
+Options is cli.Cli {
+  folder as "FOLDER", target as "-t --target SIZE", protect as "-p --protect FOLDER"
+}
 
 data Target { bytes: Int } where bytes > 0
 
@@ -46,7 +50,12 @@ fn read_costs(file: cli.File) -> Map<Text, Cost> {
 fn survey_and_report(options: Options) -> u8 {
   target = options.target.bytes
   listed = if options.costs is some(file) { read_costs(file) } else { Map() }
-  var survey = scan.scan(io.Folder.open_to_read(options.folder.path()))
+  top = io.Folder.open_to_read(options.folder.path())
+  protection = Protection.of(options.protect.map(folder => folder.text())) catch e {
+    fail error.other("can't tell what the protected folders need: {e}")
+  }
+
+  var survey = scan.scan(top, protection)
   default_cost = if options.costs is none {
     options.default_cost else 1
   } else {

@@ -86,3 +86,14 @@ test "a mistake in the costs is an error" with scenarios {
       == refusal("costs.csv: \"a\" has more than one cost")
   })
 }
+
+test "a protected run is left out of the plans" with scenarios {
+  with_runs(() => {
+    report = run_command("runs -t 8K --protect runs/b").stdout
+    expect report.contains("Runs that stay:\n  b  runs/b is protected\n")
+    expect report.contains("Plan 1: remove 1 run at a cost of 1, to free 8.0 KiB")
+    expect run_command("runs -t 8K -p runs/b -p runs/a").exit_code == 1
+    expect run_command("runs -t 8K -p runs/bb")
+      == refusal("can't tell what the protected folders need: \"runs/bb\": no such file or folder")
+  })
+}

@@ -51,6 +51,8 @@ fn verdict(survey: Survey, target: Int, offer: Offer) -> Text {
 
 fn reason(hold: Hold) -> Text {
   match hold {
+    :protected(folder) => "{name(folder)} is protected"
+    :linked(link) => "the symbolic link {name(link)} needs it"
     :unreadable(path, why) => "{name(path)} can't be read: {why}"
     :no_cost => "it has no cost (list it, or give --default-cost)"
   }

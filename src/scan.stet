@@ -3,15 +3,17 @@ import file_trees { WalkAction, WalkEntry }
 import io
 import system
 import ./ledger { Ledger, Sighting }
+import ./protection { Protection }
+import ./route { FolderId }
 import ./survey { Hold, Run, Survey }
 
 const bytes_per_block = 512  // The unit of st_blocks, whatever the disk's own block size.
 
-type Scan { runs: List<Run> = [], ledger: Ledger }
+type Scan { runs: List<Run> = [], ledger: Ledger, protection: Protection }
 
 // Each folder directly inside `top` is a run.
-pub fn scan(top: io.Folder) -> Survey {
-  var found = Scan { ledger: Ledger.new() }
+pub fn scan(top: io.Folder, take protection: Protection) -> Survey {
+  var found = Scan { ledger: Ledger.new(), protection }
   file_trees.walk_in(top, entry => found.visit(entry))
   Survey { runs: take found.runs, groups: found.ledger.into_groups() }
 }
@@ -37,6 +39,8 @@ fn Scan.measure(edit self, entry: WalkEntry, path: Str) -> WalkAction {
   bytes = metadata.blocks * bytes_per_block
   if metadata.kind is :folder {
     @ledger.add_own(run, bytes)
+    id = FolderId { device: metadata.device, inode: metadata.inode }
+    if @protection.hold_on(id) is some(hold) { @runs[run].keep(hold) }
   } else {
     sighting = Sighting {
       inode: metadata.inode,

@@ -4,7 +4,7 @@ import ./ledger { Group }
 
 with Fs, Disk, FileInfo, FileControl = FakeDisk.new()
 
-fn scan_runs() -> Survey { scan(io.Folder.open_to_read("runs")) }
+fn scan_runs() -> Survey { scan(io.Folder.open_to_read("runs"), Protection.of([])) }
 
 fn linked_groups() -> List<Group> { scan_runs().groups.filter(group => group.example != "") }
 

@@ -3,7 +3,11 @@ import system { FsError }
 import ./ledger { Group }
 
 // Why no plan may remove a run.
-pub type Hold = unreadable(path: Text, reason: FsError) | no_cost
+pub type Hold =
+  | protected(folder: Text)  // the run is that folder, is in it, or is on the way to it
+  | linked(link: Text)       // that symbolic link leads into the run, or through it
+  | unreadable(path: Text, reason: FsError)
+  | no_cost
 
 pub data Run { name: Text, cost: Size = 1, hold: Hold? = none }
 

@@ -1,0 +1,67 @@
+import system { FakeDisk }
+import ./disks { store, symlink }
+import ./scan
+
+with Fs, Disk, FileInfo, FileControl = FakeDisk.new()
+
+fn make_runs() {
+  store(1, ["runs/a/in/winds", "runs/ab/winds", "runs/b/winds", "runs/c/winds", "case/notes"])
+}
+
+fn holds(protected: [Text]) -> List<(Text, Hold)> {
+  survey = scan.scan(io.Folder.open_to_read("runs"), Protection.of(protected))
+  survey.runs.filter_map(run => (run.name, try run.hold))
+}
+
+fn held_names(protected: [Text]) -> List<Text> { holds(protected).map(((name, _)) => name) }
+
+test "a run stays if it's protected, or has a protected folder in it, however that's spelled" {
+  make_runs()
+  symlink("shortcut", to: "runs/a")
+  folder = each("runs/a", "/here/runs/a/", "./runs//a/in", "case/../runs/a", "shortcut")
+  expect holds([folder]) == [("a", Hold.protected(folder))]
+}
+
+test "every run stays if they're inside a protected folder" {
+  make_runs()
+  expect held_names([each("runs", ".")]) == ["a", "ab", "b", "c"]
+}
+
+test "a hard link from a protected folder keeps no run" {
+  make_runs()
+  expect held_names(["case"]) == []
+}
+
+test "a run stays if a protected link leads into it, or to it" {
+  make_runs()
+  symlink(
+    "case/deep/link",
+    to: each("../../runs/a", "/here/runs/a/in/winds", "../../runs/a/not-yet"),
+  )
+  expect holds(["case"]) == [("a", Hold.linked("/here/case/deep/link"))]
+}
+
+test "a run stays if a protected link only passes through it" {
+  make_runs()
+  symlink("case/link", to: "../runs/latest/hop")
+  symlink("runs/latest", to: "a")
+  symlink("runs/a/hop", to: "../b/../c/winds")
+  expect held_names(["case"]) == ["a", "b", "c"]
+}
+
+test "links from other places keep no run" {
+  make_runs()
+  symlink("runs/a/link", to: "../b/winds")
+  symlink("runs/latest", to: "c")
+  expect held_names(["case"]) == []
+}
+
+test "a protected folder has to exist, and be readable in full" {
+  make_runs()
+  expect Protection.of(["csae"]) fails io.Error { reason: :missing, .. }
+  expect Protection.of(["case/notes"]) fails io.Error { reason: :not_folder, .. }
+
+  symlink("case/link", to: "../runs/a/in/winds")
+  Fs.denied = ["runs/a/in"]
+  expect Protection.of([each("runs/a", "case")]) fails io.Error { reason: :denied, .. }
+}
