@@ -9,6 +9,7 @@ import ./protection { Protection }
 import ./report
 import ./scan
 import ./search
+import ./survey { Survey }
 import ./words
 
 // The survey changes nothing on any disk.
@@ -46,27 +47,40 @@ fn read_costs(file: cli.File) -> Map<Text, Cost> {
   costs.parse(text) catch e { fail error.other("{file}: {system.unquoted_line("{e}")}") }
 }
 
-// Returns the exit code, which is 1 if the target is out of reach.
-fn survey_and_report(options: Options) -> u8 {
-  target = options.target.bytes
-  listed = if options.costs is some(file) { read_costs(file) } else { Map() }
-  top = io.Folder.open_to_read(options.folder.path())
-  protection = Protection.of(options.protect.map(folder => folder.text())) catch e {
+fn read_protection(folders: [cli.File], surveyed: Str) -> Protection {
+  protection = Protection.of(folders.map(folder => folder.text()), surveyed) catch e {
     fail error.other("can't tell what the protected folders need: {e}")
   }
 
-  var survey = scan.scan(top, protection)
-  default_cost = if options.costs is none {
-    options.default_cost else 1
-  } else {
-    options.default_cost
+  for gap in protection.gaps {
+    warn("a folder that a protected link leads to wasn't fully checked: {gap}")
   }
 
+  protection
+}
+
+fn take_survey(options: Options) -> Survey {
+  listed = if options.costs is some(file) { read_costs(file) } else { Map() }
+  top = io.Folder.open_to_read(options.folder.path())
+  surveyed = io.real_path(options.folder.path())
+  var survey = scan.scan(top, read_protection(options.protect, surveyed))
+
+  var default_cost = options.default_cost
+  if default_cost is none and options.costs is none { default_cost = 1 }
   costs.assign(edit survey.runs, listed, default_cost)
   for name in costs.unknown_names(survey.runs, listed) {
-    io.print_error("make-room: warning: {words.name(name)} has a cost, but isn't a run")
+    warn("{words.name(name)} has a cost, but isn't a run")
   }
 
+  survey
+}
+
+fn warn(message: Str) { io.print_error("make-room: warning: {message}") }
+
+// Returns the exit code, which is 1 if the target is out of reach.
+fn survey_and_report(options: Options) -> u8 {
+  target = options.target.bytes
+  survey = take_survey(options)
   offer = search.offer(survey, target, search.usual_steps)
   io.write_stdout(report.report(survey, target, offer))
   if offer.plans.is_empty() { 1 } else { 0 }

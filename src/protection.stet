@@ -8,16 +8,35 @@ import ./survey { Hold }
 pub type Protection {
   needed: Map<FolderId, Hold> = Map(),
   walked: Set<Text> = Set(),
-  links: Deque<Text> = Deque(),  // those that are still to be followed
+  links: Deque<Text> = Deque(),            // those that are still to be followed
+  pub readonly gaps: List<io.Error> = [],  // what couldn't be checked in folders that links lead to
 }
 
 // Fails if part of a protected folder can't be read or one of its links can't be followed, since
-// any plan might then break something.
-pub fn Protection.of(folders: [Text]) -> Protection {
+// any plan might then break something. `surveyed` is the real path of the folder of runs.
+pub fn Protection.of(folders: [Text], surveyed: Str) -> Protection {
   var protection = Protection {}
   for folder in folders { protection.protect(folder) }
+
+  var linked_folders = List<(Text, Text)>()
   while protection.links.pop_front() is some(link) {
-    protection.need(route.follow(route.parent(link), last_name(link)).folders, :linked(link))
+    if protection.follow(link) is some(folder) { linked_folders.push((link, folder)) }
+  }
+
+  // What's in a linked folder looks like part of the protected one, so its links count too. They
+  // go beyond what was asked for, so a failure among them doesn't stop the survey.
+  while linked_folders.pop() is some((link, folder)) {
+    // A link such as `all-runs -> ..` still works once some of the runs have gone.
+    if is_within(surveyed, folder) { continue }
+    protection.gaps.append(protection.walk(folder, :linked(link)))
+    while protection.links.pop_front() is some(inner) {
+      end = protection.follow(inner) catch e {
+        protection.gaps.push(e)
+        continue
+      }
+
+      if end is some(further) { linked_folders.push((inner, further)) }
+    }
   }
 
   protection
@@ -34,16 +53,25 @@ fn Protection.protect(edit self, folder: Str) {
   }
 
   @need(found.folders, :protected(folder))
-  @walk(path, :protected(folder))
+  if @walk(path, :protected(folder)).first() is some(failure) { fail failure }
 }
 
-// Notes every folder and link at or below `top`, which is a real path.
-fn Protection.walk(edit self, top: Str, hold: Hold) {
+// Returns the folder that the link leads to, if it leads to one.
+fn Protection.follow(edit self, link: Str) -> Text? {
+  found = route.follow(route.parent(link), last_name(link))
+  @need(found.folders, :linked(link))
+  found.end
+}
+
+// Notes every folder and link at or below `top`, which is a real path. Returns what it couldn't
+// read.
+fn Protection.walk(edit self, top: Str, hold: Hold) -> List<io.Error> {
+  var failures = List<io.Error>()
   file_trees.walk(system.any_path(top), entry => {
     below = system.decode_file_name(entry.relative_path)
     path: Text = if below.is_empty() { top } else { route.join(top, below) }
     match entry.event {
-      :failed(reason) => fail io.Error { path, reason }
+      :failed(reason) => failures.push(io.Error { path, reason })
       :found(:folder) => {
         if @walked.has(path) { return :skip }
         @walked.add(path)
@@ -55,7 +83,11 @@ fn Protection.walk(edit self, top: Str, hold: Hold) {
     }
 
     :enter
-  })
+  }) catch e {
+    failures.push(e)
+  }
+
+  failures
 }
 
 // The first reason for each folder is the one that's kept.
@@ -66,3 +98,7 @@ fn Protection.need(edit self, folders: [FolderId], hold: Hold) {
 }
 
 fn last_name(path: Str) -> Str { path[route.parent(path).size..].trim_prefix("/") }
+
+fn is_within(path: Str, folder: Str) -> Bool {
+  route.join(path, "").starts_with(route.join(folder, ""))
+}

@@ -8,8 +8,10 @@ fn make_runs() {
   store(1, ["runs/a/in/winds", "runs/ab/winds", "runs/b/winds", "runs/c/winds", "case/notes"])
 }
 
+fn protect(folders: [Text]) -> Protection { Protection.of(folders, surveyed: "/here/runs") }
+
 fn holds(protected: [Text]) -> List<(Text, Hold)> {
-  survey = scan.scan(io.Folder.open_to_read("runs"), Protection.of(protected))
+  survey = scan.scan(io.Folder.open_to_read("runs"), protect(protected))
   survey.runs.filter_map(run => (run.name, try run.hold))
 }
 
@@ -58,10 +60,37 @@ test "links from other places keep no run" {
 
 test "a protected folder has to exist, and be readable in full" {
   make_runs()
-  expect Protection.of(["csae"]) fails io.Error { reason: :missing, .. }
-  expect Protection.of(["case/notes"]) fails io.Error { reason: :not_folder, .. }
+  expect protect(["csae"]) fails io.Error { reason: :missing, .. }
+  expect protect(["case/notes"]) fails io.Error { reason: :not_folder, .. }
 
   symlink("case/link", to: "../runs/a/in/winds")
   Fs.denied = ["runs/a/in"]
-  expect Protection.of([each("runs/a", "case")]) fails io.Error { reason: :denied, .. }
+  expect protect([each("runs/a", "case")]) fails io.Error { reason: :denied, .. }
+}
+
+test "the links in a linked folder count too, even if they go round in a circle" {
+  make_runs()
+  symlink("case/inputs", to: "../current")
+  symlink("current/set", to: "../runs/a/in")
+  symlink("runs/a/in/tides", to: "../../b/winds")
+  symlink("runs/a/in/back", to: "/here/current")
+  symlink("runs/a/unrelated", to: "../c/winds")
+  expect holds(["case"])
+    == [("a", Hold.linked("/here/current/set")), ("b", Hold.linked("/here/runs/a/in/tides"))]
+}
+
+test "a link to a folder above the runs keeps none of them" {
+  make_runs()
+  symlink("case/everything", to: each("../runs", "/here", "/"))
+  expect held_names(["case"]) == []
+}
+
+test "what can't be read in a linked folder is noted, and the rest still counts" {
+  make_runs()
+  store(1, ["current/private/notes"])
+  symlink("case/inputs", to: "../current")
+  symlink("current/winds", to: "../runs/b/winds")
+  Fs.denied = ["current/private"]
+  expect protect(["case"]).gaps == [io.Error { path: "/here/current/private", reason: :denied }]
+  expect held_names(["case"]) == ["b"]
 }

@@ -4,7 +4,9 @@ import ./ledger { Group }
 
 with Fs, Disk, FileInfo, FileControl = FakeDisk.new()
 
-fn scan_runs() -> Survey { scan(io.Folder.open_to_read("runs"), Protection.of([])) }
+fn scan_runs() -> Survey {
+  scan(io.Folder.open_to_read("runs"), Protection.of([], "/here/runs"))
+}
 
 fn linked_groups() -> List<Group> { scan_runs().groups.filter(group => group.example != "") }
 
