@@ -5,6 +5,7 @@ import io
 import settings
 import system
 import ./costs { Cost }
+import ./mounts
 import ./protection { Protection }
 import ./report
 import ./scan
@@ -63,7 +64,7 @@ fn take_survey(options: Options) -> Survey {
   listed = if options.costs is some(file) { read_costs(file) } else { Map() }
   top = io.Folder.open_to_read(options.folder.path())
   surveyed = io.real_path(options.folder.path())
-  var survey = scan.scan(top, read_protection(options.protect, surveyed))
+  var survey = scan.scan(top, read_protection(options.protect, surveyed), mounts.below(surveyed))
 
   var default_cost = options.default_cost
   if default_cost is none and options.costs is none { default_cost = 1 }

@@ -11,7 +11,7 @@ fn make_runs() {
 fn protect(folders: [Text]) -> Protection { Protection.of(folders, surveyed: "/here/runs") }
 
 fn holds(protected: [Text]) -> List<(Text, Hold)> {
-  survey = scan.scan(io.Folder.open_to_read("runs"), protect(protected))
+  survey = scan.scan(io.Folder.open_to_read("runs"), protect(protected), Set())
   survey.runs.filter_map(run => (run.name, try run.hold))
 }
 

@@ -54,6 +54,7 @@ fn reason(hold: Hold) -> Text {
     :protected(folder) => "{name(folder)} is protected"
     :linked(link) => "the symbolic link {name(link)} needs it"
     :unreadable(path, why) => "{name(path)} can't be read: {why}"
+    :mounted(path) => "{name(path)} is a mount point, or on another disk"
     :no_cost => "it has no cost (list it, or give --default-cost)"
   }
 }

@@ -1,4 +1,5 @@
 // Walks the surveyed folder. It reads names and metadata, and follows no symbolic link.
+import file_details
 import file_trees { WalkAction, WalkEntry }
 import io
 import system
@@ -9,11 +10,18 @@ import ./survey { Hold, Run, Survey }
 
 const bytes_per_block = 512  // The unit of st_blocks, whatever the disk's own block size.
 
-type Scan { runs: List<Run> = [], ledger: Ledger, protection: Protection }
+type Scan {
+  runs: List<Run> = [],
+  ledger: Ledger,
+  protection: Protection,
+  device: Int,
+  mount_points: Set<Text>,
+}
 
-// Each folder directly inside `top` is a run.
-pub fn scan(top: io.Folder, take protection: Protection) -> Survey {
-  var found = Scan { ledger: Ledger.new(), protection }
+// Each folder directly inside `top` is a run. `mount_points` are relative to `top`.
+pub fn scan(top: io.Folder, take protection: Protection, take mount_points: Set<Text>) -> Survey {
+  device = file_details.metadata_of(top).device
+  var found = Scan { ledger: Ledger.new(), protection, device, mount_points }
   file_trees.walk_in(top, entry => found.visit(entry))
   Survey { runs: take found.runs, groups: found.ledger.into_groups() }
 }
@@ -33,6 +41,7 @@ fn Scan.visit(edit self, entry: WalkEntry) -> WalkAction {
 
 fn Scan.measure(edit self, entry: WalkEntry, path: Str) -> WalkAction {
   metadata = file_trees.metadata_of(entry) else return :skip
+  if metadata.device != @device or @mount_points.has(path) { return @hold_run(:mounted(path)) }
   run = @runs.size - 1
 
   // A sparse or compressed file gives back its blocks, and not its length.

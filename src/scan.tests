@@ -4,8 +4,8 @@ import ./ledger { Group }
 
 with Fs, Disk, FileInfo, FileControl = FakeDisk.new()
 
-fn scan_runs() -> Survey {
-  scan(io.Folder.open_to_read("runs"), Protection.of([], "/here/runs"))
+fn scan_runs(mount_points: [Text] = []) -> Survey {
+  scan(io.Folder.open_to_read("runs"), Protection.of([], "/here/runs"), Set.of(mount_points))
 }
 
 fn linked_groups() -> List<Group> { scan_runs().groups.filter(group => group.example != "") }
@@ -41,4 +41,19 @@ test "a run that can't be read in full stays, and so does its data" {
   expect scan_runs().runs
     == [Run { name: "a", hold: :unreadable(locked, :denied) }, Run { name: "b" }]
   expect linked_groups().map(group => group.is_linked_elsewhere) == [true]
+}
+
+test "a run with another disk in it stays, and that disk's space isn't counted" {
+  store(400 * kib, ["runs/a/nfs/winds"])
+  mount_point = each("a", "a/nfs")
+  Fs.mount("runs/{mount_point}")
+  expect scan_runs().runs == [Run { name: "a", hold: :mounted(mount_point) }]
+  expect scan_runs().groups.sum(group => group.bytes) <= 4 * kib
+}
+
+test "so does a run with a folder or a file of the same disk mounted in it" {
+  store(400 * kib, ["runs/a/in/winds"])
+  mount_point = each("a/in", "a/in/winds")
+  expect scan_runs([mount_point]).runs == [Run { name: "a", hold: :mounted(mount_point) }]
+  expect scan_runs([mount_point]).groups.sum(group => group.bytes) <= 8 * kib
 }

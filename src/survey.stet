@@ -7,6 +7,7 @@ pub type Hold =
   | protected(folder: Text)  // the run is that folder, is in it, or is on the way to it
   | linked(link: Text)       // that symbolic link leads into the run, or through it
   | unreadable(path: Text, reason: FsError)
+  | mounted(path: Text)  // removing the run would reach into another file system
   | no_cost
 
 pub data Run { name: Text, cost: Size = 1, hold: Hold? = none }
