@@ -28,6 +28,10 @@ pub fn follow(start: Str, path: Str) -> Route {
 
     if system.raw_name_bytes(name).size > max_name_bytes { return route }
     next = join(here, name)
+
+    // What's there depends on which process asks, as for /dev/stdout, and its links can't be read.
+    if next == "/proc" { return route }
+
     found = file_details.metadata(system.any_path(next), follow: false) else return route
     if found.kind is :folder {
       route.folders.push(FolderId { device: found.device, inode: found.inode })

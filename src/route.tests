@@ -39,6 +39,13 @@ test "a path that leads nowhere has a route as far as it gets" {
   expect follow("/here", "a/{name}/..") == Route { folders: ids(["a"]) }
 }
 
+test "a route ends at /proc" {
+  store(1, ["/proc/self/fd/1"])
+  symlink("log", to: "/proc/self/fd/1")
+  Fs.denied = ["/proc/self"]
+  expect follow("/here", "log") == Route {}
+}
+
 test "a step that can't be examined is a failure" {
   store(1, ["a/in/winds"])
   Fs.denied = ["a/in"]
