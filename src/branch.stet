@@ -16,6 +16,7 @@ pub fn cheapest(problem: Problem, max_cost: Int, edit steps_left: Int) -> Outcom
   var best: List<Size>? = none, ceiling = max_cost
   while steps_left > 0 {
     steps_left -= steps_per_turn
+    enforce_quotas(problem, edit choices, edit decided)
     removed = decided.filter(run => choices[run] is :removed)
     allowance = ceiling - problem.cost_of(removed)
     if allowance >= 0 {
@@ -35,6 +36,19 @@ pub fn cheapest(problem: Problem, max_cost: Int, edit steps_left: Int) -> Outcom
   }
 
   Outcome { best, is_complete: false }
+}
+
+// Spares the rest of the runs in each quota that's used up.
+fn enforce_quotas(problem: Problem, edit choices: [Choice], edit decided: List<Size>) {
+  for quota in problem.quotas {
+    if quota.room(choices) > 0 { continue }
+    for run in quota.runs {
+      if choices[run] is :undecided {
+        choices[run] = :spared
+        decided.push(run)
+      }
+    }
+  }
 }
 
 // Spares the run that was removed last, and forgets the choices after it. Returns false if there's

@@ -86,5 +86,5 @@ fn decide_batch(
   outcome = branch.cheapest(batch, problem.cost_of(plan) - problem.cost_of(settled), edit unused)
   steps_left -= allowed - unused
   chosen = try outcome.best
-  problem.trim(chosen.map(run => batch.origins[run]) + settled)
+  problem.trim(batch.origins_of(chosen) + settled)
 }

@@ -23,11 +23,14 @@ data Options {
   protect: List<cli.File>,  // a folder to keep, along with all that its symbolic links need
   costs: cli.File?,  // a CSV file with the columns run and cost. Without it, every run costs 1
   default_cost: Cost?,  // the cost of a run that isn't listed. Without it, such a run stays
+  plans: PlanCount = 3,  // how many plans to offer
 }
 
 Options is cli.Cli {
   folder as "FOLDER", target as "-t --target SIZE", protect as "-p --protect FOLDER"
 }
+
+type PlanCount = Int where it >= 1
 
 data Target { bytes: Int } where bytes > 0
 
@@ -82,7 +85,7 @@ fn warn(message: Str) { io.print_error("make-room: warning: {message}") }
 fn survey_and_report(options: Options) -> u8 {
   target = options.target.bytes
   survey = take_survey(options)
-  offer = search.offer(survey, target, search.usual_steps)
+  offer = search.offer(survey, target, options.plans, search.usual_steps)
   io.write_stdout(report.report(survey, target, offer))
   if offer.plans.is_empty() { 1 } else { 0 }
 }

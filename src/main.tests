@@ -33,6 +33,13 @@ test "a target within reach gets a plan" with scenarios {
   })
 }
 
+test "several plans are offered, unless one is asked for" with scenarios {
+  with_runs(() => {
+    expect run_command("runs -t 8K").stdout.count("Plan ") == 2
+    expect run_command("runs -t 8K --plans 1").stdout.count("Plan ") == 1
+  })
+}
+
 test "a target out of reach gets no plan" with scenarios {
   expected = """
     Found 2 runs, holding 20.0 KiB. At most 20.0 KiB can be freed, and the target is 20.0 KiB.

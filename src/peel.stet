@@ -23,8 +23,18 @@ type Candidate { run: Size, loss_per_cost: F64 }
 
 fn is_before(a: Candidate, b: Candidate) -> Bool { a.loss_per_cost < b.loss_per_cost }
 
-// Returns none only if the target is out of reach. It makes one round however few `steps` it has.
+// If there are no quotas, it only returns none for a target that's out of reach. That holds however
+// few `steps` it has.
 pub fn peel(problem: Problem, steps: Int) -> Peeled? {
+  if problem.quotas.is_empty() { return peel_freely(problem, steps) }
+
+  ranking = (try peel_freely(problem, steps / 2)).ranking
+  rest = problem.narrow(try problem.spare_for_quotas(ranking))
+  Peeled { runs: rest.origins_of((try peel_freely(rest, steps / 2)).runs), ranking }
+}
+
+// This takes no notice of quotas.
+fn peel_freely(problem: Problem, steps: Int) -> Peeled? {
   var peeler = Peeler.new(problem)
   var ranking = peeler.next_ranking(problem)
   var best = try problem.trim(ranking)

@@ -30,6 +30,13 @@ pub fn is_freed(group: Group, removed: Set<Size>) -> Bool {
   not group.is_linked_elsewhere and group.holders.all(run => removed.has(run))
 }
 
+// The plan removes no run that has to stay, and what it says it frees is right and is enough.
+pub spec fn is_sound(plan: Plan, survey: Survey, target: Int) -> Bool {
+  may_all_go(survey, plan.runs)
+    and target <= plan.freed
+    and plan.freed == space_freed(survey.groups, plan.runs)
+}
+
 pub spec fn may_all_go(survey: Survey, runs: [Size]) -> Bool {
   every run in runs { run < survey.runs.size and survey.runs[run].hold is none }
 }

@@ -1,9 +1,9 @@
 // Searches a survey for plans. Whatever the search proposes is checked by Plan.of.
 import ./branch { Outcome }
 import ./improve
-import ./plan { Plan }
-import ./problem { Problem }
+import ./plan { Plan, is_sound }
 import ./peel
+import ./problem { Problem, Quota }
 import ./survey { Survey }
 
 // About a second of work.
@@ -14,29 +14,68 @@ pub data Offer {
   is_cheapest_certain: Bool,  // no set of runs reaches the target for less than the first plan
 }
 
-// `steps` is the work that may be spent on each plan.
-pub fn offer(survey: Survey, target: Int, steps: Int) -> Offer {
+// Returns up to `count` plans, cheapest first. `steps` is the work that one attempt may take.
+pub fn offer(survey: Survey, target: Int, count: Int, steps: Int) -> Offer {
+  claim every plan in result.plans { is_sound(plan, survey, target) }
+
   problem = Problem.of(survey, target)
-  outcome = solve(problem, steps)
+  first = solve(problem, steps)
+  var found = List<List<Size>>()
+  if first.best is some(runs) { found = with_alternatives(problem, runs, count, steps) }
+  found.sort_by_int(runs => problem.cost_of(runs))
+
   var plans = List<Plan>()
-  if outcome.best is some(runs) {
-    plan = Plan.of(survey, runs.map(run => problem.origins[run]), target)
+  for runs in found {
+    plan = Plan.of(survey, problem.origins_of(runs), target)
       else panic("the search only proposes runs that may go and that reach the target")
     plans.push(plan)
   }
 
-  Offer { plans, is_cheapest_certain: outcome.is_complete }
+  Offer { plans, is_cheapest_certain: first.is_complete }
+}
+
+// How many of an earlier plan's runs a later one has to spare. The next cheapest set after a large
+// plan tends to differ by a single run, which is hardly a choice, so that's the last resort.
+type Variety = a_quarter | one_run
+
+fn quota(plan: [Size], variety: Variety) -> Quota {
+  spared = match variety {
+    :a_quarter => plan.size.ceil_div(4)
+    :one_run => 1
+  }
+
+  Quota { runs: copy plan, most: plan.size - spared }
+}
+
+fn with_alternatives(problem: Problem, first: [Size], count: Int, steps: Int) -> List<List<Size>> {
+  var found: List<List<Size>> = [copy first], constrained = copy problem
+  for variety in Variety.all {
+    while found.size < count {
+      constrained.quotas = found.map(plan => quota(plan, variety))
+      found.push(solve(constrained, steps).best else break)
+    }
+  }
+
+  found
 }
 
 // Makes a quick plan, improves it, and then spends what's left on showing that it's the cheapest.
 fn solve(problem: Problem, steps: Int) -> Outcome {
-  quick = peel.peel(problem, steps / 4) else return Outcome { best: none, is_complete: true }
-  var best = quick.runs, steps_left = steps / 2
-  if quick.ranking.size > improve.batch_size {
-    best = improve.improve(problem, quick.ranking, best, edit steps_left)
+  if problem.lots.sum(lot => lot.bytes) < problem.target {
+    return Outcome { best: none, is_complete: true }
+  }
+
+  var best: List<Size>? = none, steps_left = steps / 2
+  if peel.peel(problem, steps / 4) is some(quick) {
+    best = if quick.ranking.size > improve.batch_size {
+      improve.improve(problem, quick.ranking, quick.runs, edit steps_left)
+    } else {
+      quick.runs
+    }
   }
 
   steps_left += steps / 4
-  outcome = branch.cheapest(problem, problem.cost_of(best) - 1, edit steps_left)
+  max_cost = if best is some(runs) { problem.cost_of(runs) - 1 } else { problem.costs.sum() }
+  outcome = branch.cheapest(problem, max_cost, edit steps_left)
   Outcome { best: outcome.best else best, is_complete: outcome.is_complete }
 }

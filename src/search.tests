@@ -13,19 +13,19 @@ fn survey_of(costs: [Size], groups: [(List<Size>, Size)]) -> Survey {
 
 test "a pair that frees nothing alone beats a run that looks better" {
   survey = survey_of([1, 1, 5], [([0, 1], 100), ([2], 100)])
-  expect offer(survey, 100, plenty).plans[0].runs == [0, 1]
+  expect offer(survey, 100, 1, plenty).plans[0].runs == [0, 1]
 }
 
 test "there's no plan for a target that's out of reach" {
-  expect offer(survey_of([1, 1], [([0, 1], 100)]), 101, plenty).plans.is_empty()
-  expect offer(survey_of([], []), 1, plenty).plans.is_empty()
+  expect offer(survey_of([1, 1], [([0, 1], 100)]), 101, 1, plenty).plans.is_empty()
+  expect offer(survey_of([], []), 1, 1, plenty).plans.is_empty()
 }
 
 test "one byte decides, even among petabytes" {
   huge = 1 << 55
   survey = survey_of([1, 1 << 50, (1 << 50) + 1], [([0], huge), ([1], 1), ([2], 2)])
-  expect offer(survey, huge + 1, plenty).plans[0].runs == [0, 1]
-  expect offer(survey, huge + 2, plenty).plans[0].runs == [0, 2]
+  expect offer(survey, huge + 1, 1, plenty).plans[0].runs == [0, 1]
+  expect offer(survey, huge + 2, 1, plenty).plans[0].runs == [0, 2]
 }
 
 // Up to nine runs, with ties, free runs, empty files and sizes of every scale.
@@ -79,11 +79,54 @@ test "the first plan is the cheapest of all" {
     survey = small_survey(edit rng)
     target = 1 + rng.below(1 + survey.groups.sum(group => group.bytes))
     possible = plans_with_nothing_to_spare(survey, target)
-    found = offer(survey, target, plenty)
+    found = offer(survey, target, 1, plenty)
     expect found.is_cheapest_certain
     expect found.plans.first()?.cost == possible.map(runs => cost_of(survey, runs)).min()
     expect found.plans.all(plan => possible.has(plan.runs))
   }
+}
+
+// Whether `runs` leaves at least this many quarters of each earlier plan, and one run at the least.
+fn differs(runs: [Size], earlier: [List<Size>], quarters: Int) -> Bool {
+  earlier.all(plan => 4 * plan.count(run => not runs.has(run)) >= max(quarters * plan.size, 1))
+}
+
+test "each further plan is the cheapest that differs enough from those before it" {
+  var rng = random.new(3)
+  for _ in 0..800 {
+    survey = small_survey(edit rng)
+    target = 1 + rng.below(1 + survey.groups.sum(group => group.bytes))
+    possible = plans_with_nothing_to_spare(survey, target)
+    var earlier = List<List<Size>>()
+    for count in 1..=4 {
+      plans = offer(survey, target, count, plenty).plans
+      expect plans.size == min(count, possible.size) and plans.map(plan => plan.cost).is_sorted()
+      added = plans.first_where(plan => not earlier.has(plan.runs)) else break
+
+      var choices = possible.filter(runs => differs(runs, earlier, quarters: 1))
+      if choices.is_empty() {
+        choices = possible.filter(runs => differs(runs, earlier, quarters: 0))
+      }
+
+      expect choices.has(added.runs)
+      expect added.cost == choices.map(runs => cost_of(survey, runs)).min()
+      earlier.push(added.runs)
+    }
+  }
+}
+
+// Runs that share nothing, and hold a byte each. Run n costs n.
+fn separate_runs(count: Size) -> Survey {
+  survey_of(List.filled_by(count, run => run), List.filled_by(count, run => ([run], 1)))
+}
+
+test "large plans differ by a quarter of their runs, or by one if that's all that can be done" {
+  plans = offer(separate_runs(200), target: 40, count: 3, steps: 10_000_000).plans
+  expect plans.map(plan => plan.runs.count(run => not plans[0].runs.has(run))) == [0, 10, 10]
+  expect plans[2].runs.count(run => not plans[1].runs.has(run)) >= 10
+
+  tight = offer(separate_runs(200), target: 199, count: 3, steps: 10_000_000).plans
+  expect tight.map(plan => 19_900 - plan.cost) == [199, 198, 197]
 }
 
 test "a target within reach gets a plan, even with no time to search" {
@@ -92,7 +135,7 @@ test "a target within reach gets a plan, even with no time to search" {
     survey = small_survey(edit rng)
     target = 1 + rng.below(1 + survey.groups.sum(group => group.bytes))
     possible = plans_with_nothing_to_spare(survey, target)
-    found = offer(survey, target, steps: 0)
+    found = offer(survey, target, count: 3, steps: 0)
     expect found.plans.is_empty() == possible.is_empty()
     expect found.plans.all(plan => possible.has(plan.runs))
     expect found.is_cheapest_certain == possible.is_empty()
@@ -153,6 +196,6 @@ test "among hundreds of runs, the first plan is within 1% of the cheapest" {
 
   survey = families_survey(families)
   target = survey.groups.sum(group => group.bytes) / each(2, 10)
-  expect offer(survey, target, usual_steps).plans[0].cost * 100
+  expect offer(survey, target, 1, usual_steps).plans[0].cost * 100
     <= least_cost(families, target) * 101
 }
