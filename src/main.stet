@@ -24,6 +24,7 @@ data Options {
   costs: cli.File?,  // a CSV file with the columns run and cost. Without it, every run costs 1
   default_cost: Cost?,  // the cost of a run that isn't listed. Without it, such a run stays
   plans: PlanCount = 3,  // how many plans to offer
+  all: Bool,  // give every explanation in full
 }
 
 Options is cli.Cli {
@@ -86,7 +87,7 @@ fn survey_and_report(options: Options) -> u8 {
   target = options.target.bytes
   survey = take_survey(options)
   offer = search.offer(survey, target, options.plans, search.usual_steps)
-  io.write_stdout(report.report(survey, target, offer))
+  io.write_stdout(report.report(survey, target, offer, options.all))
   if offer.plans.is_empty() { 1 } else { 0 }
 }
 

@@ -21,9 +21,9 @@ test "a target within reach gets a plan" with scenarios {
     Found 2 runs, holding 20.0 KiB. At most 20.0 KiB can be freed, and the target is 20.0 KiB.
 
     Plan 1: remove 2 runs at a cost of 2, to free 20.0 KiB (20,480 bytes)
-      Run  Cost
-      a       1
-      b       1
+      Run  Cost     Holds  Frees alone
+      a       1   8.0 KiB      8.0 KiB
+      b       1  12.0 KiB     12.0 KiB
 
     No plan costs less than plan 1. Nothing was deleted.
 

@@ -1,14 +1,47 @@
-// Words the survey for the analyst.
+// Words the survey and its plans for the analyst.
 import unicode
-import ./plan { Plan, freed_by }
+import ./ledger { Group }
+import ./plan { Plan, freed_by, is_freed }
 import ./search { Offer }
 import ./survey { Hold, Survey }
 import ./words { exact_size, name, size }
 
-pub fn report(survey: Survey, target: Int, offer: Offer) -> Text {
+// How long a list of reasons or of partners may be, unless the analyst asks for all of it. The runs
+// in a plan are always listed in full.
+const short_list = 5
+
+// One run's part in the stored data.
+type Holding {
+  total: Int = 0,
+  alone: Int = 0,                // what removing only this run would free
+  largest_shared: Size? = none,  // the position of the largest group that it can't free alone
+}
+
+type Report { survey: read Survey, holdings: List<Holding>, shows_all: Bool }
+
+pub fn report(survey: Survey, target: Int, offer: Offer, shows_all: Bool) -> Text {
+  writer = Report { survey, holdings: holdings(survey), shows_all }
   var text = overview(survey, target)
-  for at, plan in offer.plans { text.add(describe_plan(survey, at + 1, plan)) }
+  text.add(writer.futile_runs(offer.plans))
+  for at, plan in offer.plans { text.add(writer.plan(at + 1, plan)) }
   text + "\n{verdict(survey, target, offer)} Nothing was deleted.\n"
+}
+
+fn holdings(survey: Survey) -> List<Holding> {
+  var all = List.filled(survey.runs.size, Holding {})
+  for at, group in survey.groups {
+    for run in group.holders {
+      edit holding = all[run]
+      holding.total += group.bytes
+      if group.holders.size == 1 and not group.is_linked_elsewhere {
+        holding.alone += group.bytes
+      } else if holding.largest_shared is none {
+        holding.largest_shared = at
+      }
+    }
+  }
+
+  all
 }
 
 fn overview(survey: Survey, target: Int) -> Text {
@@ -16,27 +49,121 @@ fn overview(survey: Survey, target: Int) -> Text {
   heading = "Found {survey.runs.size.with_noun("run")}, holding {size(stored)}."
     + " At most {size(most_freed(survey))} can be freed, and the target is {size(target)}.\n"
   held = survey.runs.filter_map(run => [name(run.name), reason(try run.hold)].list())
-  heading + section("Runs that stay:", held, [])
+  heading + section("Runs that stay:", columns(held, []))
 }
 
-fn most_freed(survey: Survey) -> Int {
-  var runs = List<Size>()
-  for at, run in survey.runs {
-    if run.hold is none { runs.push(at) }
+fn most_freed(survey: Survey) -> Int { freed_by(survey.groups, survey.candidates()) }
+
+fn reason(hold: Hold) -> Text {
+  match hold {
+    :protected(folder) => "{name(folder)} is protected"
+    :linked(link) => "the symbolic link {name(link)} needs it"
+    :unreadable(path, why) => "{name(path)} can't be read: {why}"
+    :mounted(path) => "{name(path)} is a mount point, or on another disk"
+    :no_cost => "it has no cost (list it, or give --default-cost)"
   }
-
-  freed_by(survey.groups, runs)
 }
 
-fn describe_plan(survey: Survey, number: Int, plan: Plan) -> Text {
+// Explains the runs that would free under a tenth of what they hold, beginning with those in plans.
+fn Report.futile_runs(self, plans: [Plan]) -> Text {
+  planned = Set.of(plans.flat_map(plan => plan.runs))
+  var runs =
+    @survey.candidates().filter(run => @holdings[run].alone < @holdings[run].total.ceil_div(10))
+  runs.sort_by(run => (not planned.has(run), -@holdings[run].total))
+  rows = @first(runs).map(run => {
+    holding = @holdings[run]
+    group = @survey.groups[holding.largest_shared else panic("the rest of what it holds is shared")]
+    keepers = @keepers(group, group.holders.filter(holder => holder != run))
+    [
+      @run_name(run),
+      "frees {size(holding.alone)} of {size(holding.total)}",
+      "{size(group.bytes)} is {keepers}: {files(group)}",
+    ].list()
+  })
+
+  section(
+    "Removing one of these alone would free next to nothing:",
+    columns(rows, []) + @omitted(runs.size),
+  )
+}
+
+fn Report.plan(self, number: Int, plan: Plan) -> Text {
   title = "Plan {number}: remove {plan.runs.size.with_noun("run")} at a cost of {plan.cost},"
     + " to free {exact_size(plan.freed)}"
-  var rows: List<List<Text>> = [["Run", "Cost"]]
+  var rows: List<List<Text>> = [["Run", "Cost", "Holds", "Frees alone"]]
   for run in plan.runs {
-    rows.push([name(survey.runs[run].name), "{survey.runs[run].cost}"])
+    holding = @holdings[run]
+    rows.push([
+      @run_name(run),
+      "{@survey.runs[run].cost}",
+      size(holding.total),
+      size(holding.alone),
+    ])
   }
 
-  section(title, rows, [:left, :right])
+  removed = Set.of(plan.runs)
+  combined = @survey.groups.filter(group => group.holders.size > 1 and is_freed(group, removed))
+  left = @survey.groups.filter(group => {
+    group.holders.any(run => removed.has(run)) and not is_freed(group, removed)
+  })
+
+  body = columns(rows, [:left, :right, :right, :right])
+    + @groups(
+      "only comes back in combination",
+      combined,
+      group => "held by {@run_names(group.holders)}",
+    )
+    + @groups("of what these runs hold stays on the disk", left, group => {
+      @keepers(group, group.holders.filter(run => not removed.has(run)))
+    })
+
+  section(title, body)
+}
+
+// Says how much these groups add up to, and explains the largest.
+fn Report.groups(self, fate: Str, groups: [Group], explain: fn(Group) -> Text) -> Text {
+  stored = groups.filter(group => group.bytes > 0)
+  if stored.is_empty() { return "" }
+  rows = @first(stored).map(group => [size(group.bytes), "{explain(group)}: {files(group)}"].list())
+  "{size(stored.sum(group => group.bytes))} {fate}:\n"
+    + indented(columns(rows, [:right]) + @omitted(stored.size))
+}
+
+// Says what else has links to a group, given its other holders.
+fn Report.keepers(self, group: Group, others: [Size]) -> Text {
+  if not group.is_linked_elsewhere { return "also held by {@run_names(others)}" }
+  outside = "also linked from outside the runs"
+  if others.is_empty() { outside } else { "{outside}, and held by {@run_names(others)}" }
+}
+
+// Those that have to stay come first, since they rule out any combination.
+fn Report.run_names(self, runs: [Size]) -> Text {
+  ordered = runs.sorted_by(run => @survey.runs[run].hold is none)
+  names = @first(ordered).map(run => {
+    if @survey.runs[run].hold is none { @run_name(run) } else { "{@run_name(run)} (stays)" }
+  })
+
+  names.join(", ") + if names.size < runs.size { " and {runs.size - names.size} more" } else { "" }
+}
+
+fn Report.run_name(self, run: Size) -> Text { name(@survey.runs[run].name) }
+
+fn Report.first<T>(self, items: [T]) -> [T] {
+  if @shows_all { items } else { items.first_items(short_list) }
+}
+
+// The line that ends a list of `count` items, if it was cut short.
+fn Report.omitted(self, count: Size) -> Text {
+  if @shows_all or count <= short_list {
+    ""
+  } else {
+    "and {count - short_list} more (--all lists them)\n"
+  }
+}
+
+fn files(group: Group) -> Text {
+  if group.files == 1 { return name(group.example) }
+  "{name(group.example)} and {(group.files - 1).with_noun("other file")}"
 }
 
 fn verdict(survey: Survey, target: Int, offer: Offer) -> Text {
@@ -49,20 +176,13 @@ fn verdict(survey: Survey, target: Int, offer: Offer) -> Text {
   }
 }
 
-fn reason(hold: Hold) -> Text {
-  match hold {
-    :protected(folder) => "{name(folder)} is protected"
-    :linked(link) => "the symbolic link {name(link)} needs it"
-    :unreadable(path, why) => "{name(path)} can't be read: {why}"
-    :mounted(path) => "{name(path)} is a mount point, or on another disk"
-    :no_cost => "it has no cost (list it, or give --default-cost)"
-  }
+fn columns(rows: [List<Text>], alignments: [unicode.Align]) -> Text {
+  unicode.format_table(rows, alignments)
 }
 
-// A titled table, or nothing if it has no rows.
-fn section(title: Str, rows: [List<Text>], alignments: [unicode.Align]) -> Text {
-  if rows.is_empty() { return "" }
-  "\n{title}\n" + indented(unicode.format_table(rows, alignments))
+// Returns nothing if the body is empty.
+fn section(title: Str, body: Str) -> Text {
+  if body.is_empty() { "" } else { "\n{title}\n{indented(body)}" }
 }
 
 fn indented(text: Str) -> Text { text.lines().map(line => "  {line}\n").join("") }

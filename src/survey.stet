@@ -17,4 +17,15 @@ pub fn Run.keep(edit self, take hold: Hold) {
   if @hold is none { @hold = hold }
 }
 
+// The groups are in order of size, largest first.
 pub data Survey { runs: List<Run>, groups: List<Group> }
+
+// The runs that a plan may remove.
+pub fn Survey.candidates(self) -> List<Size> {
+  var runs = List<Size>()
+  for at, run in @runs {
+    if run.hold is none { runs.push(at) }
+  }
+
+  runs
+}

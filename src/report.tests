@@ -1,0 +1,71 @@
+import ./search
+import ./survey { Run }
+
+const gib = 1 << 30
+
+fn report_on(survey: Survey, target: Int, shows_all: Bool = false) -> Text {
+  report(survey, target, search.offer(survey, target, count: 2, steps: 1_000_000), shows_all)
+}
+
+test "each plan says what it frees, and why its runs free nothing alone" {
+  survey = Survey {
+    runs: [
+      Run { name: "case-41", hold: :protected("runs/case-41") },
+      Run { name: "gale a", cost: 2 },
+      Run { name: "gale-b", cost: 3 },
+      Run { name: "spill", cost: 9 },
+      Run { name: "trial", cost: 1 },
+    ],
+    groups: [
+      Group { holders: [3], bytes: 50 * gib },
+      Group { holders: [1, 2], bytes: 40 * gib, files: 3, example: "gale a/winds.nc" },
+      Group { holders: [0, 2, 4], bytes: 20 * gib, example: "case-41/tides.nc" },
+      Group { holders: [1], is_linked_elsewhere: true, bytes: 5 * gib, example: "gale a/coast.nc" },
+      Group { holders: [1], bytes: 4096 },
+    ],
+  }
+
+  expect report_on(survey, 40 * gib) == """
+    Found 5 runs, holding 115.0 GiB. At most 90.0 GiB can be freed, and the target is 40.0 GiB.
+
+    Runs that stay:
+      case-41  runs/case-41 is protected
+
+    Removing one of these alone would free next to nothing:
+      gale-b    frees 0 B of 60.0 GiB      40.0 GiB is also held by 'gale a': 'gale a/winds.nc' and 2 other files
+      'gale a'  frees 4.0 KiB of 45.0 GiB  40.0 GiB is also held by gale-b: 'gale a/winds.nc' and 2 other files
+      trial     frees 0 B of 20.0 GiB      20.0 GiB is also held by case-41 (stays), gale-b: case-41/tides.nc
+
+    Plan 1: remove 2 runs at a cost of 5, to free 40.0 GiB (42,949,677,056 bytes)
+      Run       Cost     Holds  Frees alone
+      'gale a'     2  45.0 GiB      4.0 KiB
+      gale-b       3  60.0 GiB          0 B
+      40.0 GiB only comes back in combination:
+        40.0 GiB  held by 'gale a', gale-b: 'gale a/winds.nc' and 2 other files
+      25.0 GiB of what these runs hold stays on the disk:
+        20.0 GiB  also held by case-41 (stays), trial: case-41/tides.nc
+         5.0 GiB  also linked from outside the runs: 'gale a/coast.nc'
+
+    Plan 2: remove 1 run at a cost of 9, to free 50.0 GiB (53,687,091,200 bytes)
+      Run    Cost     Holds  Frees alone
+      spill     9  50.0 GiB     50.0 GiB
+
+    No plan costs less than plan 1. Nothing was deleted.
+
+    """
+}
+
+test "long explanations are cut short unless all is asked for, but a plan's runs never are" {
+  survey = Survey {
+    runs: List.filled_by(8, run => Run { name: "r{run}" }),
+    groups: [Group { holders: List.filled_by(8, run => run), bytes: gib, example: "r0/winds" }],
+  }
+
+  short = report_on(survey, gib)
+  expect short.count(" frees 0 B ") == 5 and short.contains("  and 3 more (--all lists them)\n")
+  expect short.contains("held by r0, r1, r2, r3, r4 and 3 more: r0/winds")
+  expect short.count("1  1.0 GiB          0 B\n") == 8
+
+  long = report_on(survey, gib, shows_all: true)
+  expect long.count(" frees 0 B ") == 8 and not long.contains("more")
+}
