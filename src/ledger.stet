@@ -46,31 +46,81 @@ pub fn Ledger.add_link(edit self, run: Size, path: Str, sighting: Sighting) {
 
 // Returns the groups, largest first.
 pub fn Ledger.into_groups(take self) -> List<Group> {
+  claim every runs: List<Size> {
+    space_freed(result, runs) == (old self).space_given_back(runs)
+  }
+
   var files = @linked.values()
+  files.sort_by_int(file => -file.first.bytes)
   for run, bytes in @own_bytes {
     first = Sighting { inode: 0, links: 1, changed: FileTime.from_seconds(0), bytes }
     files.push(File { first, path: "", seen_in: [run] })
   }
 
-  files.sort_by_int(file => -file.first.bytes)
   var groups = group(files)
   groups.sort_by_int(each => -each.bytes)
   groups
 }
 
-fn group(files: [File]) -> List<Group> {
-  var groups = Map<(List<Size>, Bool), Group>()
-  for file in files {
-    var holders = file.seen_in.sorted()
-    holders.dedup()
-    is_linked_elsewhere = file.has_changed or file.seen_in.size != file.first.links
-    edit found = groups.get_or_insert_by((holders, is_linked_elsewhere), () => {
-      Group { holders, is_linked_elsewhere, bytes: 0, files: 0, example: file.path }
-    })
+spec fn Ledger.space_given_back(self, runs: [Size]) -> Int {
+  space_unlinked(@linked.values(), runs)
+    + @own_bytes.entry_list().sum(own => if runs.has(own.key) { own.value } else { 0 })
+}
 
-    found.bytes += file.first.bytes
-    found.files += 1
+fn group(files: [File]) -> List<Group> {
+  // Whichever runs are removed, the groups give back just the files that lose all their links.
+  claim every runs: List<Size> { space_freed(result, runs) == space_unlinked(files, runs) }
+
+  var groups = List<Group>(), positions = Map<(List<Size>, Bool), Size>()
+  for done, file in files {
+    invariant every key, at in positions {
+      at < groups.size and key == (groups[at].holders, groups[at].is_linked_elsewhere)
+    }
+
+    invariant every runs: List<Size> {
+      space_freed(groups, runs) == space_unlinked(files[..done], runs)
+    }
+
+    single = file.as_group()
+    at = positions.get_or_insert((single.holders, single.is_linked_elsewhere), groups.size)
+    if at == groups.size {
+      groups.push(single)
+    } else {
+      groups[at].bytes += single.bytes
+      groups[at].files += 1
+    }
   }
 
-  groups.values()
+  groups
+}
+
+fn File.as_group(self) -> Group {
+  claim result.bytes == @first.bytes
+  claim every runs: List<Size> { is_released(result, runs) == loses_every_link(self, runs) }
+
+  Group {
+    holders: Set.of(@seen_in).keys().sorted(),
+    is_linked_elsewhere: @has_changed or @seen_in.size != @first.links,
+    bytes: @first.bytes,
+    example: @path,
+  }
+}
+
+// As many links were found as the disk says that the file has, and each is in one of these runs.
+spec fn loses_every_link(file: File, runs: [Size]) -> Bool {
+  not file.has_changed
+    and file.seen_in.size == file.first.links
+    and every run in file.seen_in { runs.has(run) }
+}
+
+spec fn space_unlinked(files: [File], runs: [Size]) -> Int {
+  files.sum(file => if loses_every_link(file, runs) { file.first.bytes } else { 0 })
+}
+
+pub spec fn is_released(group: Group, runs: [Size]) -> Bool {
+  not group.is_linked_elsewhere and every run in group.holders { runs.has(run) }
+}
+
+pub spec fn space_freed(groups: [Group], runs: [Size]) -> Int {
+  groups.sum(group => if is_released(group, runs) { group.bytes } else { 0 })
 }

@@ -1,6 +1,6 @@
 // The only place where a Plan is made. The search proposes sets of runs, and this module decides
 // whether one may be offered.
-import ./ledger { Group }
+import ./ledger { Group, space_freed }
 import ./survey { Survey }
 
 pub type Plan { pub readonly runs: List<Size>, pub readonly cost: Int, pub readonly freed: Int }
@@ -39,11 +39,4 @@ pub spec fn is_sound(plan: Plan, survey: Survey, target: Int) -> Bool {
 
 pub spec fn may_all_go(survey: Survey, runs: [Size]) -> Bool {
   every run in runs { run < survey.runs.size and survey.runs[run].hold is none }
-}
-
-pub spec fn space_freed(groups: [Group], runs: [Size]) -> Int {
-  groups.sum(group => {
-    is_still_held = group.is_linked_elsewhere or any run in group.holders { not runs.has(run) }
-    if is_still_held { 0 } else { group.bytes }
-  })
 }
