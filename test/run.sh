@@ -1,13 +1,61 @@
-#!/bin/sh
+#!/bin/bash
 # Runs the built program, $PROGRAM, on real files. It starts in an empty folder.
 set -eu
 
-mkdir -p runs/a runs/b runs/c
+# Runs the program, saves what it prints in the file out, and checks its exit code.
+survey() {
+  local expected=$1 code=0
+  shift
+  "$PROGRAM" "$@" > out 2>&1 || code=$?
+  [ "$code" = "$expected" ] || { echo "$*: expected exit code $expected, got $code"; cat out; exit 1; }
+}
+
+says() {
+  grep -qF -- "$1" out || { echo "expected '$1' in:"; cat out; exit 1; }
+}
+
+mkdir -p runs/a runs/b runs/c case
 head -c 4M /dev/urandom > runs/a/winds
 ln runs/a/winds runs/b/winds
 truncate -s 1G runs/c/sparse
+mkfifo runs/c/pipe
 
-# The shared file counts once, and the sparse one takes no room.
-"$PROGRAM" runs --target 4M > out
-grep -F 'Found 3 runs, holding 4.0 MiB.' out
-grep -F 'Plan 1: remove 2 runs at a cost of 2, to free 4.0 MiB' out
+# The shared file counts once, the sparse one takes no room, and the pipe isn't opened.
+survey 0 runs --target 4M
+says 'Found 3 runs, holding 4.0 MiB.'
+says 'Plan 1: remove 2 runs at a cost of 2, to free 4.0 MiB'
+
+# The folder may be named by a link, and the costs may come from a pipe.
+ln -s runs shortcut
+survey 0 shortcut --target 4M --costs <(printf 'run,cost\na,5\nb,6\n')
+says 'at a cost of 11,'
+
+# Links that lead to no stored data don't get in the way.
+ln -s /dev/stdout case/log
+ln -s loop case/loop
+ln -s / case/root
+survey 0 runs --target 4M --protect case
+
+# Names are bytes, and needn't be UTF-8 or safe to print.
+odd=$'caf\xe9\n\e[2J'
+mv runs/b "runs/$odd"
+mkdir "case-$odd"
+ln -s "../runs/$odd/winds" "case-$odd/$odd"
+survey 1 runs --target 4M --protect "case-$odd"
+says "\$'caf\\xe9\\x0a\\x1b[2J'  the symbolic link"
+(cd "runs/$odd" && "$PROGRAM" .. --target 1 --protect . || true) > out
+says "[2J'  . is protected"
+
+# A hard link is found even where its path is too long for the kernel to take whole.
+(
+  cd runs/c
+  ln ../a/winds winds
+  name=$(printf 'd%.0s' {1..100})
+  for _ in {1..80}; do
+    mkdir "$name"
+    mv winds "$name"
+    cd "$name"
+  done
+)
+survey 0 runs --target 4M
+says 'Plan 1: remove 3 runs'
