@@ -68,7 +68,10 @@ fn take_survey(options: Options) -> Survey {
   listed = if options.costs is some(file) { read_costs(file) } else { Map() }
   top = io.Folder.open_to_read(options.folder.path())
   surveyed = io.real_path(options.folder.path())
-  var survey = scan.scan(top, read_protection(options.protect, surveyed), mounts.below(surveyed))
+  mounted = mounts.list()
+  var survey =
+    scan.scan(top, read_protection(options.protect, surveyed), mounts.below(mounted, surveyed))
+  survey.block_sharing = mounts.block_sharing_kind(mounted, surveyed)
 
   var default_cost = options.default_cost
   if default_cost is none and options.costs is none { default_cost = 1 }

@@ -104,3 +104,10 @@ test "a protected run is left out of the plans" with scenarios {
       == refusal("can't tell what the protected folders need: \"runs/bb\": no such file or folder")
   })
 }
+
+test "a disk that can share blocks gets a caution" with scenarios {
+  with_runs(() => {
+    write_file("/proc/self/mountinfo", "21 1 0:30 / / rw shared:1 - btrfs /dev/sda1 rw\n")
+    expect run_command("runs -t 8K").stdout.contains("\nThis disk is btrfs. Space that a snapshot")
+  })
+}

@@ -11,5 +11,16 @@ test "mount points are found below the folder, with their escapes undone" {
   ]
 
   Fs.write_file("/proc/self/mountinfo", lines.join("\n") + "\n")
-  expect below("/runs").keys() == [`old run/in\040`]
+  expect below(list(), "/runs").keys() == [`old run/in\040`]
+}
+
+test "the nearest mount says whether blocks may be shared" {
+  mounts = [
+    Mount { point: "/data", kind: "ext4" },
+    Mount { point: "/data", kind: "btrfs" },
+    Mount { point: "/", kind: "ext4" },
+  ]
+
+  expect block_sharing_kind(mounts, each("/data", "/data/runs")) == "btrfs"
+  expect block_sharing_kind(mounts, "/database") is none
 }

@@ -27,7 +27,7 @@ pub fn Protection.of(folders: [Text], surveyed: Str) -> Protection {
   // go beyond what was asked for, so a failure among them doesn't stop the survey.
   while linked_folders.pop() is some((link, folder)) {
     // A link such as `all-runs -> ..` still works once some of the runs have gone.
-    if is_within(surveyed, folder) { continue }
+    if route.is_within(surveyed, folder) { continue }
     protection.gaps.append(protection.walk(folder, :linked(link)))
     while protection.links.pop_front() is some(inner) {
       end = protection.follow(inner) catch e {
@@ -98,7 +98,3 @@ fn Protection.need(edit self, folders: [FolderId], hold: Hold) {
 }
 
 fn last_name(path: Str) -> Str { path[route.parent(path).size..].trim_prefix("/") }
-
-fn is_within(path: Str, folder: Str) -> Bool {
-  route.join(path, "").starts_with(route.join(folder, ""))
-}

@@ -24,6 +24,13 @@ pub fn report(survey: Survey, target: Int, offer: Offer, shows_all: Bool) -> Tex
   var text = overview(survey, target)
   text.add(writer.futile_runs(offer.plans))
   for at, plan in offer.plans { text.add(writer.plan(at + 1, plan)) }
+  if survey.block_sharing is some(kind) {
+    text.add(
+      "\nThis disk is {kind}. Space that a snapshot or a reflink copy also uses won't come back,"
+    )
+    text.add(" and the survey can't see those.\n")
+  }
+
   text + "\n{verdict(survey, target, offer)} Nothing was deleted.\n"
 }
 

@@ -63,3 +63,6 @@ pub fn parent(path: Str) -> Text {
   (above, _) = path.cut_last('/')
   if above.is_empty() { "/" } else { above }
 }
+
+// Both are real paths. A folder is within itself.
+pub fn is_within(path: Str, folder: Str) -> Bool { join(path, "").starts_with(join(folder, "")) }

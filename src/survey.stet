@@ -17,8 +17,11 @@ pub fn Run.keep(edit self, take hold: Hold) {
   if @hold is none { @hold = hold }
 }
 
-// The groups are in order of size, largest first.
-pub data Survey { runs: List<Run>, groups: List<Group> }
+pub data Survey {
+  runs: List<Run>,
+  groups: List<Group>,          // largest first
+  block_sharing: Text? = none,  // the kind of file system, if it has snapshots or reflinks
+}
 
 // The runs that a plan may remove.
 pub fn Survey.candidates(self) -> List<Size> {
