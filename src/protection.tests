@@ -94,3 +94,12 @@ test "what can't be read in a linked folder is noted, and the rest still counts"
   expect protect(["case"]).gaps == [io.Error { path: "/here/current/private", reason: :denied }]
   expect held_names(["case"]) == ["b"]
 }
+
+test "whichever call on the disk fails, the survey stops or the needed runs still stay" {
+  make_runs()
+  symlink("case/deep/link", to: "../../runs/a/hop")
+  symlink("runs/a/hop", to: "../c/winds")
+  Fs.failing_calls = [each(0..120)]
+  held = held_names(["case", "runs/b"]) catch io.Error(_) { return }
+  expect held.has("a") and held.has("b") and held.has("c")
+}

@@ -1,0 +1,33 @@
+#!/usr/bin/env python3
+# Surveys 1,000 runs with 100,000 links, where the cheapest plan is hidden among the rest.
+import os
+import random
+import re
+import subprocess
+
+rng = random.Random(1)
+runs = [f"run-{number:04}" for number in range(1000)]
+for run in runs:
+    os.makedirs(f"runs/{run}")
+
+
+def share(name, size, holders):
+    first = f"runs/{holders[0]}/{name}"
+    with open(first, "wb") as file:
+        file.write(rng.randbytes(size))
+    for run in holders[1:]:
+        os.link(first, f"runs/{run}/{name}")
+
+
+for number in range(10_000):
+    share(f"input-{number}", 100, rng.sample(runs, 10))
+
+# No run frees much alone, and any other way to free 8 MiB takes hundreds of them.
+hidden = sorted(rng.sample(runs, 30))
+share("winds", 8 << 20, hidden)
+
+report = subprocess.run([os.environ["PROGRAM"], "runs", "--target", "8M"],
+                        capture_output=True, text=True, check=True).stdout
+plans = [re.findall(r"^  (run-\d+) ", section, re.M)
+         for section in report.split("\n\n") if section.startswith("Plan ")]
+assert len(plans) == 3 and plans[0] == hidden, report
