@@ -14,3 +14,20 @@
 5. The survey deletes nothing and changes nothing.
 6. If some set of runs would reach my target, I'm offered a plan.
 7. No plan asks me to give up a run that it doesn't need.
+
+## Other rules
+- Space is measured in the blocks that are allocated, so a sparse file counts for little, and folders count too.
+- Files and links that lie beside the runs are never removed, so data with a hard link there isn't freed.
+- A file that changes between the visits to two of its links is reported as linked from outside the runs.
+- A run stays if it's in a protected folder, has one in it, or is on the path that `--protect` was given.
+- A run stays if a protected link passes through it, even on the way to somewhere else.
+- Links in a folder that a protected link leads to are kept working too, unless all the runs are in that folder. What can't be read there gets a warning.
+- A link isn't followed into /proc.
+- There are no plans, only an error, if a protected folder is missing, can't be read in full, or has a link that can't be examined to its end.
+- A plan may break a symbolic link that isn't protected.
+- A run stays if part of it can't be read, or if it is or contains a mount point.
+- A cost for a name that isn't a run gets a warning. Two costs for one run are an error.
+- Plans are listed cheapest first, and the same survey always gets the same plans.
+- A run frees "next to nothing" alone if that's under a tenth of what it holds.
+- The report has a caution on btrfs, ZFS, XFS and bcachefs, where blocks can be shared without hard links.
+- Names are quoted as bash would read them.
