@@ -4,6 +4,7 @@
 - **What is a run?** SPEC.md doesn't say. Here it's each folder directly inside the one that's surveyed, and a plan removes whole runs.
 - **May a run with no cost be removed?** Here it stays, unless the analyst gives a default cost. With no costs at all, every run costs 1.
 - **Does a link that already dangles still count?** Here it keeps each run that it passes through, since its target may only be away for now.
+- **Whose /proc/self does a protected link mean?** It leads somewhere else for each process. Here it's the survey's, so /proc/self/cwd is the folder that you run it in.
 - **How different are "different plans"?** Here each new plan spares a quarter of the runs of every plan found before it, or at least one run if the search finds no such plan.
 
 ## Rules that must always hold
@@ -22,7 +23,7 @@
 - A run stays if it's in a protected folder, has one in it, or is on the path that `--protect` was given.
 - A run stays if a protected link passes through it, even on the way to somewhere else.
 - Links in a folder that a protected link leads to are kept working too, unless all the runs are in that folder. What can't be read there gets a warning.
-- A link isn't followed into /proc.
+- A link through /proc/self/root or /proc/self/cwd is followed. One that reaches a folder by any other link in /proc can't be examined, and one that reaches an open file, as /dev/stdout does, keeps no run.
 - There are no plans, only an error, if a protected folder is missing, can't be read in full, or has a link that can't be examined to its end.
 - A plan may break a symbolic link that isn't protected.
 - A run stays if part of it can't be read, or if it is or contains a mount point.

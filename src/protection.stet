@@ -76,7 +76,7 @@ fn Protection.walk(edit self, top: Str, hold: Hold) -> List<io.Error> {
         if @walked.has(path) { return :skip }
         @walked.add(path)
         found = file_trees.metadata_of(entry) else return :skip
-        @need([FolderId { device: found.device, inode: found.inode }], hold)
+        @need([FolderId.of(found)], hold)
       }
       :found(:link | :unknown) => @links.push_back(path)
       :found(_) | :leaving(_) => {}

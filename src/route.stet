@@ -1,7 +1,9 @@
 // Follows a path one name at a time, as the kernel does, to learn every folder that it depends on.
 // Its destination isn't enough: a path also breaks if a link or a folder along the way is removed.
 import file_details
+import io
 import system
+import unix { Metadata }
 
 // Linux's limits. A path that's beyond them leads nowhere.
 const max_links = 40
@@ -9,6 +11,10 @@ const max_name_bytes = 255
 
 // A folder is known by this and not by a path, which a bind mount could spell another way.
 pub data FolderId { device: Int, inode: Int }
+
+pub fn FolderId.of(folder: Metadata) -> FolderId {
+  FolderId { device: folder.device, inode: folder.inode }
+}
 
 pub data Route {
   folders: List<FolderId> = [],  // each folder that's entered by its name
@@ -29,12 +35,15 @@ pub fn follow(start: Str, path: Str) -> Route {
     if system.raw_name_bytes(name).size > max_name_bytes { return route }
     next = join(here, name)
 
-    // What's there depends on which process asks, as for /dev/stdout, and its links can't be read.
-    if next == "/proc" { return route }
+    if next == "/proc" {
+      here = cross_proc(edit pending) else return route
+      route.folders.push(FolderId.of(look(here, follow: false) else return route))
+      continue
+    }
 
-    found = file_details.metadata(system.any_path(next), follow: false) else return route
+    found = look(next, follow: false) else return route
     if found.kind is :folder {
-      route.folders.push(FolderId { device: found.device, inode: found.inode })
+      route.folders.push(FolderId.of(found))
       here = next
     } else if found.kind is :link and links < max_links {
       links += 1
@@ -46,6 +55,32 @@ pub fn follow(start: Str, path: Str) -> Route {
   }
 
   Route { ..route, end: here }
+}
+
+// Takes the names that lead through /proc, and returns the real path of the folder where they come
+// out. Returns none if they never reach a folder outside it, as for /dev/stdout. A file that /proc
+// links to is held open, so removing a run can't break that link.
+//
+// The links in /proc can't be read, so it fails if they come out anywhere but at this process's own
+// root or working folder. Another process's root may look like ours and have other disks under it.
+fn cross_proc(edit pending: List<Text>) -> Text? {
+  device = (try look("/proc", follow: true)).device
+  var path = "/proc"
+  while pending.pop() is some(name) {
+    path = join(path, name)
+    if path is "/proc/self/root" | "/proc/thread-self/root" | "/proc/.." { return "/" }
+    if path is "/proc/self/cwd" | "/proc/thread-self/cwd" { return io.real_path(".") }
+
+    found = try look(path, follow: true)
+    if found.kind is not :folder { return none }
+    if found.device != device { fail io.error(system.any_path(path), :denied) }
+  }
+
+  none
+}
+
+fn look(path: Str, follow: Bool) -> Metadata? {
+  file_details.metadata(system.any_path(path), follow)
 }
 
 // `pending` is a stack, with the next name on top.

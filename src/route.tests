@@ -39,11 +39,36 @@ test "a path that leads nowhere has a route as far as it gets" {
   expect follow("/here", "a/{name}/..") == Route { folders: ids(["a"]) }
 }
 
-test "a route ends at /proc" {
-  store(1, ["/proc/self/fd/1"])
-  symlink("log", to: "/proc/self/fd/1")
-  Fs.denied = ["/proc/self"]
+fn mount_proc() {
+  store(1, ["/proc/self/fd/1", "/proc/thread-self/fd/1", "/proc/7/status"])
+  Fs.mount("/proc")
+}
+
+test "a route ends in /proc if it reaches no folder outside it" {
+  mount_proc()
+  store(1, ["a/log"])
+  symlink("/proc/self/fd/2", to: "/here/a/log")
+  symlink("log", to: each("/proc/self/fd/1", "/proc/self/fd/2", "/proc/self/fd", "/proc/8/root/a"))
   expect follow("/here", "log") == Route {}
+}
+
+test "a route goes on through this process's root and working folder" {
+  mount_proc()
+  store(1, ["a/in/winds"])
+  process = each("self", "thread-self")
+  expect follow("/", "proc/{process}/root/here/a/in")
+    == Route { folders: ids(["/", "/here", "a", "a/in"]), end: "/here/a/in" }
+  expect follow("/", "proc/{process}/cwd/a/in/winds")
+    == Route { folders: ids(["/here", "a", "a/in"]) }
+  expect follow("/", "proc/../here").end == "/here"
+}
+
+test "any other way from /proc to a folder is a failure" {
+  mount_proc()
+  store(1, ["a/winds"])
+  exit = each("/proc/7/root", "/proc/7/cwd", "/proc/self/fd/3")
+  symlink(exit, to: "/here")
+  expect follow("/here", "{exit}/a/winds") fails io.Error { reason: :denied, .. }
 }
 
 test "a step that can't be examined is a failure" {

@@ -48,8 +48,7 @@ fn Scan.measure(edit self, entry: WalkEntry, path: Str) -> WalkAction {
   bytes = metadata.blocks * bytes_per_block
   if metadata.kind is :folder {
     @ledger.add_own(run, bytes)
-    id = FolderId { device: metadata.device, inode: metadata.inode }
-    if @protection.hold_on(id) is some(hold) { @runs[run].keep(hold) }
+    if @protection.hold_on(FolderId.of(metadata)) is some(hold) { @runs[run].keep(hold) }
   } else {
     sighting = Sighting {
       inode: metadata.inode,

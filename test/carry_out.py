@@ -55,6 +55,7 @@ def make_world(rng):
         detour = rng.choice(folders)
         target = rng.choice([
             os.path.abspath(to),
+            rng.choice([f"/proc/self/root{os.path.abspath(to)}", f"/proc/self/cwd/{to}"]),
             os.path.relpath(to, folder),
             f"{os.path.relpath(detour, folder)}/{os.path.relpath(to, detour)}",
         ])

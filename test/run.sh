@@ -34,7 +34,20 @@ says 'at a cost of 11,'
 ln -s /dev/stdout case/log
 ln -s loop case/loop
 ln -s / case/root
+ln -s /dev/fd case/descriptors
+ln -s /proc/self/root case/root-again
 survey 0 runs --target 4M --protect case
+
+# A link that goes through /proc keeps its run, or else stops the survey.
+for start in "/proc/self/root$PWD" /proc/self/cwd; do
+  ln -sfn "$start/runs/a/winds" case/x
+  survey 1 runs --target 4M --protect case
+  says '/case/x needs it'
+done
+ln -sfn "/proc/$$/cwd/runs/a/winds" case/x
+survey 2 runs --target 4M --protect case
+says "can't tell what the protected folders need"
+rm case/x
 
 # Names are bytes, and needn't be UTF-8 or safe to print.
 odd=$'caf\xe9\n\e[2J'
