@@ -1,10 +1,15 @@
 #!/usr/bin/env python3
 # Surveys random trees on the real disk, carries out one of the plans, and lets the kernel judge it.
+# It also works out for itself which runs have to stay, and every plan that there could be.
+import collections
+import itertools
 import os
 import random
 import re
 import shutil
 import subprocess
+
+Plan = collections.namedtuple("Plan", "runs cost freed")
 
 
 def entries(top):
@@ -23,10 +28,44 @@ def snapshot():
     return {path: (stat.st_ino, stat.st_ctime_ns) for path, stat in stats.items()}
 
 
-def reachable_from(protected):
-    """What each name in the protected folders leads to, unless it's a broken link."""
-    paths = protected + [path for folder in protected for path in entries(folder)]
+def protected_paths(protected):
+    """Every name in the protected folders, and in the folders that their links lead to."""
+    folders, paths = [os.path.realpath(folder) for folder in protected], list(protected)
+    for folder in folders:
+        for path in entries(folder):
+            paths.append(path)
+            if os.path.isdir(path) and os.path.realpath(path) not in folders:
+                folders.append(os.path.realpath(path))
+    return paths
+
+
+def destinations(paths):
     return {path: os.stat(path).st_ino for path in paths if os.path.exists(path)}
+
+
+def is_needed(run, paths):
+    """Moves the run away for a moment, to see whether any of these paths breaks."""
+    before = destinations(paths)
+    os.rename(f"world/runs/{run}", "away")
+    after = destinations(paths)
+    os.rename("away", f"world/runs/{run}")
+    return after != before
+
+
+def possible_plans(runs, target):
+    """Returns what each set of these runs frees, if that's enough and it has none to spare."""
+    holders, sizes = {}, {}
+    for path in entries("world"):
+        stat, in_run = os.lstat(path), re.match(r"world/runs/(r\d)", path)
+        holders.setdefault(stat.st_ino, set()).add(in_run and in_run[1])
+        sizes[stat.st_ino] = 512 * stat.st_blocks
+
+    freed = {}
+    for count in range(len(runs) + 1):
+        for removed in map(frozenset, itertools.combinations(runs, count)):
+            freed[removed] = sum(size for inode, size in sizes.items() if holders[inode] <= removed)
+    return {removed: size for removed, size in freed.items()
+            if size >= target and all(freed[removed - {run}] < target for run in removed)}
 
 
 def make_world(rng):
@@ -65,14 +104,23 @@ def make_world(rng):
     return runs, ["world/case"] + rng.sample(folders, rng.randint(0, 1))
 
 
+def read_plan(section):
+    cost, freed = re.search(r"at a cost of (\d+), .*\(([\d,]+) bytes\)", section).groups()
+    runs = frozenset(re.findall(r"^  (r\d) ", section, re.M))
+    return Plan(runs, int(cost), int(freed.replace(",", "")))
+
+
 def check(seed):
     """Returns whether there was a plan to carry out."""
     rng = random.Random(seed)
     runs, protected = make_world(rng)
+    costs = {run: rng.randint(0, 9) for run in runs}
     with open("costs.csv", "w") as file:
-        file.write("run,cost\n" + "".join(f"{run},{rng.randint(0, 9)}\n" for run in runs))
+        file.write("run,cost\n" + "".join(f"{run},{cost}\n" for run, cost in costs.items()))
 
-    used, reachable, before = space_used(), reachable_from(protected), snapshot()
+    paths = protected_paths(protected)
+    spare = [run for run in runs if not is_needed(run, paths)]
+    used, reachable, before = space_used(), destinations(paths), snapshot()
     target = rng.randint(1, used // 3)
     command = [os.environ["PROGRAM"], "world/runs", "-t", str(target), "--costs", "costs.csv"]
     result = subprocess.run(command + [f"--protect={folder}" for folder in protected],
@@ -81,22 +129,28 @@ def check(seed):
     assert snapshot() == before, context
 
     sections = result.stdout.split("\n\n")
-    plans = [section for section in sections if section.startswith("Plan ")]
-    assert (result.returncode, result.stderr) == (0 if plans else 1, ""), context
-    if plans:
-        plan = rng.choice(plans)
-        removed = re.findall(r"^  (r\d) ", plan, re.M)
-        promised = re.search(r"\(([\d,]+) bytes\)", plan)[1]
-    else:
-        held = "".join(section for section in sections if section.startswith("Runs that stay"))
-        removed = [run for run in runs if f"\n  {run} " not in held]
+    held = "".join(section for section in sections if section.startswith("Runs that stay"))
+    assert [run for run in runs if f"\n  {run} " not in held] == spare, context
 
-    for run in removed:
+    plans = [read_plan(section) for section in sections if section.startswith("Plan ")]
+    possible = possible_plans(spare, target)
+    assert (result.returncode, result.stderr) == (0 if possible else 1, ""), context
+    assert len({plan.runs for plan in plans}) == len(plans) == min(3, len(possible)), context
+    for plan in plans:
+        assert plan.freed == possible.get(plan.runs), context
+        assert plan.cost == sum(costs[run] for run in plan.runs), context
+    if plans:
+        assert [plan.cost for plan in plans] == sorted(plan.cost for plan in plans), context
+        assert plans[0].cost == min(sum(map(costs.get, other)) for other in possible), context
+        assert "No plan costs less than plan 1." in result.stdout, context
+
+    chosen = rng.choice(plans) if plans else None
+    for run in chosen.runs if chosen else spare:
         shutil.rmtree(f"world/runs/{run}")
     freed = used - space_used()
-    assert reachable_from(protected) == reachable, context
+    assert destinations(paths) == reachable, context
     assert (freed >= target) == bool(plans), context
-    assert not plans or f"{freed:,}" == promised, context
+    assert not chosen or freed == chosen.freed, context
 
     shutil.rmtree("world")
     return bool(plans)
