@@ -18,21 +18,42 @@ pub data Group {
 // `seen_in` has the run of each link that was found.
 data File { first: Sighting, path: Text, seen_in: List<Size> = [], has_changed: Bool = false }
 
+// The ledger's history, which only proofs use.
+pub data OwnSpace { run: Size, bytes: Size }
+pub data Link { run: Size, sighting: Sighting }
+
 pub type Ledger {
   linked: Map<Int, File> = Map(),  // by inode, so a ledger is for one disk
   // Most files have one link. Only their total is kept, so that they take no memory.
   own_bytes: Map<Size, Size> = Map(),
+  pub readonly own_spaces: ProofOnly<List<OwnSpace>> = proof_only([]),
+  pub readonly links: ProofOnly<List<Link>> = proof_only([]),
 }
+  // Nothing that was recorded is lost, counted twice, or put down to another run or file.
+  claim every runs: List<Size> {
+    own_total(@own_bytes, runs) == own_space_in(@own_spaces, runs)
+  }
+  claim every link in @links { @linked.has(link.sighting.inode) }
+  claim every inode, file in @linked { sums_up(file, links_to(inode, @links)) }
 
-pub fn Ledger.new() -> Ledger { Ledger {} }
+pub fn Ledger.new() -> Ledger {
+  claim result.own_spaces.is_empty() and result.links.is_empty()
+
+  Ledger {}
+}
 
 // Records space that has no other name, such as a folder's own blocks.
 pub fn Ledger.add_own(edit self, run: Size, bytes: Size) {
+  claim @own_spaces == old @own_spaces + [OwnSpace { run, bytes }] and @links == old @links
+
   @own_bytes.get_or_insert(run, 0) += bytes
+  @own_spaces = proof_only(@own_spaces + [OwnSpace { run, bytes }])
 }
 
 // Records one hard link. No link may be recorded twice.
 pub fn Ledger.add_link(edit self, run: Size, path: Str, sighting: Sighting) {
+  claim has_added_link(old self, self, Link { run, sighting })
+
   if sighting.links == 1 and not @linked.has(sighting.inode) {
     return @add_own(run, sighting.bytes)
   }
@@ -42,12 +63,48 @@ pub fn Ledger.add_link(edit self, run: Size, path: Str, sighting: Sighting) {
 
   // A link that was moved during the survey could be seen twice, and stand in for one that wasn't.
   if sighting != file.first { file.has_changed = true }
+  @links = proof_only(@links + [Link { run, sighting }])
+}
+
+// A file's only link counts as its run's own space, unless the file was seen with more before.
+pub spec fn has_added_link(before: Ledger, after: Ledger, link: Link) -> Bool {
+  if link.sighting.links == 1 and links_to(link.sighting.inode, before.links).is_empty() {
+    after.own_spaces == before.own_spaces + [OwnSpace { run: link.run, bytes: link.sighting.bytes }]
+      and after.links == before.links
+  } else {
+    after.own_spaces == before.own_spaces and after.links == before.links + [link]
+  }
+}
+
+spec fn links_to(inode: Int, links: [Link]) -> [Link] {
+  links.filter(link => link.sighting.inode == inode)
+}
+
+spec fn sums_up(file: File, links: [Link]) -> Bool {
+  links.size > 0
+    and file.first == links[0].sighting
+    and file.seen_in == links.map(link => link.run)
+    and file.has_changed == any link in links { link.sighting != file.first }
+}
+
+spec fn own_total(own_bytes: Map<Size, Size>, runs: [Size]) -> Int {
+  own_bytes.entry_list().sum(own => if runs.has(own.key) { own.value } else { 0 })
+}
+
+spec fn own_space_in(spaces: [OwnSpace], runs: [Size]) -> Int {
+  spaces.sum(space => if runs.has(space.run) { space.bytes } else { 0 })
 }
 
 // Returns the groups, largest first.
 pub fn Ledger.into_groups(take self) -> List<Group> {
   claim every runs: List<Size> {
     space_freed(result, runs) == (old self).space_given_back(runs)
+  }
+
+  prove every runs: List<Size> {
+    space_unlinked(@linked.values(), runs) + own_total(@own_bytes, runs) == @space_given_back(runs)
+  } by {
+    files_match_history(self, runs)
   }
 
   var files = @linked.values()
@@ -62,9 +119,39 @@ pub fn Ledger.into_groups(take self) -> List<Group> {
   groups
 }
 
-spec fn Ledger.space_given_back(self, runs: [Size]) -> Int {
-  space_unlinked(@linked.values(), runs)
-    + @own_bytes.entry_list().sum(own => if runs.has(own.key) { own.value } else { 0 })
+// What removing these runs frees, going by the history. `linked` only lists each inode in it once.
+pub spec fn Ledger.space_given_back(self, runs: [Size]) -> Int {
+  own_space_in(@own_spaces, runs)
+    + @linked.entry_list().sum(entry => file_space_given_back(links_to(entry.key, @links), runs))
+}
+
+// A file comes back only if as many links were found as the disk says that it has, it was the same
+// at each of them, and each is in one of these runs.
+spec fn file_space_given_back(links: [Link], runs: [Size]) -> Int {
+  if links.is_empty() { return 0 }
+  first = links[0].sighting
+  is_unlinked = links.size == first.links
+    and every link in links { link.sighting == first and runs.has(link.run) }
+  if is_unlinked { first.bytes } else { 0 }
+}
+
+proof fn files_match_history(ledger: Ledger, runs: [Size]) {
+  claim space_unlinked(ledger.linked.values(), runs) == ledger.linked.entry_list().sum(entry => {
+    file_space_given_back(links_to(entry.key, ledger.links), runs)
+  })
+
+  prove every entry in ledger.linked.entry_list() {
+    file_space_given_back(links_to(entry.key, ledger.links), runs)
+      == if loses_every_link(entry.value, runs) { entry.value.first.bytes } else { 0 }
+  } by {
+    file_matches_links(entry.value, links_to(entry.key, ledger.links), runs)
+  }
+}
+
+proof fn file_matches_links(file: File, links: [Link], runs: [Size]) {
+  require sums_up(file, links)
+  claim file_space_given_back(links, runs)
+    == if loses_every_link(file, runs) { file.first.bytes } else { 0 }
 }
 
 fn group(files: [File]) -> List<Group> {
