@@ -3,7 +3,7 @@ import file_trees
 import io
 import system
 import ./route { FolderId }
-import ./survey { Hold }
+import ./survey { Hold, Run, RunFolder }
 
 pub type Protection {
   needed: Map<FolderId, Hold> = Map(),
@@ -44,6 +44,15 @@ pub fn Protection.of(folders: [Text], surveyed: Str) -> Protection {
 
 // Why a run that has this folder in it has to stay, if it does.
 pub fn Protection.hold_on(self, folder: FolderId) -> Hold? { @needed.get(folder) }
+
+// Each run that has a needed folder in it is marked to stay.
+pub spec fn Protection.is_respected_by(self, runs: [Run], folders: [RunFolder]) -> Bool {
+  every folder in folders {
+    folder.run < runs.size and (not @needs(folder.id) or runs[folder.run].hold is not none)
+  }
+}
+
+pub spec fn Protection.needs(self, folder: FolderId) -> Bool { @needed.has(folder) }
 
 fn Protection.protect(edit self, folder: Str) {
   found = route.follow(io.real_path("."), folder)

@@ -3,10 +3,11 @@ import file_details
 import file_trees { WalkAction, WalkEntry }
 import io
 import system
-import ./ledger { Ledger, Sighting }
+import unix { Metadata }
+import ./ledger { Ledger, Link, OwnSpace, Sighting, has_added_link }
 import ./protection { Protection }
 import ./route { FolderId }
-import ./survey { Hold, Run, Survey }
+import ./survey { Hold, Run, RunFolder, Survey, keeps_marks }
 
 const bytes_per_block = 512  // The unit of st_blocks, whatever the disk's own block size.
 
@@ -16,17 +17,35 @@ type Scan {
   protection: Protection,
   device: Int,
   mount_points: Set<Text>,
+  folders: ProofOnly<List<RunFolder>> = proof_only([]),
 }
+  claim @protection.is_respected_by(@runs, @folders)
+  claim every method {
+    identical(@protection, old @protection) and keeps_marks(old @runs, @runs)
+  }
+  claim every method { (old @folders).is_prefix_of(@folders) }
 
 // Each folder directly inside `top` is a run. `mount_points` are relative to `top`.
 pub fn scan(top: io.Folder, take protection: Protection, take mount_points: Set<Text>) -> Survey {
+  claim if succeeds {
+    (old protection).is_respected_by(result.runs, result.folders)
+  }
+
   device = file_details.metadata_of(top).device
   var found = Scan { ledger: Ledger.new(), protection, device, mount_points }
   file_trees.walk_in(top, entry => found.visit(entry))
-  Survey { runs: take found.runs, groups: found.ledger.into_groups() }
+  Survey { runs: take found.runs, groups: found.ledger.into_groups(), folders: found.folders }
 }
 
 fn Scan.visit(edit self, entry: WalkEntry) -> WalkAction {
+  // A folder or a link is only passed over if its run stays.
+  claim every file_trees.metadata_of(_) returned found {
+    if found is some(metadata) {
+      @has_recorded(metadata, old @ledger)
+        or (@runs.last() is some(run) and run.hold is not none and identical(@ledger, old @ledger))
+    }
+  }
+
   if entry.event is :leaving(_) { return :skip }
   path = system.decode_file_name(entry.relative_path)
   if not path.has('/') {
@@ -48,7 +67,9 @@ fn Scan.measure(edit self, entry: WalkEntry, path: Str) -> WalkAction {
   bytes = metadata.blocks * bytes_per_block
   if metadata.kind is :folder {
     @ledger.add_own(run, bytes)
-    if @protection.hold_on(FolderId.of(metadata)) is some(hold) { @runs[run].keep(hold) }
+    id = FolderId.of(metadata)
+    if @protection.hold_on(id) is some(hold) { @runs[run].keep(hold) }
+    @folders = proof_only(@folders + [RunFolder { run, id }])
   } else {
     sighting = Sighting {
       inode: metadata.inode,
@@ -67,4 +88,24 @@ fn Scan.measure(edit self, entry: WalkEntry, path: Str) -> WalkAction {
 fn Scan.hold_run(edit self, take hold: Hold) -> WalkAction {
   @runs[@runs.size - 1].keep(hold)
   :skip
+}
+
+// What the disk said of a folder or a link has been put down to the last run, and just once.
+spec fn Scan.has_recorded(self, metadata: Metadata, before: Ledger) -> Bool {
+  run = Size.of(@runs.size - 1) else return false
+  bytes = Size.of(metadata.blocks * 512) else return false
+  if metadata.kind is :folder {
+    @folders.has(RunFolder { run, id: FolderId.of(metadata) })
+      and @ledger.links == before.links
+      and @ledger.own_spaces == before.own_spaces + [OwnSpace { run, bytes }]
+  } else {
+    sighting = Sighting {
+      inode: metadata.inode,
+      links: metadata.links,
+      changed: metadata.changed,
+      bytes,
+    }
+
+    has_added_link(before, @ledger, Link { run, sighting })
+  }
 }

@@ -1,6 +1,7 @@
 // What was found in the surveyed folder. A run is known by its position in `runs`.
 import system { FsError }
 import ./ledger { Group }
+import ./route { FolderId }
 
 // Why no plan may remove a run.
 pub type Hold =
@@ -12,15 +13,26 @@ pub type Hold =
 
 pub data Run { name: Text, cost: Size = 1, hold: Hold? = none }
 
+// A folder that the scan found in a run, or that is the run. Only proofs use these.
+pub data RunFolder { run: Size, id: FolderId }
+
 // Keeps the run out of every plan. The first reason is the one that's reported.
 pub fn Run.keep(edit self, take hold: Hold) {
   if @hold is none { @hold = hold }
+}
+
+// No run has lost its place, its name or its reason to stay.
+pub spec fn keeps_marks(before: [Run], after: [Run]) -> Bool {
+  before.size <= after.size and every at, run in before {
+    after[at].name == run.name and (run.hold is none or after[at].hold == run.hold)
+  }
 }
 
 pub data Survey {
   runs: List<Run>,
   groups: List<Group>,          // largest first
   block_sharing: Text? = none,  // the kind of file system, if it has snapshots or reflinks
+  folders: ProofOnly<List<RunFolder>> = proof_only([]),
 }
 
 // The runs that a plan may remove.
