@@ -1,6 +1,6 @@
 // Reads what the analysts say it would cost to lose each run.
 import csv
-import ./survey { Run }
+import ./survey { Run, keeps_marks }
 
 pub type Cost = Size
 
@@ -33,6 +33,8 @@ pub fn parse(text: Str) -> Map<Text, Cost> {
 
 // Gives each run its cost. One that has none stays, since nobody has said that it can be spared.
 pub fn assign(edit runs: [Run], costs: Map<Text, Cost>, default: Cost?) {
+  claim keeps_marks(old runs, runs)
+
   var total = 0
   for edit run in runs {
     if (costs.get(run.name) else default) is some(cost) {

@@ -6,15 +6,34 @@ import settings
 import system
 import ./costs { Cost }
 import ./mounts
+import ./plan { is_sound }
 import ./protection { Protection }
 import ./report
 import ./scan
 import ./search
-import ./survey { Survey }
+import ./survey { Survey, keeps_marks }
 import ./words
 
 // The survey changes nothing on any disk.
 claim never uses files except [files.read]
+
+// The plans in a report are for the target that was asked for, and for the disk as it was scanned.
+// None has a run that the scan marked to stay, or one with a folder that the protection needs.
+claim before report.report(survey, target, offer, _) {
+  (any cli.read<Options>(_, _, _, _, _) returned options { target == options.target.bytes })
+    and any Protection.of(_, _) returned protection {
+      any scan.scan(_, _, _) returned scanned {
+        survey.groups == scanned.groups
+          and survey.runs.size == scanned.runs.size
+          and keeps_marks(scanned.runs, survey.runs)
+          and every plan in offer.plans {
+            is_sound(plan, survey, target) and every folder in scanned.folders {
+              if protection.needs(folder.id) { not plan.runs.has(folder.run) }
+            }
+          }
+      }
+    }
+}
 
 // Offers cheap sets of runs whose removal would free the target. It deletes nothing.
 data Options {

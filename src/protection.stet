@@ -11,25 +11,43 @@ pub type Protection {
   links: Deque<Text> = Deque(),            // those that are still to be followed
   pub readonly gaps: List<io.Error> = [],  // what couldn't be checked in folders that links lead to
 }
+  claim every method {
+    every folder: FolderId {
+      if (old self).needs(folder) { @needs(folder) }
+    }
+  }
 
 // Fails if part of a protected folder can't be read or one of its links can't be followed, since
 // any plan might then break something. `surveyed` is the real path of the folder of runs.
 pub fn Protection.of(folders: [Text], surveyed: Str) -> Protection {
+  // Every folder that was found on a route or by a walk is needed.
+  claim if succeeds { result.needs_all_found() }
+
   var protection = Protection {}
-  for folder in folders { protection.protect(folder) }
+  for folder in folders {
+    invariant protection.needs_all_found()
+
+    protection.protect(folder)
+  }
 
   var linked_folders = List<(Text, Text)>()
   while protection.links.pop_front() is some(link) {
+    invariant protection.needs_all_found()
+
     if protection.follow(link) is some(folder) { linked_folders.push((link, folder)) }
   }
 
   // What's in a linked folder looks like part of the protected one, so its links count too. They
   // go beyond what was asked for, so a failure among them doesn't stop the survey.
   while linked_folders.pop() is some((link, folder)) {
+    invariant protection.needs_all_found()
+
     // A link such as `all-runs -> ..` still works once some of the runs have gone.
     if route.is_within(surveyed, folder) { continue }
     protection.gaps.append(protection.walk(folder, :linked(link)))
     while protection.links.pop_front() is some(inner) {
+      invariant protection.needs_all_found()
+
       end = protection.follow(inner) catch e {
         protection.gaps.push(e)
         continue
@@ -54,7 +72,18 @@ pub spec fn Protection.is_respected_by(self, runs: [Run], folders: [RunFolder]) 
 
 pub spec fn Protection.needs(self, folder: FolderId) -> Bool { @needed.has(folder) }
 
+spec fn Protection.needs_all_found(self) -> Bool {
+  (every route.follow(_, _) returned found {
+    every folder in found.folders { @needs(folder) }
+  })
+    and every file_trees.metadata_of(_) returned found {
+      if found is some(folder) { @needs(FolderId.of(folder)) }
+    }
+}
+
 fn Protection.protect(edit self, folder: Str) {
+  claim if succeeds { @needs_all_found() }
+
   found = route.follow(io.real_path("."), folder)
   path = found.end else {
     is_there = io.exists(system.any_path(folder))
@@ -67,6 +96,8 @@ fn Protection.protect(edit self, folder: Str) {
 
 // Returns the folder that the link leads to, if it leads to one.
 fn Protection.follow(edit self, link: Str) -> Text? {
+  claim @needs_all_found()
+
   found = route.follow(route.parent(link), last_name(link))
   @need(found.folders, :linked(link))
   found.end
@@ -75,6 +106,8 @@ fn Protection.follow(edit self, link: Str) -> Text? {
 // Notes every folder and link at or below `top`, which is a real path. Returns what it couldn't
 // read.
 fn Protection.walk(edit self, top: Str, hold: Hold) -> List<io.Error> {
+  claim @needs_all_found()
+
   var failures = List<io.Error>()
   file_trees.walk(system.any_path(top), entry => {
     below = system.decode_file_name(entry.relative_path)
@@ -101,6 +134,10 @@ fn Protection.walk(edit self, top: Str, hold: Hold) -> List<io.Error> {
 
 // The first reason for each folder is the one that's kept.
 fn Protection.need(edit self, folders: [FolderId], hold: Hold) {
+  claim every folder: FolderId {
+    @needs(folder) == ((old self).needs(folder) or folders.has(folder))
+  }
+
   for folder in folders {
     if not @needed.has(folder) { @needed[folder] = hold }
   }
