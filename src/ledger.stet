@@ -1,13 +1,14 @@
 // Counts each stored file once, however many hard links it has, and groups the files by the runs
 // that hold them. A run is known by its position in the survey.
 import system { FileTime }
+import ./run_set { RunSet }
 
 // What the disk said about a file when one of its links was visited.
 pub data Sighting { inode: Int, links: Int, changed: FileTime, bytes: Size }
 
 // All the data that one set of runs holds.
 pub data Group {
-  holders: List<Size>,  // in ascending order
+  holders: RunSet,
   // Some link wasn't found in a run, so removing the holders won't bring this space back.
   is_linked_elsewhere: Bool = false,
   bytes: Size,

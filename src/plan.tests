@@ -29,3 +29,8 @@ test "a plan that's a byte short is refused" {
 test "a plan with a run that has to stay is refused" {
   expect Plan.of(sample(), [0, 1, 2], target: 1) is none
 }
+
+test "a plan with a run to spare is refused, even if only just" {
+  expect Plan.of(sample(), [0, 1], target: 1) is none
+  expect Plan.of(sample(), [0, 1], target: 2) is not none
+}

@@ -17,20 +17,21 @@ pub data Offer {
 // Returns up to `count` plans, cheapest first. `steps` is the work that one attempt may take.
 pub fn offer(survey: Survey, target: Int, count: Int, steps: Int) -> Offer {
   claim every plan in result.plans { is_sound(plan, survey, target) }
+  claim result.plans.map(plan => plan.cost).is_sorted()
 
   problem = Problem.of(survey, target)
   first = solve(problem, steps)
   var found = List<List<Size>>()
   if first.best is some(runs) { found = with_alternatives(problem, runs, count, steps) }
-  found.sort_by_int(runs => problem.cost_of(runs))
 
   var plans = List<Plan>()
   for runs in found {
     plan = Plan.of(survey, problem.origins_of(runs), target)
-      else panic("the search only proposes runs that may go and that reach the target")
+      else panic("the search only proposes runs that may go, and that just reach the target")
     plans.push(plan)
   }
 
+  plans.sort_by_int(plan => plan.cost)
   Offer { plans, is_cheapest_certain: first.is_complete }
 }
 
