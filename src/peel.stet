@@ -4,7 +4,7 @@
 // One peeling can be misled, since the first holder to be spared bears the whole loss of a lot. So
 // each later one charges a run for its earlier losses too, as in the Greedy++ algorithm for dense
 // subgraphs.
-import ./problem { Problem }
+import ./problem { Problem, has_all, space_in }
 import ./shares
 
 const max_rounds = 100
@@ -23,9 +23,10 @@ type Candidate { run: Size, loss_per_cost: F64 }
 
 fn is_before(a: Candidate, b: Candidate) -> Bool { a.loss_per_cost < b.loss_per_cost }
 
-// If there are no quotas, it only returns none for a target that's out of reach. That holds however
-// few `steps` it has.
 pub fn peel(problem: Problem, steps: Int) -> Peeled? {
+  // This holds however few `steps` it has.
+  claim if problem.quotas.is_empty() and problem.is_within_reach() { result is not none }
+
   if problem.quotas.is_empty() { return peel_freely(problem, steps) }
 
   ranking = (try peel_freely(problem, steps / 2)).ranking
@@ -35,6 +36,8 @@ pub fn peel(problem: Problem, steps: Int) -> Peeled? {
 
 // This takes no notice of quotas.
 fn peel_freely(problem: Problem, steps: Int) -> Peeled? {
+  claim if problem.is_within_reach() { result is not none }
+
   var peeler = Peeler.new(problem)
   var ranking = peeler.next_ranking(problem)
   var best = try problem.trim(ranking)
@@ -56,15 +59,35 @@ fn Peeler.new(problem: Problem) -> Peeler {
 }
 
 fn Peeler.next_ranking(edit self, problem: Problem) -> List<Size> {
+  claim if problem.is_indexed_by(old @lots_of) and problem.is_within_reach() {
+    problem.surplus(result) >= 0
+  }
+
   var worth = problem.lots.map(lot => min(lot.bytes, problem.target))
   var losses = @lots_of.map(lots => lots.sum(at => worth[at]))
   var queue = Heap<Candidate>(), is_spared = List.filled(losses.size, false), order = List<Size>()
+  spec first_losses = losses
+  prove if problem.is_indexed_by(@lots_of) and problem.target > 0 {
+    every lot in problem.lots {
+      every run in lot.holders { lot.bytes == 0 or first_losses[run] > 0 }
+    }
+  }
+
   for run, loss in losses {
+    invariant every earlier in 0..run { losses[earlier] <= 0 or is_queued(earlier, queue) }
+
     if loss > 0 { queue.push(@candidate(run, loss), is_before) }
   }
 
   // A run's loss only falls, so its newest entry comes out before the older ones.
   while queue.pop(is_before) is some(Candidate { run, .. }) {
+    invariant is_spared.size == first_losses.size
+    invariant every other, loss in first_losses {
+      loss <= 0 or is_spared[other] or is_queued(other, queue)
+    }
+
+    invariant every other, is_done in is_spared { not is_done or order.has(other) }
+
     if is_spared[run] { continue }
     is_spared[run] = true
     order.push(run)
@@ -80,9 +103,18 @@ fn Peeler.next_ranking(edit self, problem: Problem) -> List<Size> {
     for partner in partners { queue.push(@candidate(partner, losses[partner]), is_before) }
   }
 
+  prove every run, loss in first_losses { loss <= 0 or order.reversed().has(run) }
+  prove if problem.is_indexed_by(old @lots_of) and problem.target > 0 {
+    every lot in problem.lots { lot.bytes == 0 or has_all(order.reversed(), lot.holders) }
+  }
+
   order.reversed()
 }
 
 fn Peeler.candidate(self, run: Size, loss: Int) -> Candidate {
   Candidate { run, loss_per_cost: (@past_losses[run] + F64(loss)) / @weights[run] }
+}
+
+spec fn is_queued(run: Int, queue: Heap<Candidate>) -> Bool {
+  any candidate in queue.items() { candidate.run == run }
 }

@@ -1,8 +1,11 @@
 // The search's view of a survey: only the runs that may go, and only the space that can come back.
+import ./ledger { space_freed }
+import ./plan { may_all_go }
+import ./run_set { RunSet }
 import ./survey { Survey }
 
 // Space that comes back once all of its holders are removed. It has at least one.
-pub data Lot { holders: List<Size>, bytes: Size }
+pub data Lot { holders: RunSet, bytes: Size }
 
 // A plan may remove only so many of these runs. That's what makes it differ from an earlier one.
 pub data Quota { runs: List<Size>, most: Int }
@@ -24,6 +27,15 @@ pub fn Quota.room(self, choices: [Choice]) -> Int {
 }
 
 pub fn Problem.of(survey: Survey, target: Int) -> Problem {
+  claim result.quotas.is_empty()
+
+  // Any runs that may go are just as far from the target here as in the survey.
+  claim every runs: List<Size> {
+    if may_all_go(survey, runs) {
+      result.surplus(result.renumbered(runs)) == space_freed(survey.groups, runs) - target
+    }
+  }
+
   whole = Problem {
     origins: List.filled_by(survey.runs.size, run => run),
     costs: survey.runs.map(run => run.cost),
@@ -37,21 +49,42 @@ pub fn Problem.of(survey: Survey, target: Int) -> Problem {
     target,
   }
 
+  prove every runs: List<Size> {
+    space_in(whole.lots, runs) == space_freed(survey.groups, runs)
+  }
+
   whole.narrow(survey.runs.map(run => if run.hold is none { Choice.undecided } else { :spared }))
 }
 
 // Returns what's left to decide after these choices, which has one for each run.
 pub fn Problem.narrow(self, choices: [Choice]) -> Problem {
-  var origins = List<Size>(), renumbered = List<Size?>()
-  for run, choice in choices {
-    renumbered.push(if choice is :undecided { origins.size } else { none })
-    if choice is :undecided { origins.push(run) }
+  claim result.quotas.size == @quotas.size
+  claim every runs: List<Size> {
+    if follows(runs, choices) { result.surplus(result.renumbered(runs)) == @surplus(runs) }
   }
 
+  (origins, renumbered) = number_undecided(choices)
   var merged = Map<List<Size>, Size>(), target = @target
-  for lot in @lots {
+  for done, lot in @lots {
+    invariant every holders, _ in merged {
+      every run in holders { run < origins.size }
+    }
+
+    invariant every runs: List<Size> {
+      if follows(runs, choices) {
+        merged_space(merged, origins, runs) - target == space_in(@lots[..done], runs) - @target
+      }
+    }
+
     if lot.holders.any(run => choices[run] is :spared) { continue }
     holders = lot.holders.filter_map(run => renumbered[run])
+    prove every run in holders { run < origins.size }
+    prove every runs: List<Size> {
+      if follows(runs, choices) {
+        has_origins(runs, origins, holders) == has_all(runs, lot.holders)
+      }
+    }
+
     if holders.is_empty() {
       target -= lot.bytes
     } else {
@@ -59,7 +92,7 @@ pub fn Problem.narrow(self, choices: [Choice]) -> Problem {
     }
   }
 
-  Problem {
+  rest = Problem {
     costs: origins.map(run => @costs[run]),
     lots: merged.map((holders, bytes) => Lot { holders, bytes }),
     quotas: @quotas.map(quota => Quota {
@@ -69,6 +102,33 @@ pub fn Problem.narrow(self, choices: [Choice]) -> Problem {
     origins,
     target,
   }
+
+  prove every runs: List<Size> {
+    space_in(rest.lots, rest.renumbered(runs)) == merged_space(merged, rest.origins, runs)
+  } by {
+    prove every holders, _ in merged {
+      has_all(rest.renumbered(runs), holders) == has_origins(runs, rest.origins, holders)
+    }
+  }
+
+  rest
+}
+
+// Returns the undecided runs, and for each run, its position among them.
+fn number_undecided(choices: [Choice]) -> (List<Size>, List<Size?>) {
+  claim result.1.size == choices.size
+  claim every run, number in result.1 {
+    (number is not none) == (choices[run] is :undecided)
+      and if number is some(at) { at < result.0.size and result.0[at] == run } else { true }
+  }
+
+  var origins = List<Size>(), renumbered = List<Size?>()
+  for run, choice in choices {
+    renumbered.push(if choice is :undecided { origins.size } else { none })
+    if choice is :undecided { origins.push(run) }
+  }
+
+  (origins, renumbered)
 }
 
 // The numbers that these runs had before the problem was narrowed.
@@ -79,6 +139,8 @@ pub fn Problem.cost_of(self, runs: [Size]) -> Int { runs.sum(run => @costs[run])
 // Spares each of `runs` that the target doesn't need, trying the last ones first, and returns the
 // rest in ascending order. Returns none if all of them together fall short.
 pub fn Problem.trim(self, runs: [Size]) -> List<Size>? {
+  claim (result is not none) == (@surplus(runs) >= 0)
+
   var removal = try Removal.of(self, runs), needed = List<Size>()
 
   // One pass is enough. The total only falls, so a run that's needed stays needed.
@@ -122,6 +184,8 @@ pub fn Problem.steps_per_pass(self) -> Int {
 
 // For each run, the positions of the lots that it holds.
 pub fn Problem.lots_of_each_run(self) -> List<List<Size>> {
+  claim @is_indexed_by(result)
+
   var lots_of = List.filled(@costs.size, List<Size>())
   for at, lot in @lots {
     for run in lot.holders { lots_of[run].push(at) }
@@ -134,12 +198,22 @@ pub fn Problem.lots_of_each_run(self) -> List<List<Size>> {
 type Removal { freed: List<Int>, lots_of: List<List<Size>>, surplus: Int }
 
 fn Removal.of(problem: Problem, runs: [Size]) -> Removal? {
+  claim (result is not none) == (problem.surplus(runs) >= 0)
+
   var is_removed = List.filled(problem.costs.size, false)
-  for run in runs { is_removed[run] = true }
+  for done, run in runs {
+    invariant every other, is_in in is_removed { is_in == runs[..done].has(other) }
+
+    is_removed[run] = true
+  }
 
   var freed = List.filled(problem.lots.size, 0)
   var lots_of = List.filled(problem.costs.size, List<Size>())
   for at, lot in problem.lots {
+    invariant freed.size == problem.lots.size
+      and every later in at..freed.size { freed[later] == 0 }
+    invariant freed.sum() == space_in(problem.lots[..at], runs)
+
     if not lot.holders.all(run => is_removed[run]) { continue }
     freed[at] = lot.bytes
     for run in lot.holders { lots_of[run].push(at) }
@@ -157,3 +231,55 @@ fn Removal.try_to_spare(edit self, run: Size) -> Bool {
   for at in @lots_of[run] { @freed[at] = 0 }
   true
 }
+
+// How much more than the target these runs free.
+pub spec fn Problem.surplus(self, runs: [Size]) -> Int { space_in(@lots, runs) - @target }
+
+pub spec fn space_in(lots: [Lot], runs: [Size]) -> Int {
+  lots.sum(lot => if has_all(runs, lot.holders) { lot.bytes } else { 0 })
+}
+
+pub spec fn has_all(runs: [Size], holders: [Size]) -> Bool {
+  every run in holders { runs.has(run) }
+}
+
+// These runs include all that were chosen to be removed, and none that was spared.
+pub spec fn follows(runs: [Size], choices: [Choice]) -> Bool {
+  every run, choice in choices {
+    choice is :undecided or runs.has(run) == (choice is :removed)
+  }
+}
+
+// The numbers that these runs have now that the problem is narrowed.
+pub spec fn Problem.renumbered(self, runs: [Size]) -> [Size] {
+  opaque
+
+  claim result.size <= @origins.size
+  claim every run: Size {
+    result.has(run) == (run < @origins.size and runs.has(@origins[run]))
+  }
+
+  var numbers: [Size] = []
+  for at, origin in @origins {
+    if runs.has(origin) { numbers = numbers + [at] }
+  }
+
+  numbers
+}
+
+pub spec fn Problem.is_indexed_by(self, lots_of: [List<Size>]) -> Bool {
+  every at, lot in @lots {
+    every run in lot.holders { run < lots_of.size and lots_of[run].has(at) }
+  }
+}
+
+spec fn has_origins(runs: [Size], origins: [Size], holders: [Size]) -> Bool {
+  every run in holders { run < origins.size and runs.has(origins[run]) }
+}
+
+spec fn merged_space(merged: Map<List<Size>, Size>, origins: [Size], runs: [Size]) -> Int {
+  merged.entry_list().sum(lot => if has_origins(runs, origins, lot.key) { lot.value } else { 0 })
+}
+
+// Removing every run would reach the target.
+pub spec fn Problem.is_within_reach(self) -> Bool { @lots.sum(lot => lot.bytes) >= @target }

@@ -1,7 +1,7 @@
 // Searches a survey for plans. Whatever the search proposes is checked by Plan.of.
 import ./branch { Outcome }
 import ./improve
-import ./plan { Plan, is_sound }
+import ./plan { Plan, is_enough, is_sound }
 import ./peel
 import ./problem { Problem, Quota }
 import ./survey { Survey }
@@ -18,6 +18,11 @@ pub data Offer {
 pub fn offer(survey: Survey, target: Int, count: Int, steps: Int) -> Offer {
   claim every plan in result.plans { is_sound(plan, survey, target) }
   claim result.plans.map(plan => plan.cost).is_sorted()
+
+  // If some set of runs would reach the target, there's a plan.
+  claim every runs: List<Size> {
+    if is_enough(survey, runs, target) { not result.plans.is_empty() }
+  }
 
   problem = Problem.of(survey, target)
   first = solve(problem, steps)
@@ -62,6 +67,8 @@ fn with_alternatives(problem: Problem, first: [Size], count: Int, steps: Int) ->
 
 // Makes a quick plan, improves it, and then spends what's left on showing that it's the cheapest.
 fn solve(problem: Problem, steps: Int) -> Outcome {
+  claim if problem.quotas.is_empty() and problem.is_within_reach() { result.best is not none }
+
   if problem.lots.sum(lot => lot.bytes) < problem.target {
     return Outcome { best: none, is_complete: true }
   }
