@@ -86,6 +86,20 @@ test "the first plan is the cheapest of all" {
   }
 }
 
+test "it's still the cheapest when costs and sizes are too close for floats to tell apart" {
+  var rng = random.new(4)
+  for _ in 0..500 {
+    var survey = small_survey(edit rng)
+    for edit run in survey.runs { run.cost = (1 << 55) + rng.below(4) }
+    for edit group in survey.groups { group.bytes = (1 << 51) + rng.below(4) }
+    target = (rng.between(1, 8) << 51) + rng.below(12)
+    possible = plans_with_nothing_to_spare(survey, target)
+    found = offer(survey, target, 1, plenty)
+    expect found.is_cheapest_certain
+    expect found.plans.first()?.cost == possible.map(runs => cost_of(survey, runs)).min()
+  }
+}
+
 // Whether `runs` leaves at least this many quarters of each earlier plan, and one run at the least.
 fn differs(runs: [Size], earlier: [List<Size>], quarters: Int) -> Bool {
   earlier.all(plan => 4 * plan.count(run => not runs.has(run)) >= max(quarters * plan.size, 1))
