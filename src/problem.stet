@@ -1,7 +1,7 @@
 // The search's view of a survey: only the runs that may go, and only the space that can come back.
 import ./ledger { space_freed }
 import ./plan { may_all_go }
-import ./run_set { RunSet }
+import ./run_set { RunSet, listed_cost }
 import ./survey { Survey }
 
 // Space that comes back once all of its holders are removed. It has at least one.
@@ -134,17 +134,24 @@ fn number_undecided(choices: [Choice]) -> (List<Size>, List<Size?>) {
 // The numbers that these runs had before the problem was narrowed.
 pub fn Problem.origins_of(self, runs: [Size]) -> List<Size> { runs.map(run => @origins[run]) }
 
-pub fn Problem.cost_of(self, runs: [Size]) -> Int { runs.sum(run => @costs[run]) }
+pub fn Problem.cost_of(self, runs: [Size]) -> Int {
+  claim result == listed_cost(@costs, runs)
+
+  runs.sum(run => @costs[run])
+}
 
 // Spares each of `runs` that the target doesn't need, trying the last ones first, and returns the
 // rest in ascending order. Returns none if all of them together fall short.
 pub fn Problem.trim(self, runs: [Size]) -> List<Size>? {
   claim (result is not none) == (@surplus(runs) >= 0)
+  claim if result is some(needed) { listed_cost(@costs, needed) <= listed_cost(@costs, runs) }
 
   var removal = try Removal.of(self, runs), needed = List<Size>()
 
   // One pass is enough. The total only falls, so a run that's needed stays needed.
-  for run in reverse runs {
+  for at, run in reverse runs {
+    invariant listed_cost(@costs, needed) <= listed_cost(@costs, runs[at..])
+
     if not removal.try_to_spare(run) { needed.push(run) }
   }
 
