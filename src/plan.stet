@@ -74,7 +74,7 @@ pub spec fn is_sound(plan: Plan, survey: Survey, target: Int) -> Bool {
   is_enough(survey, plan.runs, target)
     and has_none_to_spare(survey, plan.runs, target)
     and plan.freed == space_freed(survey.groups, plan.runs)
-    and plan.cost == cost_of(survey, plan.runs)
+    and plan.cost == total_cost(survey, plan.runs)
 }
 
 // These runs may all go, and they reach the target.
@@ -90,7 +90,7 @@ pub spec fn has_none_to_spare(survey: Survey, runs: [Size], target: Int) -> Bool
   every run in runs { space_freed(survey.groups, sparing(runs, run)) < target }
 }
 
-pub spec fn cost_of(survey: Survey, runs: [Size]) -> Int {
+pub spec fn total_cost(survey: Survey, runs: [Size]) -> Int {
   runs.sum(run => if run < survey.runs.size { survey.runs[run].cost } else { 0 })
 }
 

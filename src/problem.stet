@@ -1,7 +1,7 @@
 // The search's view of a survey: only the runs that may go, and only the space that can come back.
 import ./ledger { space_freed }
-import ./plan { may_all_go }
-import ./run_set { RunSet, listed_cost }
+import ./plan { total_cost, may_all_go }
+import ./run_set { RunSet, are_distinct, cost_if_in, listed_cost, only_repeats_cost_more, set_cost }
 import ./survey { Survey }
 
 // Space that comes back once all of its holders are removed. It has at least one.
@@ -36,6 +36,16 @@ pub fn Problem.of(survey: Survey, target: Int) -> Problem {
     }
   }
 
+  // They cost no more here, and any runs from here cost the same in the survey.
+  claim every runs: List<Size> {
+    set_cost(result.costs, result.renumbered(runs)) <= total_cost(survey, runs)
+  }
+
+  claim result.costs.size == result.origins.size
+  claim every run, origin in result.origins {
+    origin < survey.runs.size and result.costs[run] == survey.runs[origin].cost
+  }
+
   whole = Problem {
     origins: List.filled_by(survey.runs.size, run => run),
     costs: survey.runs.map(run => run.cost),
@@ -53,6 +63,10 @@ pub fn Problem.of(survey: Survey, target: Int) -> Problem {
     space_in(whole.lots, runs) == space_freed(survey.groups, runs)
   }
 
+  prove every runs: List<Size> { set_cost(whole.costs, runs) <= total_cost(survey, runs) } by {
+    only_repeats_cost_more(whole.costs, runs)
+  }
+
   whole.narrow(survey.runs.map(run => if run.hold is none { Choice.undecided } else { :spared }))
 }
 
@@ -61,6 +75,15 @@ pub fn Problem.narrow(self, choices: [Choice]) -> Problem {
   claim result.quotas.size == @quotas.size
   claim every runs: List<Size> {
     if follows(runs, choices) { result.surplus(result.renumbered(runs)) == @surplus(runs) }
+  }
+
+  claim every runs: List<Size> {
+    set_cost(result.costs, result.renumbered(runs)) <= set_cost(@costs, runs)
+  }
+
+  claim result.costs.size == result.origins.size
+  claim every run, origin in result.origins {
+    origin < @costs.size and result.costs[run] == @costs[origin]
   }
 
   (origins, renumbered) = number_undecided(choices)
@@ -111,12 +134,18 @@ pub fn Problem.narrow(self, choices: [Choice]) -> Problem {
     }
   }
 
+  prove every runs: List<Size> {
+    set_cost(rest.costs, rest.renumbered(runs)) <= set_cost(@costs, runs)
+  } by {
+    narrowing_adds_no_cost(self, rest, runs)
+  }
+
   rest
 }
 
 // Returns the undecided runs, and for each run, its position among them.
 fn number_undecided(choices: [Choice]) -> (List<Size>, List<Size?>) {
-  claim result.1.size == choices.size
+  claim result.1.size == choices.size and are_distinct(result.0)
   claim every run, number in result.1 {
     (number is not none) == (choices[run] is :undecided)
       and if number is some(at) { at < result.0.size and result.0[at] == run } else { true }
@@ -124,6 +153,8 @@ fn number_undecided(choices: [Choice]) -> (List<Size>, List<Size?>) {
 
   var origins = List<Size>(), renumbered = List<Size?>()
   for run, choice in choices {
+    invariant are_distinct(origins) and every origin in origins { origin < run }
+
     renumbered.push(if choice is :undecided { origins.size } else { none })
     if choice is :undecided { origins.push(run) }
   }
@@ -290,3 +321,21 @@ spec fn merged_space(merged: Map<List<Size>, Size>, origins: [Size], runs: [Size
 
 // Removing every run would reach the target.
 pub spec fn Problem.is_within_reach(self) -> Bool { @lots.sum(lot => lot.bytes) >= @target }
+
+proof fn narrowing_adds_no_cost(whole: Problem, rest: Problem, runs: [Size]) {
+  require are_distinct(rest.origins), rest.costs.size == rest.origins.size
+  require every run, origin in rest.origins { whole.costs.get(origin) == rest.costs[run] }
+  claim set_cost(rest.costs, rest.renumbered(runs)) <= set_cost(whole.costs, runs)
+
+  left = rest.origins.filter(origin => runs.has(origin))
+  prove every run, origin in rest.origins {
+    cost_if_in(rest.renumbered(runs), rest.costs, run) == cost_if_in(runs, whole.costs, origin)
+  }
+
+  prove set_cost(rest.costs, rest.renumbered(runs))
+    == rest.origins.sum(origin => cost_if_in(runs, whole.costs, origin))
+  prove set_cost(rest.costs, rest.renumbered(runs)) == listed_cost(whole.costs, left)
+  prove are_distinct(left)
+  only_repeats_cost_more(whole.costs, left)
+  prove set_cost(whole.costs, left) <= set_cost(whole.costs, runs)
+}

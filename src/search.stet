@@ -1,9 +1,10 @@
 // Searches a survey for plans. Whatever the search proposes is checked by Plan.of.
-import ./branch { Outcome }
+import ./branch { Outcome, is_rival }
 import ./improve
-import ./plan { Plan, is_enough, is_sound }
+import ./plan { Plan, total_cost, is_enough, is_sound }
 import ./peel
 import ./problem { Problem, Quota }
+import ./run_set { listed_cost }
 import ./survey { Survey }
 
 // About a second of work.
@@ -24,16 +25,34 @@ pub fn offer(survey: Survey, target: Int, count: Int, steps: Int) -> Offer {
     if is_enough(survey, runs, target) { not result.plans.is_empty() }
   }
 
+  // If the search says so, none costs less than the first plan.
+  claim if result.is_cheapest_certain and result.plans.first() is some(cheapest) {
+    every runs: List<Size> {
+      if is_enough(survey, runs, target) { cheapest.cost <= total_cost(survey, runs) }
+    }
+  }
+
   problem = Problem.of(survey, target)
   first = solve(problem, steps)
   var found = List<List<Size>>()
   if first.best is some(runs) { found = with_alternatives(problem, runs, count, steps) }
 
   var plans = List<Plan>()
-  for runs in found {
+  for done, runs in found {
+    invariant plans.size == done
+    invariant if done > 0 { plans[0].cost == listed_cost(problem.costs, found[0]) }
+
     plan = Plan.of(survey, problem.origins_of(runs), target)
       else panic("the search only proposes runs that may go, and that just reach the target")
     plans.push(plan)
+  }
+
+  prove if first.is_complete and first.best is some(best) {
+    every runs: List<Size> {
+      if is_enough(survey, runs, target) {
+        not is_rival(problem, listed_cost(problem.costs, best) - 1, problem.renumbered(runs))
+      }
+    }
   }
 
   plans.sort_by_int(plan => plan.cost)
@@ -54,6 +73,8 @@ fn quota(plan: [Size], variety: Variety) -> Quota {
 }
 
 fn with_alternatives(problem: Problem, first: [Size], count: Int, steps: Int) -> List<List<Size>> {
+  claim result.size > 0 and result[0] == first
+
   var found: List<List<Size>> = [copy first], constrained = copy problem
   for variety in Variety.all {
     while found.size < count {
@@ -68,6 +89,11 @@ fn with_alternatives(problem: Problem, first: [Size], count: Int, steps: Int) ->
 // Makes a quick plan, improves it, and then spends what's left on showing that it's the cheapest.
 fn solve(problem: Problem, steps: Int) -> Outcome {
   claim if problem.quotas.is_empty() and problem.is_within_reach() { result.best is not none }
+  claim if problem.quotas.is_empty() and result.is_complete and result.best is some(best) {
+    every runs: List<Size> {
+      not is_rival(problem, listed_cost(problem.costs, best) - 1, runs)
+    }
+  }
 
   if problem.lots.sum(lot => lot.bytes) < problem.target {
     return Outcome { best: none, is_complete: true }
