@@ -35,6 +35,14 @@ claim before report.report(survey, target, offer, _) {
     }
 }
 
+// The report gets just what the search found for that survey, so the search's claims hold of it.
+claim before report.report(survey, target, offer, _) {
+  last search.offer(searched, sought, _, _) returned found
+    and identical(searched, survey)
+    and sought == target
+    and identical(found, offer)
+}
+
 // Offers cheap sets of runs whose removal would free the target. It deletes nothing.
 data Options {
   folder: cli.File,

@@ -174,6 +174,9 @@ fn files(group: Group) -> Text {
 }
 
 fn verdict(survey: Survey, target: Int, offer: Offer) -> Text {
+  claim (result == "No plan costs less than plan 1.")
+    == (offer.is_cheapest_certain and not offer.plans.is_empty())
+
   if offer.plans.is_empty() {
     "No plan reaches the target. The closest is {exact_size(target - most_freed(survey))} short."
   } else if offer.is_cheapest_certain {

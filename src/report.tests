@@ -55,6 +55,13 @@ test "each plan says what it frees, and why its runs free nothing alone" {
     """
 }
 
+test "a search that was cut short doesn't promise the cheapest plan" {
+  survey = Survey { runs: [Run { name: "a" }], groups: [Group { holders: [0], bytes: gib }] }
+  text = report(survey, gib, search.offer(survey, gib, count: 1, steps: 0), shows_all: false)
+  expect text.ends_with("so a cheaper plan may exist. Nothing was deleted.\n")
+  expect not text.contains("No plan costs less")
+}
+
 test "long explanations are cut short unless all is asked for, but a plan's runs never are" {
   survey = Survey {
     runs: List.filled_by(8, run => Run { name: "r{run}" }),
