@@ -111,3 +111,13 @@ test "a disk that can share blocks gets a caution" with scenarios {
     expect run_command("runs -t 8K").stdout.contains("\nThis disk is btrfs. Space that a snapshot")
   })
 }
+
+test "a run with a bind mount in it stays" with scenarios {
+  with_runs(() => {
+    write_file("runs/a/in/winds", "x")
+    point = "/here/runs/a/in"
+    write_file("/proc/self/mountinfo", "21 1 8:1 /winds {point} rw - ext4 /dev/sda1 rw\n")
+    expect run_command("runs -t 8K").stdout
+      .contains("Runs that stay:\n  a  a/in is a mount point, or on another disk\n")
+  })
+}

@@ -95,6 +95,17 @@ test "what can't be read in a linked folder is noted, and the rest still counts"
   expect held_names(["case"]) == ["b"]
 }
 
+test "a link in a linked folder that can't be followed is noted, and the rest still count" {
+  make_runs()
+  store(1, ["private/notes"])
+  symlink("case/inputs", to: "../current")
+  symlink("current/notes", to: "../private/notes")
+  symlink("current/winds", to: "../runs/b/winds")
+  Fs.denied = ["private"]
+  expect protect(["case"]).gaps == [io.Error { path: "/here/private", reason: :denied }]
+  expect held_names(["case"]) == ["b"]
+}
+
 test "whichever call on the disk fails, the survey stops or the needed runs still stay" {
   make_runs()
   symlink("case/deep/link", to: "../../runs/a/hop")

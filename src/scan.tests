@@ -1,6 +1,7 @@
 import system { FakeDisk }
 import ./disks { kib, store, symlink }
 import ./ledger { Group }
+import ./plan { freed_by }
 
 with Fs, Disk, FileInfo, FileControl = FakeDisk.new()
 
@@ -56,4 +57,14 @@ test "so does a run with a folder or a file of the same disk mounted in it" {
   mount_point = each("a/in", "a/in/winds")
   expect scan_runs([mount_point]).runs == [Run { name: "a", hold: :mounted(mount_point) }]
   expect scan_runs([mount_point]).groups.sum(group => group.bytes) <= 8 * kib
+}
+
+test "whichever call on the disk fails, shared data is never promised without one of its holders" {
+  store(400 * kib, ["runs/a/winds", "runs/b/in/winds", "runs/c/winds"])
+  Fs.failing_calls = [each(0..60)]
+  survey = scan_runs() catch io.Error(_) { return }
+  for spared in ["a", "b", "c"] {
+    others = survey.candidates().filter(run => survey.runs[run].name != spared)
+    expect freed_by(survey.groups, others) < 400 * kib
+  }
 }

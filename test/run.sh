@@ -49,6 +49,13 @@ survey 2 runs --target 4M --protect case
 says "can't tell what the protected folders need"
 rm case/x
 
+# In a folder that a protected link only leads to, such a link gets a warning.
+mkdir current
+ln -s "/proc/$$/cwd/runs/a/winds" current/x
+ln -s ../current case/current
+survey 0 runs --target 4M --protect case
+says "warning: a folder that a protected link leads to wasn't fully checked"
+
 # Names are bytes, and needn't be UTF-8 or safe to print.
 odd=$'caf\xe9\n\e[2J'
 mv runs/b "runs/$odd"
@@ -72,3 +79,17 @@ says "[2J'  . is protected"
 )
 survey 0 runs --target 4M
 says 'Plan 1: remove 3 runs'
+
+# A protected link whose path is too long to be examined stops the survey.
+mkdir deep-case
+(
+  winds=$PWD/runs/a/winds name=$(printf 'd%.0s' {1..100})
+  cd deep-case
+  for _ in {1..80}; do
+    mkdir "$name"
+    cd "$name"
+  done
+  ln -s "$winds" winds
+)
+survey 2 runs --target 4M --protect deep-case
+says "can't tell what the protected folders need"
