@@ -60,6 +60,7 @@ pub fn cheapest(problem: Problem, max_cost: Int, edit steps_left: Int) -> Outcom
       }
     }
 
+    // Nothing on this branch beats the ceiling, so the search may leave it.
     prove every runs: List<Size> {
       if is_on_branch(runs, choices, decided) { not is_rival(problem, ceiling, runs) }
     }
@@ -112,7 +113,6 @@ fn backtrack(edit choices: [Choice], edit decided: List<Size>) -> Bool {
   }
 
   while decided.last() is some(run) {
-    invariant lists_decided(decided, choices)
     invariant every runs: List<Size> {
       if is_on_later_branch(runs, old choices, old decided) {
         is_on_later_branch(runs, choices, decided)

@@ -140,19 +140,6 @@ proof fn files_match_history(ledger: Ledger, runs: [Size]) {
   claim space_unlinked(ledger.linked.values(), runs) == ledger.linked.entry_list().sum(entry => {
     file_space_given_back(links_to(entry.key, ledger.links), runs)
   })
-
-  prove every entry in ledger.linked.entry_list() {
-    file_space_given_back(links_to(entry.key, ledger.links), runs)
-      == if loses_every_link(entry.value, runs) { entry.value.first.bytes } else { 0 }
-  } by {
-    file_matches_links(entry.value, links_to(entry.key, ledger.links), runs)
-  }
-}
-
-proof fn file_matches_links(file: File, links: [Link], runs: [Size]) {
-  require sums_up(file, links)
-  claim file_space_given_back(links, runs)
-    == if loses_every_link(file, runs) { file.first.bytes } else { 0 }
 }
 
 fn group(files: [File]) -> List<Group> {

@@ -1,7 +1,7 @@
 // The only place where a Plan is made. The search proposes sets of runs, and this module decides
 // whether one may be offered.
 import ./ledger { Group, is_released, space_freed }
-import ./run_set { RunSet, has_no_repeats }
+import ./run_set { RunSet }
 import ./survey { Survey }
 
 pub type Plan { pub readonly runs: RunSet, pub readonly cost: Int, pub readonly freed: Int }
@@ -29,13 +29,8 @@ fn losses_if_spared(survey: Survey, runs: [Size]) -> List<Int> {
 
   removed = Set.of(runs)
   var losses = List.filled(survey.runs.size, 0)
-  for done, group in survey.groups {
+  for group in survey.groups {
     invariant losses.size == survey.runs.size
-    invariant every run, loss in losses {
-      loss
-        == space_freed(survey.groups[..done], runs)
-          - space_freed(survey.groups[..done], sparing(runs, run))
-    }
 
     prove every run in 0..losses.size {
       is_released(group, sparing(runs, run))
@@ -53,7 +48,6 @@ fn add_to_each(edit totals: [Int], runs: RunSet, amount: Int) {
     total == (old totals)[run] + if runs.has(run) { amount } else { 0 }
   }
 
-  proof has_no_repeats(runs)
   for run in runs { totals[run] += amount }
 }
 

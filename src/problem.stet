@@ -1,6 +1,6 @@
 // The search's view of a survey: only the runs that may go, and only the space that can come back.
 import ./ledger { space_freed }
-import ./plan { total_cost, may_all_go }
+import ./plan { may_all_go, total_cost }
 import ./run_set { RunSet, are_distinct, cost_if_in, listed_cost, only_repeats_cost_more, set_cost }
 import ./survey { Survey }
 
@@ -89,10 +89,6 @@ pub fn Problem.narrow(self, choices: [Choice]) -> Problem {
   (origins, renumbered) = number_undecided(choices)
   var merged = Map<List<Size>, Size>(), target = @target
   for done, lot in @lots {
-    invariant every holders, _ in merged {
-      every run in holders { run < origins.size }
-    }
-
     invariant every runs: List<Size> {
       if follows(runs, choices) {
         merged_space(merged, origins, runs) - target == space_in(@lots[..done], runs) - @target
@@ -248,8 +244,6 @@ fn Removal.of(problem: Problem, runs: [Size]) -> Removal? {
   var freed = List.filled(problem.lots.size, 0)
   var lots_of = List.filled(problem.costs.size, List<Size>())
   for at, lot in problem.lots {
-    invariant freed.size == problem.lots.size
-      and every later in at..freed.size { freed[later] == 0 }
     invariant freed.sum() == space_in(problem.lots[..at], runs)
 
     if not lot.holders.all(run => is_removed[run]) { continue }
@@ -334,8 +328,6 @@ proof fn narrowing_adds_no_cost(whole: Problem, rest: Problem, runs: [Size]) {
 
   prove set_cost(rest.costs, rest.renumbered(runs))
     == rest.origins.sum(origin => cost_if_in(runs, whole.costs, origin))
-  prove set_cost(rest.costs, rest.renumbered(runs)) == listed_cost(whole.costs, left)
-  prove are_distinct(left)
   only_repeats_cost_more(whole.costs, left)
   prove set_cost(whole.costs, left) <= set_cost(whole.costs, runs)
 }

@@ -24,24 +24,16 @@ pub fn Protection.of(folders: [Text], surveyed: Str) -> Protection {
   claim if succeeds { result.needs_all_found() }
 
   var protection = Protection {}
-  for folder in folders {
-    invariant protection.needs_all_found()
-
-    protection.protect(folder)
-  }
+  for folder in folders { protection.protect(folder) }
 
   var linked_folders = List<(Text, Text)>()
   while protection.links.pop_front() is some(link) {
-    invariant protection.needs_all_found()
-
     if protection.follow(link) is some(folder) { linked_folders.push((link, folder)) }
   }
 
   // What's in a linked folder looks like part of the protected one, so its links count too. They
   // go beyond what was asked for, so a failure among them doesn't stop the survey.
   while linked_folders.pop() is some((link, folder)) {
-    invariant protection.needs_all_found()
-
     // A link such as `all-runs -> ..` still works once some of the runs have gone.
     if route.is_within(surveyed, folder) { continue }
     protection.gaps.append(protection.walk(folder, :linked(link)))

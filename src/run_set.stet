@@ -1,13 +1,7 @@
 // A set of runs, each known by its position.
 
-// No run is listed twice, so nothing is counted twice in a sum over them.
+// They're in ascending order, so nothing is counted twice in a sum over them.
 pub type RunSet = List<Size> where every at in 1..it.size { it[at - 1] < it[at] }
-
-pub proof fn has_no_repeats(runs: RunSet) {
-  claim every later in 0..runs.size {
-    every earlier in 0..later { runs[earlier] < runs[later] }
-  }
-}
 
 // What these runs cost. One that's listed twice counts twice.
 pub spec fn listed_cost(costs: [Size], runs: [Size]) -> Int {
@@ -37,7 +31,6 @@ pub proof fn only_repeats_cost_more(costs: [Size], runs: [Size]) {
   if runs.last() is some(last) {
     rest = runs[..runs.size - 1]
     only_repeats_cost_more(costs, rest)
-    prove runs == rest + [last]
     if last < costs.size {
       sum_differs_at(
         range_list(0, costs.size),

@@ -1,7 +1,7 @@
 // Searches a survey for plans. Whatever the search proposes is checked by Plan.of.
 import ./branch { Outcome, is_rival }
 import ./improve
-import ./plan { Plan, total_cost, is_enough, is_sound }
+import ./plan { Plan, is_enough, is_sound, total_cost }
 import ./peel
 import ./problem { Problem, Quota }
 import ./run_set { listed_cost }
@@ -39,7 +39,6 @@ pub fn offer(survey: Survey, target: Int, count: Int, steps: Int) -> Offer {
 
   var plans = List<Plan>()
   for done, runs in found {
-    invariant plans.size == done
     invariant if done > 0 { plans[0].cost == listed_cost(problem.costs, found[0]) }
 
     plan = Plan.of(survey, problem.origins_of(runs), target)

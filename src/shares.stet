@@ -7,7 +7,7 @@
 // Floats only choose how to divide the lots, and which price to try. The shares and the bound are
 // exact, so rounding can slow the search but can't make it pass over a plan.
 import ./problem { Choice, Lot, Problem, follows, has_all, space_in }
-import ./run_set { RunSet, has_no_repeats }
+import ./run_set { RunSet }
 
 pub data Shares {
   need: Int,            // the bytes that are still to be freed
@@ -39,11 +39,8 @@ pub fn Shares.of(problem: Problem, choices: [Choice], weights: [F64], allowance:
   })
 
   var bytes = List.filled(choices.size, 0)
-  prove need == problem.target - settled_space(problem.lots, choices)
-  prove every runs: List<Size> { added(bytes, choices, runs) == 0 }
   if need <= 0 { return Shares { need, bytes, ranking: [] } }
   for done, lot in problem.lots {
-    invariant bytes.size == choices.size
     invariant every run, share in bytes { share == 0 or choices[run] is :undecided }
     invariant every runs: List<Size> { added(bytes, choices, runs) >= 0 }
     invariant every runs: List<Size> {
@@ -77,8 +74,6 @@ fn rank(costs: [Size], shares: [Int]) -> List<Size> {
   var offers = List<(F64, Size)>()
   offers.reserve(shares.size)
   for run, share in shares {
-    invariant every offer in offers { offer.1 < shares.size and shares[offer.1] > 0 }
-
     if share > 0 { offers.push((F64(costs[run]) / F64(share), run)) }
   }
 
@@ -103,17 +98,10 @@ fn Partners.of(problem: Problem, holders: RunSet, choices: [Choice], weights: [F
   claim if result is some(partners) { partners.cost == added(problem.costs, choices, holders) }
 
   var cost = 0, weight = 0.0, last = -1
-  proof has_no_repeats(holders)
   for done, run in holders {
     invariant cost == added(problem.costs, choices, holders[..done])
-    invariant if last < 0 {
-      is_settled(holders[..done], choices)
-    } else {
-      holders.has(last) and last < choices.size and choices[last] is :undecided
-    }
 
     proof one_more_run(problem.costs, choices, holders[..done], run)
-    prove holders[..done + 1] == holders[..done] + [run]
     match choices[run] {
       :spared => return none
       :removed => {}
@@ -150,10 +138,6 @@ inline fn divide(
   var left = amount
   for run in holders {
     invariant 0 <= left <= amount
-    invariant every other, share in shares {
-      share == (old shares)[other] or choices[other] is :undecided
-    }
-
     invariant every runs: List<Size> {
       added(shares, choices, runs)
         >= added(old shares, choices, runs) + if has_all(runs, holders) { amount - left } else { 0 }
@@ -175,14 +159,7 @@ inline fn divide(
     }
   }
 
-  spec before = shares
   shares[partners.last] += left
-  prove every runs: List<Size> {
-    added(shares, choices, runs)
-      == added(before, choices, runs) + if runs.has(partners.last) { left } else { 0 }
-  } by {
-    one_larger_share(before, shares, choices, runs, partners.last)
-  }
 }
 
 // Whether the rest of the target might be freed for no more than `allowance`. False is certain.
@@ -202,7 +179,6 @@ pub fn Shares.may_be_affordable(self, problem: Problem, allowance: Int) -> Bool 
   price = @last_price(problem)
   var savings: i128 = 0
   for run, share in @bytes {
-    invariant run <= problem.costs.size
     invariant savings == savings_before(run, @bytes, problem.costs, price)
 
     savings += max(i128(price.cost) * share - i128(price.bytes) * problem.costs[run], 0)
@@ -241,12 +217,7 @@ fn Shares.last_price(self, problem: Problem) -> Price {
 pub fn cost_weights(problem: Problem) -> List<F64> { problem.costs.map(cost => F64(cost) + 0.001) }
 
 // These runs keep to the choices, and those that were undecided cost no more than `allowance`.
-pub spec fn is_affordable(
-  problem: Problem,
-  choices: [Choice],
-  allowance: Int,
-  runs: [Size],
-) -> Bool {
+spec fn is_affordable(problem: Problem, choices: [Choice], allowance: Int, runs: [Size]) -> Bool {
   follows(runs, choices) and added(problem.costs, choices, runs) <= allowance
 }
 
