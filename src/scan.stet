@@ -31,6 +31,10 @@ pub fn scan(top: io.Folder, take protection: Protection, take mount_points: Set<
     (old protection).is_respected_by(result.runs, result.folders)
   }
 
+  claim if succeeds {
+    last Ledger.into_groups(_) returned groups and result.groups == groups
+  }
+
   device = file_details.metadata_of(top).device
   var found = Scan { ledger: Ledger.new(), protection, device, mount_points }
   file_trees.walk_in(top, entry => found.visit(entry))
