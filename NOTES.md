@@ -15,11 +15,12 @@
 5. The survey deletes nothing and changes nothing.
 6. If some set of runs would reach my target, I'm offered a plan.
 7. No plan asks me to give up a run that it doesn't need.
+8. If I'm told that no plan costs less than plan 1, none does.
 
 ## Other rules
 - Space is measured in the blocks that are allocated, so a sparse file counts for little, and folders count too.
 - Files and links that lie beside the runs are never removed, so data with a hard link there isn't freed.
-- A file that changes between the visits to two of its links is reported as linked from outside the runs.
+- A file that changes between the visits to two of its links is reported as linked from outside the runs. But one that had a single link when it was first visited counts for that run, even if it's linked or moved later in the survey.
 - A run stays if it's in a protected folder, has one in it, or is on the path that `--protect` was given.
 - A run stays if a protected link passes through it, even on the way to somewhere else.
 - Links in a folder that a protected link leads to are kept working too, unless all the runs are in that folder. What can't be read there gets a warning.

@@ -52,22 +52,32 @@ Each folder directly inside the one that you name is a run.
 | `--plans N` | How many plans to offer, if there are that many. The default is 3. |
 | `--all` | Give every explanation in full, and not just the first five of each kind. |
 
-It exits with 0 if there's a plan, 1 if the target is out of reach, and 2 for an error. A million links in 2,000 runs took about 4 seconds and 65 MB, with a warm cache.
+It exits with 0 if there's a plan, 1 if the target is out of reach, and 2 for an error. A million links in 2,000 runs took from 4 to 9 seconds and from 65 to 100 MB, on two made-up trees with a warm cache.
 
 The plans are for the disk as it was during the survey, so survey again if the runs have changed. Space also stays in use while a program has the file open, or a snapshot or a reflink copy shares its blocks. The survey can't see those.
 
 ## What's proved
 
-- Given the links that the scan recorded, a file counts as freed exactly when all of its hard links were found, it didn't change between them, and the plan removes every run that they're in.
-- A set of runs is accepted as a plan exactly when none is marked to stay and it frees at least the target. The amount that the plan carries is that count. Every plan from the search is checked in this way on every run of the program.
-- The program can only read files.
+The proofs start from what the disk says about each folder and link that the survey looks at. They end at the plans that are handed to the report. They say nothing of a survey that stops with an error or a panic.
+
+- **Space.** Each folder and link that's measured is recorded once, unless its run stays. A file with several hard links counts as freed exactly when all of them were found, it didn't change between them, and the plan removes every run that they're in. A file that had one link when it was first seen counts as freed with that run.
+- **Protection.** Every folder that's found in a protected folder, or on a link's route once that has been followed to its end, is noted as needed. A run in which the scan finds a needed folder is marked to stay. No mark is lost after that, and no plan has a marked run.
+- **There's a plan** whenever some set of unmarked runs would reach the target, however early the search stops.
+- **Costs.** A plan's cost is the sum of its runs' costs, and the plans are in order, cheapest first.
+- **"No plan costs less than plan 1"** is only the verdict when no set of unmarked runs reaches the target for less. The bound behind it is worked out in whole numbers.
+- **The program can only read files.**
+
+## What's checked on every run
+
+Each set of runs that the search proposes goes through a proved check. That accepts it exactly when none of its runs is marked to stay, it frees at least the target, and it would fall short without any one of them. The amount that the plan carries is what it frees. If a proposal failed the check, the program would panic before it printed any plan. That none ever does is only tested.
 
 ## What's only tested
 
-- Finding and recording the links and their sizes, and marking the runs that have to stay for a protected folder or its symbolic links. test/carry_out.py carries out plans on hundreds of random trees on a real disk, and checks the space freed to the byte, and that every protected link still works. Mount points and unreadable folders are tested only on a simulated disk.
-- That a target within reach gets a plan, that no plan has a run to spare, and that plans are cheap and different. Small surveys are compared with trying every set of runs, and some of hundreds of runs with an exact method. On a large survey the search may stop early, and the report then says that a cheaper plan may exist.
-- The printed report and its explanations.
+- **Looking at the disk:** that the walks visit every folder and link just once, that each is put down to the right run, that a route is the one that the kernel takes, and that no run is marked without need. test/carry_out.py makes hundreds of random trees on a real disk, with links that go through /proc too. It asks the kernel which runs are needed, compares the plans with every set of the rest, carries one out, and checks the space freed to the byte and that every protected link still works. Mount points and unreadable folders are tested only on a simulated disk.
+- **Reading the options and the costs,** and giving each run its cost.
+- **That plans differ, and are cheap** where the verdict doesn't promise it, and that the search ends. Small surveys are compared with trying every set of runs, and some of hundreds of runs with an exact method. On a large survey the search may stop early, and the report then says that a cheaper plan may exist.
+- **The printed report** and its explanations.
 
 ## The code
 
-In src/, `protection` and `route` find the folders that have to stay, `scan` walks the runs, and `ledger` groups their data. `search` proposes sets of runs, by way of `peel`, `improve` and `branch`. `plan` checks them, and `report` words them.
+In src/, `protection` and `route` find the folders that have to stay, `scan` walks the runs, and `ledger` groups their data. `search` proposes sets of runs, by way of `peel`, `improve` and `branch`, whose bound is in `shares`. `plan` checks them, and `report` words them.
