@@ -174,6 +174,7 @@ fn File.as_group(self) -> Group {
   claim every runs: List<Size> { is_released(result, runs) == loses_every_link(self, runs) }
 
   Group {
+    // allow(slow-guard): checking the order costs less than the sort does.
     holders: Set.of(@seen_in).keys().sorted(),
     is_linked_elsewhere: @has_changed or @seen_in.size != @first.links,
     bytes: @first.bytes,

@@ -113,6 +113,7 @@ pub fn Problem.narrow(self, choices: [Choice]) -> Problem {
 
   rest = Problem {
     costs: origins.map(run => @costs[run]),
+    // allow(slow-guard): checking the holders' order costs less than hashing them did.
     lots: merged.map((holders, bytes) => Lot { holders, bytes }),
     quotas: @quotas.map(quota => Quota {
       runs: quota.runs.filter_map(run => renumbered[run]),

@@ -41,6 +41,7 @@ pub fn offer(survey: Survey, target: Int, count: Int, steps: Int) -> Offer {
   for done, runs in found {
     invariant if done > 0 { plans[0].cost == listed_cost(problem.costs, found[0]) }
 
+    // allow(slow-guard): the order of the runs is checked just once for each plan.
     plan = Plan.of(survey, problem.origins_of(runs), target)
       else panic("the search only proposes runs that may go, and that just reach the target")
     plans.push(plan)
