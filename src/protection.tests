@@ -106,6 +106,17 @@ test "a link in a linked folder that can't be followed is noted, and the rest st
   expect held_names(["case"]) == ["b"]
 }
 
+test "such a link still keeps the runs that it passes through before that" {
+  make_runs()
+  store(1, ["private/coast"])
+  symlink("case/inputs", to: "../current")
+  symlink("current/coast", to: "../runs/a/coast")
+  symlink("runs/a/coast", to: "/here/private/coast")
+  Fs.denied = ["private"]
+  expect protect(["case"]).gaps == [io.Error { path: "/here/private", reason: :denied }]
+  expect holds(["case"]) == [("a", Hold.linked("/here/current/coast"))]
+}
+
 test "whichever call on the disk fails, the survey stops or the needed runs still stay" {
   make_runs()
   symlink("case/deep/link", to: "../../runs/a/hop")
