@@ -1,4 +1,5 @@
 // Works out which folders have to stay, for the protected ones to be whole and their links to work.
+import file_details
 import file_trees
 import io
 import system
@@ -20,7 +21,7 @@ pub type Protection {
 // Fails if part of a protected folder can't be read or one of its links can't be followed, since
 // any plan might then break something. `surveyed` is the real path of the folder of runs.
 pub fn Protection.of(folders: [Text], surveyed: Str) -> Protection {
-  // Every folder that was found on a route or by a walk is needed.
+  // Every folder that was found by a walk is needed, and so is each on a route, however that ended.
   claim if succeeds { result.needs_all_found() }
 
   var protection = Protection {}
@@ -65,8 +66,10 @@ pub spec fn Protection.is_respected_by(self, runs: [Run], folders: [RunFolder]) 
 pub spec fn Protection.needs(self, folder: FolderId) -> Bool { @needed.has(folder) }
 
 spec fn Protection.needs_all_found(self) -> Bool {
-  (every route.follow(_, _) returned found {
-    every folder in found.folders { @needs(folder) }
+  (every file_details.metadata(_, follows_link) returned found {
+    if not follows_link and found is some(step) and step.kind is :folder {
+      @needs(FolderId.of(step))
+    }
   })
     and every file_trees.metadata_of(_) returned found {
       if found is some(folder) { @needs(FolderId.of(folder)) }

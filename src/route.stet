@@ -24,6 +24,8 @@ pub data Route {
 // Follows `path` from the folder `start`, which is absolute and has no links in it. It fails if a
 // step can't be examined, since the rest of the route is then unknown.
 pub fn follow(start: Str, path: Str) -> Route {
+  claim if succeeds { has_all_entered(result.folders) }
+
   var route = Route {}, here: Text = start, pending = List<Text>(), links = 0
   queue_names(path, edit here, edit pending)
   while pending.pop() is some(name) {
@@ -55,6 +57,15 @@ pub fn follow(start: Str, path: Str) -> Route {
   }
 
   Route { ..route, end: here }
+}
+
+// These include every folder that the disk has reported for a name on the way.
+spec fn has_all_entered(folders: [FolderId]) -> Bool {
+  every file_details.metadata(_, follows_link) returned found {
+    if not follows_link and found is some(step) and step.kind is :folder {
+      folders.has(FolderId.of(step))
+    }
+  }
 }
 
 // Takes the names that lead through /proc, and returns the real path of the folder where they come
