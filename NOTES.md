@@ -23,7 +23,7 @@
 - A file that changes between the visits to two of its links is reported as linked from outside the runs. But one that had a single link when it was first visited counts for that run, even if it's linked or moved later in the survey.
 - A run stays if it's in a protected folder, has one in it, or is on the path that `--protect` was given.
 - A run stays if a protected link passes through it, even on the way to somewhere else.
-- Links in a folder that a protected link leads to are kept working too, unless all the runs are in that folder. What can't be read there gets a warning.
+- Links in a folder that a protected link leads to are kept working too, unless all the runs are in that folder. What can't be read there gets a warning, and a link that can't be examined to its end keeps the runs that it passes through up to that point.
 - A link through /proc/self/root or /proc/self/cwd is followed. One that reaches a folder by any other link in /proc can't be examined, and one that reaches an open file, as /dev/stdout does, keeps no run.
 - There are no plans, only an error, if a protected folder is missing, can't be read in full, or has a link that can't be examined to its end.
 - A plan may break a symbolic link that isn't protected.

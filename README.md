@@ -61,7 +61,7 @@ The plans are for the disk as it was during the survey, so survey again if the r
 The proofs start from what the disk says about each folder and link that the survey looks at. They end at the plans that are handed to the report. They say nothing of a survey that stops with an error or a panic.
 
 - **Space.** Each folder and link that's measured is recorded once, unless its run stays. A file with several hard links counts as freed exactly when all of them were found, it didn't change between them, and the plan removes every run that they're in. A file that had one link when it was first seen counts as freed with that run.
-- **Protection.** Every folder that's found in a protected folder, or on a link's route once that has been followed to its end, is noted as needed. A run in which the scan finds a needed folder is marked to stay. No mark is lost after that, and no plan has a marked run.
+- **Protection.** Every folder that's found in a protected folder or on a link's route is noted as needed, even if the route can't be followed to its end. A run in which the scan finds a needed folder is marked to stay. No mark is lost after that, and no plan has a marked run.
 - **There's a plan** whenever some set of unmarked runs would reach the target, however early the search stops.
 - **Costs.** A plan's cost is the sum of its runs' costs, and the plans are in order, cheapest first.
 - **"No plan costs less than plan 1"** is only the verdict when no set of unmarked runs reaches the target for less. The bound behind it is worked out in whole numbers.

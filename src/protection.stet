@@ -79,13 +79,11 @@ spec fn Protection.needs_all_found(self) -> Bool {
 fn Protection.protect(edit self, folder: Str) {
   claim if succeeds { @needs_all_found() }
 
-  found = route.follow(io.real_path("."), folder)
-  path = found.end else {
+  path = @need_route(io.real_path("."), folder, :protected(folder)) else {
     is_there = io.exists(system.any_path(folder))
     fail io.error(system.any_path(folder), if is_there { :not_folder } else { :missing })
   }
 
-  @need(found.folders, :protected(folder))
   if @walk(path, :protected(folder)).first() is some(failure) { fail failure }
 }
 
@@ -93,8 +91,18 @@ fn Protection.protect(edit self, folder: Str) {
 fn Protection.follow(edit self, link: Str) -> Text? {
   claim @needs_all_found()
 
-  found = route.follow(route.parent(link), last_name(link))
-  @need(found.folders, :linked(link))
+  @need_route(route.parent(link), last_name(link), :linked(link))
+}
+
+// Returns the folder that the path leads to, if it leads to one. Fails if a step can't be examined,
+// but the folders before that step are still needed.
+fn Protection.need_route(edit self, start: Str, path: Str, hold: Hold) -> Text? {
+  claim @needs_all_found()
+  claim every route.follow(_, _) returned found { found.failure is none or fails }
+
+  found = route.follow(start, path)
+  @need(found.folders, hold)
+  if found.failure is some(failure) { fail failure }
   found.end
 }
 

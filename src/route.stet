@@ -19,14 +19,22 @@ pub fn FolderId.of(folder: Metadata) -> FolderId {
 pub data Route {
   folders: List<FolderId> = [],  // each folder that's entered by its name
   end: Text? = none,             // the real path that it leads to, if that's a folder
+  failure: io.Error? = none,     // a step couldn't be examined, so the rest of it is unknown
 }
 
-// Follows `path` from the folder `start`, which is absolute and has no links in it. It fails if a
-// step can't be examined, since the rest of the route is then unknown.
+// Follows `path` from the folder `start`, which is absolute and has no links in it.
 pub fn follow(start: Str, path: Str) -> Route {
-  claim if succeeds { has_all_entered(result.folders) }
+  claim has_all_entered(result.folders)
 
-  var route = Route {}, here: Text = start, pending = List<Text>(), links = 0
+  var folders = List<FolderId>()
+  end = find_end(start, path, edit folders) catch e { return Route { folders, failure: e } }
+  Route { folders, end }
+}
+
+fn find_end(start: Str, path: Str, edit entered: List<FolderId>) -> Text? {
+  claim has_all_entered(entered)
+
+  var here: Text = start, pending = List<Text>(), links = 0
   queue_names(path, edit here, edit pending)
   while pending.pop() is some(name) {
     if name == ".." {
@@ -34,29 +42,29 @@ pub fn follow(start: Str, path: Str) -> Route {
       continue
     }
 
-    if system.raw_name_bytes(name).size > max_name_bytes { return route }
+    if system.raw_name_bytes(name).size > max_name_bytes { return none }
     next = join(here, name)
 
     if next == "/proc" {
-      here = cross_proc(edit pending) else return route
-      route.folders.push(FolderId.of(look(here, follow: false) else return route))
+      here = try cross_proc(edit pending)
+      entered.push(FolderId.of(try look(here, follow: false)))
       continue
     }
 
-    found = look(next, follow: false) else return route
+    found = try look(next, follow: false)
     if found.kind is :folder {
-      route.folders.push(FolderId.of(found))
+      entered.push(FolderId.of(found))
       here = next
     } else if found.kind is :link and links < max_links {
       links += 1
       target = system.decode_file_name(file_details.link_target(system.any_path(next)))
       queue_names(target, edit here, edit pending)
     } else {
-      return route
+      return none
     }
   }
 
-  Route { ..route, end: here }
+  here
 }
 
 // These include every folder that the disk has reported for a name on the way.

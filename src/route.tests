@@ -68,11 +68,14 @@ test "any other way from /proc to a folder is a failure" {
   store(1, ["a/winds"])
   exit = each("/proc/7/root", "/proc/7/cwd", "/proc/self/fd/3")
   symlink(exit, to: "/here")
-  expect follow("/here", "{exit}/a/winds") fails io.Error { reason: :denied, .. }
+  expect follow("/here", "{exit}/a/winds")
+    == Route { failure: io.Error { path: exit, reason: :denied } }
 }
 
-test "a step that can't be examined is a failure" {
+test "a step that can't be examined is a failure, and the route has the folders before it" {
   store(1, ["a/in/winds"])
+  folders = ids(["a"])
   Fs.denied = ["a/in"]
-  expect follow("/here", "a/in/winds") fails io.Error { reason: :denied, .. }
+  expect follow("/here", "a/in/winds")
+    == Route { folders, failure: io.Error { path: "/here/a/in", reason: :denied } }
 }
