@@ -1,5 +1,8 @@
 // These tests run the real main on a simulated machine.
+import io
+import sim
 import server/scenarios { CommandResult, run_command, write_file }
+import ./disks { kib, store }
 
 // A folder takes 4 KiB on this machine, so run a holds 8 KiB and run b holds 12 KiB.
 fn with_runs(scene: fn()) {
@@ -119,5 +122,28 @@ test "a run with a bind mount in it stays" with scenarios {
     write_file("/proc/self/mountinfo", "21 1 8:1 /winds {point} rw - ext4 /dev/sda1 rw\n")
     expect run_command("runs -t 8K").stdout
       .contains("Runs that stay:\n  a  a/in is a mount point, or on another disk\n")
+  })
+}
+
+// Runs the command, and makes a change just before one of its file operations. Returns none if it
+// ended before that one.
+fn run_with_change(command: Str, operation: Int, change: concurrent fn()) -> CommandResult? {
+  (result, changed) =
+    sim.pause_at_file_operation(operation, 1m, () => run_command(command), _ => change())
+  changed.map(_ => result)
+}
+
+test "a link in a folder that's moved during the survey doesn't stand in for a protected one"
+    with scenarios {
+  with_runs(() => {
+    store(400 * kib, ["runs/a/in/winds", "case/winds"])
+    operation = each(1..=60)
+    result = run_with_change(
+      "runs -t 400K -p case",
+      operation,
+      () => io.rename("runs/a/in", "runs/b/in"),
+    ) else return
+    expect operation < 60  // So none was left out.
+    expect result.exit_code == 1
   })
 }
