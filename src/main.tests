@@ -1,6 +1,8 @@
 // These tests run the real main on a simulated machine.
+import file_details
 import io
 import sim
+import system
 import server/scenarios { CommandResult, run_command, write_file }
 import ./disks { kib, store }
 
@@ -143,6 +145,41 @@ test "a link in a folder that's moved during the survey doesn't stand in for a p
       operation,
       () => io.rename("runs/a/in", "runs/b/in"),
     ) else return
+    expect operation < 60  // So none was left out.
+    expect result.exit_code == 1
+  })
+}
+
+type Move = rename | link_twice_and_remove
+
+fn Move.make(self, from: Str, to: Str) {
+  source = system.any_path(from)
+  match self {
+    :rename => io.rename(source, system.any_path(to))
+    :link_twice_and_remove => {
+      for name in [to, "{to}-again"] { file_details.make_hard_link(source, system.any_path(name)) }
+      io.remove(source)
+    }
+  }
+}
+
+test "whatever moves during the survey, and whenever, no more is promised than the runs can free"
+    with scenarios {
+  with_runs(() => {
+    other_link = each("", "runs/a/winds", "runs/c/winds", "case/winds")
+    store(400 * kib, ["runs/b/in/winds", other_link].filter(path => path != ""))
+    for folder in ["runs/b/out", "runs/c"] { io.make_folders(system.any_path(folder)) }
+
+    // All else in the runs comes to far less than this one file.
+    target = if other_link == "case/winds" { "400K" } else { "800K" }
+    (move, from) = each(
+      (Move.rename, "runs/b/in"),
+      (Move.rename, "runs/b/in/winds"),
+      (Move.link_twice_and_remove, "runs/b/in/winds"),
+    )
+    to = "runs/{each("a", "b/out", "c")}/moved"
+    operation = each(1..=60)
+    result = run_with_change("runs -t {target}", operation, () => move.make(from, to)) else return
     expect operation < 60  // So none was left out.
     expect result.exit_code == 1
   })
