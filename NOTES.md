@@ -21,6 +21,7 @@
 - Space is measured in the blocks that are allocated, so a sparse file counts for little, and folders count too.
 - Files and links that lie beside the runs are never removed, so data with a hard link there isn't freed.
 - A file that changes between the visits to two of its links is reported as linked from outside the runs. But one that had a single link when it was first visited counts for that run, even if it's linked or moved later in the survey.
+- Nothing counts twice. If a folder, or a file that had one link, turns up again during the survey, the run where it turns up stays. So does a run where a new file has taken over the inode of one that was counted.
 - A run stays if it's in a protected folder, has one in it, or is on the path that `--protect` was given.
 - A run stays if a protected link passes through it, even on the way to somewhere else.
 - Links in a folder that a protected link leads to are kept working too, unless all the runs are in that folder. What can't be read there gets a warning, and a link that can't be examined to its end keeps the runs that it passes through up to that point.

@@ -147,6 +147,8 @@ test "a link in a folder that's moved during the survey doesn't stand in for a p
     ) else return
     expect operation < 60  // So none was left out.
     expect result.exit_code == 1
+    expect result.stdout.contains("Runs that stay")
+      == result.stdout.contains("  b  b/in was moved or made during the survey (survey again)\n")
   })
 }
 

@@ -67,6 +67,7 @@ fn reason(hold: Hold) -> Text {
     :linked(link) => "the symbolic link {name(link)} needs it"
     :unreadable(path, why) => "{name(path)} can't be read: {why}"
     :mounted(path) => "{name(path)} is a mount point, or on another disk"
+    :changed(path) => "{name(path)} was moved or made during the survey (survey again)"
     :no_cost => "it has no cost (list it, or give --default-cost)"
   }
 }

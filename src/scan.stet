@@ -4,6 +4,7 @@ import file_trees { WalkAction, WalkEntry }
 import io
 import system
 import unix { Metadata }
+import ./inode_set { InodeSet }
 import ./ledger { Ledger, Link, OwnSpace, Sighting, has_added_link }
 import ./protection { Protection }
 import ./route { FolderId }
@@ -17,6 +18,7 @@ type Scan {
   protection: Protection,
   device: Int,
   mount_points: Set<Text>,
+  seen_singly: InodeSet = InodeSet.new(),  // the folders, and the files that had just one link
   folders: ProofOnly<List<RunFolder>> = proof_only([]),
 }
   claim @protection.is_respected_by(@runs, @folders)
@@ -65,6 +67,11 @@ fn Scan.visit(edit self, entry: WalkEntry) -> WalkAction {
 fn Scan.measure(edit self, entry: WalkEntry, path: Str) -> WalkAction {
   metadata = file_trees.metadata_of(entry) else return :skip
   if metadata.device != @device or @mount_points.has(path) { return @hold_run(:mounted(path)) }
+
+  // What had just one name can only turn up again if it has moved, or its inode has been reused.
+  // The ledger would count it twice, and it can't tell that a link has moved along with its folder.
+  if @seen_singly.has(metadata.inode) { return @hold_run(:changed(path)) }
+  if metadata.kind is :folder or metadata.links == 1 { @seen_singly.add(metadata.inode) }
   run = @runs.size - 1
 
   // A sparse or compressed file gives back its blocks, and not its length.

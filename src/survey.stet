@@ -9,6 +9,7 @@ pub type Hold =
   | linked(link: Text)       // that symbolic link leads into the run, or through it
   | unreadable(path: Text, reason: FsError)
   | mounted(path: Text)  // removing the run would reach into another file system
+  | changed(path: Text)  // it turned up there during the survey, after being counted elsewhere
   | no_cost
 
 pub data Run { name: Text, cost: Size = 1, hold: Hold? = none }
