@@ -143,6 +143,13 @@ test "large plans differ by a quarter of their runs, or by one if that's all tha
   expect tight.map(plan => 19_900 - plan.cost) == [199, 198, 197]
 }
 
+test "each pair of three runs gets its plan, though there's no time to branch on all the rest" {
+  family: List<Size> = List.filled_by(200, run => 3 + run)
+  survey = survey_of(List.filled(203, 1), [([0], 10), ([1], 10), ([2], 10), (family, 100)])
+  plans = offer(survey, target: 120, count: 3, steps: 100_000).plans
+  expect plans.map(plan => plan.runs.filter(run => run < 3)).sorted() == [[0, 1], [0, 2], [1, 2]]
+}
+
 test "a target within reach gets a plan, even with no time to search" {
   var rng = random.new(2)
   for _ in 0..500 {
