@@ -1,5 +1,6 @@
 import random
 import ./ledger { Group }
+import ./report
 import ./survey { Run }
 
 const plenty = 100_000_000
@@ -160,6 +161,23 @@ test "a target within reach gets a plan, even with no time to search" {
     expect found.plans.is_empty() == possible.is_empty()
     expect found.plans.all(plan => possible.has(plan.runs))
     expect found.is_cheapest_certain == possible.is_empty()
+  }
+}
+
+test "however short the search, the report has the plans asked for or says that there may be more" {
+  var rng = random.new(5)
+  for _ in 0..1500 {
+    survey = small_survey(edit rng)
+    target = 1 + rng.below(1 + survey.groups.sum(group => group.bytes))
+    possible = plans_with_nothing_to_spare(survey, target)
+    count = rng.between(1, 6)
+    steps = if rng.chance(0.1) { plenty } else { rng.below(4000) }
+    found = offer(survey, target, count, steps)
+    if report.report(survey, target, found, shows_all: false).contains("there may be others") {
+      expect 0 < found.plans.size < count and steps < plenty
+    } else {
+      expect found.plans.size == min(count, possible.size)
+    }
   }
 }
 
