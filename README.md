@@ -49,7 +49,7 @@ Each folder directly inside the one that you name is a run.
 | `-p`, `--protect FOLDER` | A folder to keep, along with all that its symbolic links need. It can be anywhere. Repeat the option for more. |
 | `--costs FILE` | A CSV file with the columns `run` and `cost`. Costs are whole numbers from 0, in any unit. Without it, every run costs 1. |
 | `--default-cost N` | The cost of a run that isn't listed. Without it, such a run stays. |
-| `--plans N` | How many plans to offer, if there are that many. The default is 3. |
+| `--plans N` | How many plans to offer, if there are that many. The default is 3. If the search gives up before it has them all, the report says so. |
 | `--all` | Give every explanation in full, and not just the first five of each kind. |
 
 It exits with 0 if there's a plan, 1 if the target is out of reach, and 2 for an error. A million links in 2,000 runs took from 4 to 9 seconds and from 65 to 100 MB, on two made-up trees with a warm cache.

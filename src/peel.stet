@@ -30,8 +30,23 @@ pub fn peel(problem: Problem, steps: Int) -> Peeled? {
   if problem.quotas.is_empty() { return peel_freely(problem, steps) }
 
   ranking = (try peel_freely(problem, steps / 2)).ranking
-  rest = problem.narrow(try problem.spare_for_quotas(ranking))
+
+  // With little space over, sparing the worst run of one quota may leave none for the next. A run
+  // that's in many quotas serves them all at once.
+  choices = problem.spare_for_quotas(ranking)
+    else problem.spare_for_quotas(by_quota_count(problem, ranking))
+  rest = problem.narrow(try choices)
   Peeled { runs: rest.origins_of((try peel_freely(rest, steps / 2)).runs), ranking }
+}
+
+// Puts the runs that are in the most quotas last.
+fn by_quota_count(problem: Problem, ranking: [Size]) -> List<Size> {
+  var counts = List.filled(problem.costs.size, 0)
+  for quota in problem.quotas {
+    for run in quota.runs { counts[run] += 1 }
+  }
+
+  ranking.sorted_by(run => counts[run])
 }
 
 // This takes no notice of quotas.

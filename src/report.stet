@@ -24,6 +24,10 @@ pub fn report(survey: Survey, target: Int, offer: Offer, shows_all: Bool) -> Tex
   var text = overview(survey, target)
   text.add(writer.futile_runs(offer.plans))
   for at, plan in offer.plans { text.add(writer.plan(at + 1, plan)) }
+  if offer.has_given_up {
+    text.add("\nThe search gave up on finding more plans, so there may be others.\n")
+  }
+
   if survey.block_sharing is some(kind) {
     text.add(
       "\nThis disk is {kind}. Space that a snapshot or a reflink copy also uses won't come back,"

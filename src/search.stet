@@ -13,6 +13,7 @@ pub const usual_steps = 400_000_000
 pub data Offer {
   plans: List<Plan>,
   is_cheapest_certain: Bool,  // no set of runs reaches the target for less than the first plan
+  has_given_up: Bool,         // there are fewer plans than were asked for, but others may exist
 }
 
 // Returns up to `count` plans, cheapest first. `steps` is the work that one attempt may take.
@@ -34,8 +35,11 @@ pub fn offer(survey: Survey, target: Int, count: Int, steps: Int) -> Offer {
 
   problem = Problem.of(survey, target)
   first = solve(problem, steps)
-  var found = List<List<Size>>()
-  if first.best is some(runs) { found = with_alternatives(problem, runs, count, steps) }
+  (found, has_given_up) = if first.best is some(runs) {
+    with_alternatives(problem, runs, count, steps)
+  } else {
+    (List<List<Size>>(), false)
+  }
 
   var plans = List<Plan>()
   for done, runs in found {
@@ -56,7 +60,7 @@ pub fn offer(survey: Survey, target: Int, count: Int, steps: Int) -> Offer {
   }
 
   plans.sort_by_int(plan => plan.cost)
-  Offer { plans, is_cheapest_certain: first.is_complete }
+  Offer { plans, is_cheapest_certain: first.is_complete, has_given_up }
 }
 
 // How many of an earlier plan's runs a later one has to spare. The next cheapest set after a large
@@ -72,18 +76,26 @@ fn quota(plan: [Size], variety: Variety) -> Quota {
   Quota { runs: copy plan, most: plan.size - spared }
 }
 
-fn with_alternatives(problem: Problem, first: [Size], count: Int, steps: Int) -> List<List<Size>> {
-  claim result.size > 0 and result[0] == first
+// Returns up to `count` sets of runs, and whether it stopped short of that only for lack of steps.
+fn with_alternatives(
+  problem: Problem,
+  first: [Size],
+  count: Int,
+  steps: Int,
+) -> (List<List<Size>>, Bool) {
+  claim result.0.size > 0 and result.0[0] == first
 
   var found: List<List<Size>> = [copy first], constrained = copy problem
   for variety in Variety.all {
     while found.size < count {
       constrained.quotas = found.map(plan => quota(plan, variety))
-      found.push(solve(constrained, steps).best else break)
+      outcome = solve(constrained, steps)
+      if outcome.best is none and variety is :one_run { return (found, not outcome.is_complete) }
+      found.push(outcome.best else break)
     }
   }
 
-  found
+  (found, false)
 }
 
 // Makes a quick plan, improves it, and then spends what's left on showing that it's the cheapest.
