@@ -4,7 +4,7 @@ import io
 import sim
 import system
 import server/scenarios { CommandResult, run_command, write_file }
-import ./disks { kib, store }
+import ./disks { kib, store, symlink }
 
 // A folder takes 4 KiB on this machine, so run a holds 8 KiB and run b holds 12 KiB.
 fn with_runs(scene: fn()) {
@@ -184,5 +184,25 @@ test "whatever moves during the survey, and whenever, no more is promised than t
     result = run_with_change("runs -t {target}", operation, () => move.make(from, to)) else return
     expect operation < 60  // So none was left out.
     expect result.exit_code == 1
+  })
+}
+
+fn is_refused_for_protection(result: CommandResult) -> Bool {
+  result.exit_code == 2 and result.stderr.contains("can't tell what the protected folders need")
+}
+
+test "a protected link keeps its run though its folder is renamed during the survey"
+    with scenarios {
+  with_runs(() => {
+    store(400 * kib, ["runs/a/winds"])
+    symlink("case/draft/winds", to: "../../runs/a/winds")
+    operation = each(1..=90)
+    result = run_with_change(
+      "runs -t 400K -p case",
+      operation,
+      () => io.rename("case/draft", "case/final"),
+    ) else return
+    expect operation < 90  // So none was left out.
+    expect result.exit_code == 1 or is_refused_for_protection(result)
   })
 }
