@@ -206,3 +206,22 @@ test "a protected link keeps its run though its folder is renamed during the sur
     expect result.exit_code == 1 or is_refused_for_protection(result)
   })
 }
+
+test "however a protected link moves during the survey, and whenever, no plan breaks it"
+    with scenarios {
+  with_runs(() => {
+    store(400 * kib, ["runs/a/winds"])
+    for folder in ["case/b", "case/y", "current"] { io.make_folders(system.any_path(folder)) }
+    symlink("case/current", to: "/here/current")
+    home = each("case", "current")
+    symlink("{home}/m/winds", to: "/here/runs/a/winds")
+
+    from = system.any_path("{home}/{each("m", "m/winds")}")
+    to = system.any_path(each("case/a", "case/b/moved", "case/y/moved", "case/z", "current/z"))
+    operation = each(1..=120)
+    result =
+      run_with_change("runs -t 400K -p case", operation, () => io.rename(from, to)) else return
+    expect operation < 120  // So none was left out.
+    expect result.exit_code == 1 or is_refused_for_protection(result)
+  })
+}
