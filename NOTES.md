@@ -27,6 +27,7 @@
 - Links in a folder that a protected link leads to are kept working too, unless all the runs are in that folder. What can't be read there gets a warning, and a link that can't be examined to its end keeps the runs that it passes through up to that point.
 - A link through /proc/self/root or /proc/self/cwd is followed. One that reaches a folder by any other link in /proc can't be examined, and one that reaches an open file, as /dev/stdout does, keeps no run.
 - There are no plans, only an error, if a protected folder is missing, can't be read in full, or has a link that can't be examined to its end.
+- If names are added, removed or moved in a protected folder, or one that it leads to, while those are being read, they're read again. If they change three times running, there's a warning that a link may have been missed.
 - A plan may break a symbolic link that isn't protected.
 - A run stays if part of it can't be read, or if it is or contains a mount point.
 - A cost for a name that isn't a run gets a warning. Two costs for one run are an error.

@@ -88,6 +88,10 @@ fn read_protection(folders: [cli.File], surveyed: Str) -> Protection {
     warn("a folder that a protected link leads to wasn't fully checked: {gap}")
   }
 
+  if protection.changing is some(folder) {
+    warn("{words.name(folder)} kept changing, so a protected link may have been missed")
+  }
+
   protection
 }
 

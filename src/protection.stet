@@ -2,15 +2,19 @@
 import file_details
 import file_trees
 import io
-import system
+import system { FileTime }
 import ./route { FolderId }
 import ./survey { Hold, Run, RunFolder }
 
+// How often to look through folders that keep changing, as one does while a simulation fills it.
+const max_passes = 3
+
 pub type Protection {
   needed: Map<FolderId, Hold> = Map(),
-  walked: Set<Text> = Set(),
+  walked: Map<Text, FileTime> = Map(),     // when each folder had last changed
   links: Deque<Text> = Deque(),            // those that are still to be followed
   pub readonly gaps: List<io.Error> = [],  // what couldn't be checked in folders that links lead to
+  pub readonly changing: Text? = none,     // a folder that changed even during the last pass
 }
   claim every method {
     every folder: FolderId {
@@ -24,12 +28,30 @@ pub fn Protection.of(folders: [Text], surveyed: Str) -> Protection {
   // Every folder that was found by a walk is needed, and so is each on a route, however that ended.
   claim if succeeds { result.needs_all_found() }
 
+  // A link that moves during a pass can be missed, so it takes one in which nothing has changed.
   var protection = Protection {}
-  for folder in folders { protection.protect(folder) }
+  for _ in 0..max_passes {
+    invariant protection.needs_all_found()
+
+    protection.make_pass(folders, surveyed)
+    protection.changing = protection.changed_folder()
+    if protection.changing is none { break }
+  }
+
+  protection
+}
+
+// Looks through all the folders afresh. What earlier passes needed is still needed.
+fn Protection.make_pass(edit self, folders: [Text], surveyed: Str) {
+  claim if succeeds { @needs_all_found() }
+
+  @walked.clear()
+  @gaps.clear()
+  for folder in folders { @protect(folder) }
 
   var linked_folders = List<(Text, Text)>()
-  while protection.links.pop_front() is some(link) {
-    if protection.follow(link) is some(folder) { linked_folders.push((link, folder)) }
+  while @links.pop_front() is some(link) {
+    if @follow(link) is some(folder) { linked_folders.push((link, folder)) }
   }
 
   // What's in a linked folder looks like part of the protected one, so its links count too. They
@@ -37,20 +59,36 @@ pub fn Protection.of(folders: [Text], surveyed: Str) -> Protection {
   while linked_folders.pop() is some((link, folder)) {
     // A link such as `all-runs -> ..` still works once some of the runs have gone.
     if route.is_within(surveyed, folder) { continue }
-    protection.gaps.append(protection.walk(folder, :linked(link)))
-    while protection.links.pop_front() is some(inner) {
-      invariant protection.needs_all_found()
+    failures = @walk(folder, :linked(link))
+    @gaps.append(failures)
+    while @links.pop_front() is some(inner) {
+      invariant @needs_all_found()
 
-      end = protection.follow(inner) catch e {
-        protection.gaps.push(e)
+      end = @follow(inner) catch e {
+        @gaps.push(e)
         continue
       }
 
       if end is some(further) { linked_folders.push((inner, further)) }
     }
   }
+}
 
-  protection
+// A folder that has changed since it was walked, or can't be seen any more.
+fn Protection.changed_folder(self) -> Text? {
+  claim @needs_all_found()
+
+  for path, changed in @walked {
+    now = file_details.metadata(system.any_path(path), follow: true) catch e {
+      // Its path is too long, so any link in it is reported as one that can't be followed.
+      if e.reason is :invalid { continue }
+      return path
+    }
+
+    if now?.changed != changed { return path }
+  }
+
+  none
 }
 
 // Why a run that has this folder in it has to stay, if it does.
@@ -119,8 +157,8 @@ fn Protection.walk(edit self, top: Str, hold: Hold) -> List<io.Error> {
       :failed(reason) => failures.push(io.Error { path, reason })
       :found(:folder) => {
         if @walked.has(path) { return :skip }
-        @walked.add(path)
         found = file_trees.metadata_of(entry) else return :skip
+        @walked[path] = found.changed
         @need([FolderId.of(found)], hold)
       }
       :found(:link | :unknown) => @links.push_back(path)

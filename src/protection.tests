@@ -1,4 +1,5 @@
 import system { FakeDisk }
+import unix
 import ./disks { store, symlink }
 import ./scan
 
@@ -124,4 +125,31 @@ test "whichever call on the disk fails, the survey stops or the needed runs stil
   Fs.failing_calls = [each(0..120)]
   held = held_names(["case", "runs/b"]) catch io.Error(_) { return }
   expect held.has("a") and held.has("b") and held.has("c")
+}
+
+// A disk on which everything has changed again whenever it's looked at.
+type Restless { looks: u32 = 0 }
+
+Restless is FileInfo {
+  forward stat_of, id_of, open_parent, read_folder, read_names, read_link_in, disk_space
+  forward get_attribute, read_attributes, check_access, has_writer_in, real_path_of, take_cause
+  forward forget_causes, are_new_files_private
+
+  fn stat(edit self, at: system.At, follow: Bool) -> FileInfo.stat {
+    @looks += 1
+    match FileInfo.stat(at, follow) {
+      :ok(found) => :ok(unix.Metadata { ..found, changed: FileTime.from_seconds(@looks) })
+      :failed(reason) => :failed(reason)
+    }
+  }
+}
+
+test "a protected folder that never stops changing is noted, and its links still count" {
+  make_runs()
+  symlink("case/link", to: "../runs/a/in/winds")
+  expect protect(["case"]).changing is none
+  with FileInfo = Restless {} {
+    expect protect(["case"]).changing == "/here/case"
+    expect held_names(["case"]) == ["a"]
+  }
 }

@@ -80,15 +80,17 @@ says "[2J'  . is protected"
 survey 0 runs --target 4M
 says 'Plan 1: remove 3 runs'
 
-# A protected link whose path is too long to be examined stops the survey.
-mkdir deep-case
+# A protected folder may be that deep too, and gets no warning.
+deep=$(for _ in {1..80}; do printf 'd%.0s' {1..100}; printf /; done)
+mkdir -p "deep-case/$deep"
+survey 0 runs --target 4M --protect deep-case
+if grep warning out; then exit 1; fi
+
+# But a protected link whose path is too long to be examined stops the survey.
 (
-  winds=$PWD/runs/a/winds name=$(printf 'd%.0s' {1..100})
+  winds=$PWD/runs/a/winds
   cd deep-case
-  for _ in {1..80}; do
-    mkdir "$name"
-    cd "$name"
-  done
+  for _ in {1..80}; do cd d*; done
   ln -s "$winds" winds
 )
 survey 2 runs --target 4M --protect deep-case
