@@ -1,7 +1,10 @@
 # Notes
 
 ## Open questions
-- **What is a run?** SPEC.md doesn't say. Here it's each folder directly inside the one that's surveyed, and a plan removes whole runs.
+- **Should a protected link to a folder above the runs protect the links in that folder?** Here it doesn't, and there's no warning. With `case/data -> /data` and `/data/current/winds -> ../runs/a/winds`, a plan may remove run a, and `case/data/current/winds` then breaks. The alternative is to read all of /data, or the whole machine for a link to `/`. For now, protect /data/current too.
+- **Should a link that can't be checked, in a folder that a protected link leads to, stop the survey?** Here it gets a warning, and a plan may break it. So may a link in a protected folder that never stops changing. The alternative is an error and no plans.
+- **Should a file that a program has open count as freed?** Here it does, though its space only comes back when that program closes it. The alternative is to look through /proc for open files, which shows only the user's own programs, on this machine.
+- **What is a run?** SPEC.md doesn't say. Here it's each folder directly inside the one that's surveyed, even a hidden one or lost+found, and a plan removes whole runs.
 - **May a run with no cost be removed?** Here it stays, unless the analyst gives a default cost. With no costs at all, every run costs 1.
 - **Does a link that already dangles still count?** Here it keeps each run that it passes through, since its target may only be away for now.
 - **Whose /proc/self does a protected link mean?** It leads somewhere else for each process. Here it's the survey's, so /proc/self/cwd is the folder that you run it in.

@@ -54,14 +54,14 @@ Each folder directly inside the one that you name is a run.
 
 It exits with 0 if there's a plan, 1 if the target is out of reach, and 2 for an error. A million links in 2,000 runs took from 4 to 9 seconds and from 65 to 100 MB, on two made-up trees with a warm cache.
 
-The plans are for the disk as it was during the survey, so survey again if the runs have changed. Space also stays in use while a program has the file open, or a snapshot or a reflink copy shares its blocks. The survey can't see those.
+The plans are for the disk as it was during the survey, so survey again if the runs or the protected folders have changed. Space also stays in use while a program has the file open, or a snapshot or a reflink copy shares its blocks. The survey can't see those.
 
 ## What's proved
 
-The proofs start from what the disk says about each folder and link that the survey looks at. They end at the plans that are handed to the report. They say nothing of a survey that stops with an error or a panic.
+The proofs start from what the disk says about each folder and link that the survey looks at. That it looks at all the right ones, and at none twice, is only tested. They end at the plans that are handed to the report. They say nothing of a survey that stops with an error or a panic.
 
-- **Space.** Each folder and link that's measured is recorded once, unless its run stays. A file with several hard links counts as freed exactly when all of them were found, it didn't change between them, and the plan removes every run that they're in. A file that had one link when it was first seen counts as freed with that run.
-- **Protection.** Every folder that's found in a protected folder or on a link's route is noted as needed, even if the route can't be followed to its end. A run in which the scan finds a needed folder is marked to stay. No mark is lost after that, and no plan has a marked run.
+- **Space.** Each visit to a folder or a link is recorded, unless its run stays. A file with several hard links counts as freed exactly when as many were found as the disk says it has, it didn't change between them, and the plan removes every run that they're in. A file that had one link when it was first seen counts as freed with that run.
+- **Protection.** A run is marked to stay if the scan finds a folder in it that was seen in a protected folder, or on the way along a protected link. That holds even if the link can't be followed to its end. No mark is lost, and no plan has a marked run.
 - **There's a plan** whenever some set of unmarked runs would reach the target, however early the search stops.
 - **Costs.** A plan's cost is the sum of its runs' costs, and the plans are in order, cheapest first.
 - **"No plan costs less than plan 1"** is only the verdict when no set of unmarked runs reaches the target for less. The bound behind it is worked out in whole numbers.
@@ -73,11 +73,11 @@ Each set of runs that the search proposes goes through a proved check. That acce
 
 ## What's only tested
 
-- **Looking at the disk:** that the walks visit every folder and link just once, that each is put down to the right run, that a route is the one that the kernel takes, and that no run is marked without need. test/carry_out.py makes hundreds of random trees on a real disk, with links that go through /proc too. It asks the kernel which runs are needed, compares the plans with every set of the rest, carries one out, and checks the space freed to the byte and that every protected link still works. Mount points and unreadable folders are tested only on a simulated disk.
+- **Looking at the disk:** that every protected folder is read and every link in it is followed, that the scan visits every folder and link just once and puts it down to the right run, that a route is the one that the kernel takes, and that no run is marked without need. test/carry_out.py makes hundreds of random trees on a real disk, with links that go through /proc too. It asks the kernel which runs are needed, compares the plans with every set of the rest, carries one out, and checks the space freed to the byte and that every protected link still works. Mount points, unreadable folders and things that move during the survey are tested only on a simulated disk.
 - **Reading the options and the costs,** and giving each run its cost.
-- **That plans differ, and are cheap** where the verdict doesn't promise it, and that the search ends. Small surveys are compared with trying every set of runs, and some of hundreds of runs with an exact method. On a large survey the search may stop early, and the report then says that a cheaper plan may exist.
+- **That plans differ, and are cheap** where the verdict doesn't promise it, that none is missing unless the report says so, and that the search ends. Small surveys are compared with trying every set of runs, and some of hundreds of runs with an exact method. On a large survey the search may stop early, and the report then says that a cheaper plan may exist.
 - **The printed report** and its explanations.
 
 ## The code
 
-In src/, `protection` and `route` find the folders that have to stay, `scan` walks the runs, and `ledger` groups their data. `search` proposes sets of runs, by way of `peel`, `improve` and `branch`, whose bound is in `shares`. `plan` checks them, and `report` words them.
+In src/, `protection` and `route` find the folders that have to stay, `scan` walks the runs and remembers what it has seen in an `inode_set`, and `ledger` groups their data. `search` proposes sets of runs, by way of `peel`, `improve` and `branch`, whose bound is in `shares`. `plan` checks them, and `report` words them.
