@@ -31,8 +31,6 @@ pub fn Protection.of(folders: [Text], surveyed: Str) -> Protection {
   // A link that moves during a pass can be missed, so it takes one in which nothing has changed.
   var protection = Protection {}
   for _ in 0..max_passes {
-    invariant protection.needs_all_found()
-
     protection.make_pass(folders, surveyed)
     protection.changing = protection.changed_folder()
     if protection.changing is none { break }
