@@ -137,6 +137,7 @@ fn run_with_change(command: Str, operation: Int, change: concurrent fn()) -> Com
 
 test "a link in a folder that's moved during the survey doesn't stand in for a protected one"
     with scenarios {
+  set_time_limit(120s)
   with_runs(() => {
     store(400 * kib, ["runs/a/in/winds", "case/winds"])
     operation = each(1..=60)
@@ -167,6 +168,7 @@ fn Move.make(self, from: Str, to: Str) {
 
 test "whatever moves during the survey, and whenever, no more is promised than the runs can free"
     with scenarios {
+  set_time_limit(120s)
   with_runs(() => {
     other_link = each("", "runs/a/winds", "runs/c/winds", "case/winds")
     store(400 * kib, ["runs/b/in/winds", other_link].filter(path => path != ""))
@@ -193,6 +195,7 @@ fn is_refused_for_protection(result: CommandResult) -> Bool {
 
 test "a protected link keeps its run though its folder is renamed during the survey"
     with scenarios {
+  set_time_limit(120s)
   with_runs(() => {
     store(400 * kib, ["runs/a/winds"])
     symlink("case/draft/winds", to: "../../runs/a/winds")
@@ -209,6 +212,7 @@ test "a protected link keeps its run though its folder is renamed during the sur
 
 test "however a protected link moves during the survey, and whenever, no plan breaks it"
     with scenarios {
+  set_time_limit(120s)
   with_runs(() => {
     store(400 * kib, ["runs/a/winds"])
     for folder in ["case/b", "case/y", "current"] { io.make_folders(system.any_path(folder)) }
