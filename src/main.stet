@@ -92,6 +92,13 @@ fn read_protection(folders: [cli.File], surveyed: Str) -> Protection {
     warn("{words.name(folder)} kept changing, so a protected link may have been missed")
   }
 
+  for link in protection.broad_links.keys().sorted_by(link => system.raw_name_bytes(link)) {
+    warn(
+      "{words.name(link)} leads to a folder that holds all the runs,"
+        + " so protect what you use through it"
+    )
+  }
+
   protection
 }
 

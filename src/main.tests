@@ -229,3 +229,84 @@ test "however a protected link moves during the survey, and whenever, no plan br
     expect result.exit_code == 1 or is_refused_for_protection(result)
   })
 }
+
+fn warnings(texts: [Text]) -> Text { texts.map(text => "make-room: warning: {text}\n").join("") }
+
+fn too_broad(link: Str) -> Text {
+  "{link} leads to a folder that holds all the runs, so protect what you use through it"
+}
+
+// The runs are a, b and case, and data/current has a link into a.
+fn with_case(scene: fn()) {
+  scenarios.run(main, autostart: false, files: [("data/runs/case/notes", "n")], () => {
+    store(4096 * kib, ["data/runs/a/winds"])
+    store(1024 * kib, ["data/runs/b/tides"])
+    symlink("data/current/winds", to: "../runs/a/winds")
+    scene()
+  })
+}
+
+fn survey_case(options: Str) -> CommandResult {
+  run_command("data/runs -p data/runs/case {options}")
+}
+
+fn is_plan_1(report: Str, run: Str) -> Bool {
+  (_, some(plan)) = report.cut_text("\nPlan 1: remove 1 run ") else return false
+  plan.lines()[2].starts_with("  {run} ")
+}
+
+test "a link to a folder that holds all the runs gets one warning" with scenarios {
+  with_case(() => {
+    symlink("data/runs/case/data", to: "../..")
+    result = survey_case("-t 3M")
+    expect result.exit_code == 0 and is_plan_1(result.stdout, "a")
+    expect result.stderr == warnings([too_broad("/here/data/runs/case/data")])
+    expect survey_case("-t 3M -p data/runs/case") == result
+  })
+}
+
+test "protecting what's used through that link keeps its run, and the warning stays"
+    with scenarios {
+  with_case(() => {
+    symlink("data/runs/case/data", to: "../..")
+    result = survey_case("-t 3M -p data/current")
+    expect result.exit_code == 1
+    expect result.stdout.contains("  a     the symbolic link /here/data/current/winds needs it\n")
+    expect result.stderr == warnings([too_broad("/here/data/runs/case/data")])
+  })
+}
+
+test "such links are quoted, and come in the order of their paths' bytes" with scenarios {
+  with_case(() => {
+    for name in ["z z", "é", system.decode_file_name([0x80]), "a/up", "a-b", "B"] {
+      symlink("data/runs/case/{name}", to: "/")
+    }
+
+    expect survey_case("-t 3M").stderr == warnings([
+      too_broad("/here/data/runs/case/B"),
+      too_broad("/here/data/runs/case/a-b"),
+      too_broad("/here/data/runs/case/a/up"),
+      too_broad("'/here/data/runs/case/z z'"),
+      too_broad(`$'/here/data/runs/case/\x80'`),
+      too_broad("'/here/data/runs/case/é'"),
+    ])
+  })
+}
+
+test "such a link gets one warning though its folder is renamed during the survey" with scenarios {
+  set_time_limit(120s)
+  with_runs(() => {
+    symlink("case/draft/up", to: "/here")
+    operation = each(1..=90)
+    result = run_with_change(
+      "runs -t 8K -p case",
+      operation,
+      () => io.rename("case/draft", "case/final"),
+    ) else return
+    expect operation < 90  // So none was left out.
+    expect is_refused_for_protection(result)
+      or ["draft", "final"].any(
+        name => result.stderr == warnings([too_broad("/here/case/{name}/up")])
+      )
+  })
+}

@@ -15,6 +15,8 @@ pub type Protection {
   links: Deque<Text> = Deque(),            // those that are still to be followed
   pub readonly gaps: List<io.Error> = [],  // what couldn't be checked in folders that links lead to
   pub readonly changing: Text? = none,     // a folder that changed even during the last pass
+  // The links that lead to a folder with all the runs in it, where protection stops.
+  pub readonly broad_links: Set<Text> = Set(),
 }
   claim every method {
     every folder: FolderId {
@@ -29,13 +31,16 @@ pub fn Protection.of(folders: [Text], surveyed: Str) -> Protection {
   claim if succeeds { result.needs_all_found() }
 
   // A link that moves during a pass can be missed, so it takes one in which nothing has changed.
-  var protection = Protection {}
+  var protection = Protection {}, ever_broad = Set<Text>()
   for _ in 0..max_passes {
     protection.make_pass(folders, surveyed)
     protection.changing = protection.changed_folder()
-    if protection.changing is none { break }
+    if protection.changing is none { return protection }
+    ever_broad.add_all(protection.broad_links)
   }
 
+  // The last pass may have missed a link that an earlier one found.
+  protection.broad_links = ever_broad
   protection
 }
 
@@ -45,6 +50,7 @@ fn Protection.make_pass(edit self, folders: [Text], surveyed: Str) {
 
   @walked.clear()
   @gaps.clear()
+  @broad_links.clear()
   for folder in folders { @protect(folder) }
 
   var linked_folders = List<(Text, Text)>()
@@ -55,8 +61,13 @@ fn Protection.make_pass(edit self, folders: [Text], surveyed: Str) {
   // What's in a linked folder looks like part of the protected one, so its links count too. They
   // go beyond what was asked for, so a failure among them doesn't stop the survey.
   while linked_folders.pop() is some((link, folder)) {
-    // A link such as `all-runs -> ..` still works once some of the runs have gone.
-    if route.is_within(surveyed, folder) { continue }
+    // A link such as `all-runs -> ..` still works once some of the runs have gone, though a path
+    // through it may not. Its folder isn't read, since that could be the whole machine.
+    if route.is_within(surveyed, folder) {
+      @broad_links.add(link)
+      continue
+    }
+
     failures = @walk(folder, :linked(link))
     @gaps.append(failures)
     while @links.pop_front() is some(inner) {

@@ -80,10 +80,33 @@ test "the links in a linked folder count too, even if they go round in a circle"
     == [("a", Hold.linked("/here/current/set")), ("b", Hold.linked("/here/runs/a/in/tides"))]
 }
 
-test "a link to a folder above the runs keeps none of them" {
+test "a link to a folder above the runs keeps none of them, and is noted" {
   make_runs()
   symlink("case/everything", to: each("../runs", "/here", "/"))
   expect held_names(["case"]) == []
+  expect protect(["case"]).broad_links == Set.of(["/here/case/everything"])
+}
+
+test "each such link is noted, even in a linked folder or by way of another link" {
+  make_runs()
+  symlink("case/inputs", to: "../current")
+  symlink("case/deep/hop", to: "../../current/up")
+  symlink("current/up", to: "..")
+  symlink("unread/up", to: "..")
+  expect protect(["case"]).broad_links == Set.of(["/here/case/deep/hop", "/here/current/up"])
+}
+
+test "such a link is noted even if the folder that it leads to is protected" {
+  make_runs()
+  symlink("case/up", to: "..")
+  expect protect(["."]).broad_links == Set.of(["/here/case/up"])
+}
+
+test "a link that leads anywhere else isn't noted" {
+  make_runs()
+  store(1, ["run/notes", "runs-old/notes"])
+  symlink("case/link", to: each("../runs/a", "../run", "../runs-old", "../runs/none", ".", "notes"))
+  expect protect(["case"]).broad_links.is_empty()
 }
 
 test "what can't be read in a linked folder is noted, and the rest still counts" {
@@ -128,7 +151,10 @@ test "whichever call on the disk fails, the survey stops or the needed runs stil
 }
 
 // A disk on which everything has changed again whenever it's looked at.
-type Restless { looks: u32 = 0 }
+type Restless {
+  looks: u32 = 0,
+  link_sightings: Size = 1000,  // how often a link is found before they all go missing
+}
 
 Restless is FileInfo {
   forward stat_of, id_of, open_parent, read_folder, read_names, read_link_in, disk_space
@@ -138,7 +164,14 @@ Restless is FileInfo {
   fn stat(edit self, at: system.At, follow: Bool) -> FileInfo.stat {
     @looks += 1
     match FileInfo.stat(at, follow) {
-      :ok(found) => :ok(unix.Metadata { ..found, changed: FileTime.from_seconds(@looks) })
+      :ok(found) => {
+        if found.kind is :link {
+          if @link_sightings == 0 { return :failed(:missing) }
+          @link_sightings -= 1
+        }
+
+        :ok(unix.Metadata { ..found, changed: FileTime.from_seconds(@looks) })
+      }
       :failed(reason) => :failed(reason)
     }
   }
@@ -151,5 +184,13 @@ test "a protected folder that never stops changing is noted, and its links still
   with FileInfo = Restless {} {
     expect protect(["case"]).changing == "/here/case"
     expect held_names(["case"]) == ["a"]
+  }
+}
+
+test "a link there to a folder above the runs is noted, even if the last pass misses it" {
+  make_runs()
+  symlink("case/up", to: "..")
+  with FileInfo = Restless { link_sightings: each(1, 2, 1000) } {
+    expect protect(["case"]).broad_links == Set.of(["/here/case/up"])
   }
 }
