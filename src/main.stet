@@ -80,26 +80,9 @@ fn read_costs(file: cli.File) -> Map<Text, Cost> {
 }
 
 fn read_protection(folders: [cli.File], surveyed: Str) -> Protection {
-  protection = Protection.of(folders.map(folder => folder.text()), surveyed) catch e {
+  Protection.of(folders.map(folder => folder.text()), surveyed) catch e {
     fail error.other("can't tell what the protected folders need: {e}")
   }
-
-  for gap in protection.gaps {
-    warn("a folder that a protected link leads to wasn't fully checked: {gap}")
-  }
-
-  if protection.changing is some(folder) {
-    warn("{words.name(folder)} kept changing, so a protected link may have been missed")
-  }
-
-  for link in protection.broad_links.keys().sorted_by(link => system.raw_name_bytes(link)) {
-    warn(
-      "{words.name(link)} leads to a folder that holds all the runs,"
-        + " so protect what you use through it"
-    )
-  }
-
-  protection
 }
 
 fn take_survey(options: Options) -> Survey {
@@ -107,8 +90,12 @@ fn take_survey(options: Options) -> Survey {
   top = io.Folder.open_to_read(options.folder.path())
   surveyed = io.real_path(options.folder.path())
   mounted = mounts.list()
-  var survey =
-    scan.scan(top, read_protection(options.protect, surveyed), mounts.below(mounted, surveyed))
+  protection = read_protection(options.protect, surveyed)
+  warnings = protection.warnings()
+  for warning in warnings { warn(warning) }
+
+  var survey = scan.scan(top, protection, mounts.below(mounted, surveyed))
+  survey.protection_warnings = warnings
   survey.block_sharing = mounts.block_sharing_kind(mounted, surveyed)
 
   var default_cost = options.default_cost

@@ -3,7 +3,7 @@ import file_details
 import io
 import sim
 import system
-import server/scenarios { CommandResult, run_command, write_file }
+import server/scenarios { CommandResult, main_host, run_command, write_file }
 import ./disks { kib, store, symlink }
 
 // A folder takes 4 KiB on this machine, so run a holds 8 KiB and run b holds 12 KiB.
@@ -236,6 +236,13 @@ fn too_broad(link: Str) -> Text {
   "{link} leads to a folder that holds all the runs, so protect what you use through it"
 }
 
+// How a report with a plan ends if it repeats warnings.
+fn ending(lines: [Text]) -> Text {
+  "\n\nA plan may break something that a protected folder uses:\n"
+    + lines.map(line => "  {line}\n").join("")
+    + "\nNo plan costs less than plan 1. Nothing was deleted.\n"
+}
+
 // The runs are a, b and case, and data/current has a link into a.
 fn with_case(scene: fn()) {
   scenarios.run(main, autostart: false, files: [("data/runs/case/notes", "n")], () => {
@@ -255,12 +262,14 @@ fn is_plan_1(report: Str, run: Str) -> Bool {
   plan.lines()[2].starts_with("  {run} ")
 }
 
-test "a link to a folder that holds all the runs gets one warning" with scenarios {
+test "a link to a folder that holds all the runs gets one warning, which the report repeats"
+    with scenarios {
   with_case(() => {
     symlink("data/runs/case/data", to: "../..")
     result = survey_case("-t 3M")
     expect result.exit_code == 0 and is_plan_1(result.stdout, "a")
     expect result.stderr == warnings([too_broad("/here/data/runs/case/data")])
+    expect result.stdout.ends_with(ending([too_broad("/here/data/runs/case/data")]))
     expect survey_case("-t 3M -p data/runs/case") == result
   })
 }
@@ -272,6 +281,7 @@ test "protecting what's used through that link keeps its run, and the warning st
     result = survey_case("-t 3M -p data/current")
     expect result.exit_code == 1
     expect result.stdout.contains("  a     the symbolic link /here/data/current/winds needs it\n")
+    expect not result.stdout.contains("A plan may break")
     expect result.stderr == warnings([too_broad("/here/data/runs/case/data")])
   })
 }
@@ -308,5 +318,42 @@ test "such a link gets one warning though its folder is renamed during the surve
       or ["draft", "final"].any(
         name => result.stderr == warnings([too_broad("/here/case/{name}/up")])
       )
+  })
+}
+
+test "the report stops at five warnings unless all are asked for, but standard error never does"
+    with scenarios {
+  with_case(() => {
+    count = each(5, 6)
+    for number in 1..=count { symlink("data/runs/case/l{number}", to: "..") }
+    all = List.filled_by(count, at => too_broad("/here/data/runs/case/l{at + 1}"))
+    var short = copy all[..5]
+    if count == 6 { short.push("and 1 more (--all lists them)") }
+
+    (options, listed) = each(("", short), ("--all", all))
+    result = survey_case("-t 3M {options}")
+    expect result.stderr == warnings(all) and result.stdout.ends_with(ending(listed))
+  })
+}
+
+test "what wasn't fully checked comes first, and a warning about costs isn't repeated"
+    with scenarios {
+  with_case(() => {
+    symlink("data/runs/case/in", to: "../../current")
+    symlink("data/current/root", to: "/")
+    symlink("data/current/odd", to: "/proc/7/root/here")
+    symlink("/proc/7/root", to: "/")
+    main_host().edit_disk(disk => disk.mount("/proc"))
+    write_file("costs.csv", "run,cost\na,1\nb,1\nbb,1\n")
+
+    result = survey_case("-t 500K --costs costs.csv")
+    expect result.exit_code == 0 and is_plan_1(result.stdout, "b")
+    expect result.stdout.contains("  a     the symbolic link /here/data/current/winds needs it\n")
+    repeated: List<Text> = [
+      `a folder that a protected link leads to wasn't fully checked: "/proc/7/root": access is denied`,
+      too_broad("/here/data/current/root"),
+    ]
+    expect result.stderr == warnings(repeated + ["bb has a cost, but isn't a run"])
+    expect result.stdout.ends_with(ending(repeated))
   })
 }

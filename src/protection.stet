@@ -5,6 +5,7 @@ import io
 import system { FileTime }
 import ./route { FolderId }
 import ./survey { Hold, Run, RunFolder }
+import ./words
 
 // How often to look through folders that keep changing, as one does while a simulation fills it.
 const max_passes = 3
@@ -98,6 +99,24 @@ fn Protection.changed_folder(self) -> Text? {
   }
 
   none
+}
+
+// Tells the analyst of each place where protection stops short.
+pub fn Protection.warnings(self) -> List<Text> {
+  var warnings =
+    @gaps.map(gap => "a folder that a protected link leads to wasn't fully checked: {gap}")
+  if @changing is some(folder) {
+    warnings.push("{words.name(folder)} kept changing, so a protected link may have been missed")
+  }
+
+  for link in @broad_links.keys().sorted_by(link => system.raw_name_bytes(link)) {
+    warnings.push(
+      "{words.name(link)} leads to a folder that holds all the runs,"
+        + " so protect what you use through it"
+    )
+  }
+
+  warnings
 }
 
 // Why a run that has this folder in it has to stay, if it does.

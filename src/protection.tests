@@ -194,3 +194,19 @@ test "a link there to a folder above the runs is noted, even if the last pass mi
     expect protect(["case"]).broad_links == Set.of(["/here/case/up"])
   }
 }
+
+test "the warnings are of what wasn't checked, what kept changing and then links above the runs" {
+  make_runs()
+  store(1, ["current/private/notes"])
+  symlink("case/all", to: "..")
+  symlink("case/inputs", to: "../current")
+  Fs.denied = ["current/private"]
+  with FileInfo = Restless {} {
+    expect protect(["case"]).warnings() == [
+      "a folder that a protected link leads to wasn't fully checked:"
+        + ` "/here/current/private": access is denied`,
+      "/here/case kept changing, so a protected link may have been missed",
+      "/here/case/all leads to a folder that holds all the runs, so protect what you use through it",
+    ]
+  }
+}

@@ -35,6 +35,7 @@ pub fn report(survey: Survey, target: Int, offer: Offer, shows_all: Bool) -> Tex
     text.add(" and the survey can't see those.\n")
   }
 
+  if not offer.plans.is_empty() { text.add(writer.protection_warnings()) }
   text + "\n{verdict(survey, target, offer)} Nothing was deleted.\n"
 }
 
@@ -130,6 +131,14 @@ fn Report.plan(self, number: Int, plan: Plan) -> Text {
     })
 
   section(title, body)
+}
+
+fn Report.protection_warnings(self) -> Text {
+  warnings = @survey.protection_warnings
+  section(
+    "A plan may break something that a protected folder uses:",
+    @first(warnings).map(warning => "{warning}\n").join("") + @omitted(warnings.size),
+  )
 }
 
 // Says how much these groups add up to, and explains the largest.

@@ -76,3 +76,22 @@ test "long explanations are cut short unless all is asked for, but a plan's runs
   long = report_on(survey, gib, shows_all: true)
   expect long.count(" frees 0 B ") == 8 and not long.contains("more")
 }
+
+test "the warnings about protection come after every other caution" {
+  survey = Survey {
+    runs: [Run { name: "a" }],
+    groups: [Group { holders: [0], bytes: gib }],
+    block_sharing: "zfs",
+    protection_warnings: ["case kept changing"],
+  }
+
+  expect report_on(survey, gib).ends_with("""
+    and the survey can't see those.
+
+    A plan may break something that a protected folder uses:
+      case kept changing
+
+    No plan costs less than plan 1. Nothing was deleted.
+
+    """)
+}

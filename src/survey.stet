@@ -33,6 +33,7 @@ pub data Survey {
   runs: List<Run>,
   groups: List<Group>,          // largest first
   block_sharing: Text? = none,  // the kind of file system, if it has snapshots or reflinks
+  protection_warnings: List<Text> = [],
   folders: ProofOnly<List<RunFolder>> = proof_only([]),
 }
 
