@@ -4,12 +4,15 @@
 import collections
 import itertools
 import os
+import pathlib
 import random
 import re
+import shlex
 import shutil
 import subprocess
 
 Plan = collections.namedtuple("Plan", "runs cost freed")
+CAUTION = "A plan may break something that a protected folder uses:"
 
 
 def entries(top):
@@ -28,15 +31,28 @@ def snapshot():
     return {path: (stat.st_ino, stat.st_ctime_ns) for path, stat in stats.items()}
 
 
+def holds_all_runs(path):
+    runs = pathlib.Path("world/runs").resolve()
+    return os.path.isdir(path) and any(map(pathlib.Path(path).samefile, [runs, *runs.parents]))
+
+
 def protected_paths(protected):
-    """Every name in the protected folders, and in the folders that their links lead to."""
+    """Every name in the protected folders, and in the folders that their links lead to, unless
+    those hold all the runs."""
     folders, paths = [os.path.realpath(folder) for folder in protected], list(protected)
     for folder in folders:
         for path in entries(folder):
             paths.append(path)
             if os.path.isdir(path) and os.path.realpath(path) not in folders:
-                folders.append(os.path.realpath(path))
+                if not holds_all_runs(path):
+                    folders.append(os.path.realpath(path))
     return paths
+
+
+def expected_warnings(paths):
+    return [f"{shlex.quote(link)} leads to a folder that holds all the runs,"
+            " so protect what you use through it"
+            for link in sorted(set(filter(holds_all_runs, paths)))]
 
 
 def destinations(paths):
@@ -68,7 +84,7 @@ def possible_plans(runs, target):
             if size >= target and all(freed[removed - {run}] < target for run in removed)}
 
 
-def make_world(rng):
+def make_world(rng, has_broad_links):
     """Returns the runs and the protected folders."""
     runs = [f"r{number}" for number in range(rng.randint(3, 9))]
     folders = [f"world/runs/{run}{below}" for run in runs for below in ("", "/in")]
@@ -91,10 +107,12 @@ def make_world(rng):
     for number in range(rng.randint(0, 10)):
         folder = rng.choice(folders + ["world/runs"] + 4 * ["world/case"])
         to = rng.choice(rng.choice([files, folders, links or files]))
+        if has_broad_links and rng.random() < 0.4:
+            to = rng.choice(["world/runs", "world", ".", "/"])
         detour = rng.choice(folders)
         target = rng.choice([
             os.path.abspath(to),
-            rng.choice([f"/proc/self/root{os.path.abspath(to)}", f"/proc/self/cwd/{to}"]),
+            rng.choice([f"/proc/self/root{os.path.abspath(to)}", f"/proc/self/cwd/{os.path.relpath(to)}"]),
             os.path.relpath(to, folder),
             f"{os.path.relpath(detour, folder)}/{os.path.relpath(to, detour)}",
         ])
@@ -110,10 +128,10 @@ def read_plan(section):
     return Plan(runs, int(cost), int(freed.replace(",", "")))
 
 
-def check(seed):
-    """Returns whether there was a plan to carry out."""
+def check(seed, has_broad_links=False):
+    """Returns whether there was a plan to carry out, and whether there was a warning."""
     rng = random.Random(seed)
-    runs, protected = make_world(rng)
+    runs, protected = make_world(rng, has_broad_links)
     costs = {run: rng.randint(0, 9) for run in runs}
     with open("costs.csv", "w") as file:
         file.write("run,cost\n" + "".join(f"{run},{cost}\n" for run, cost in costs.items()))
@@ -134,7 +152,14 @@ def check(seed):
 
     plans = [read_plan(section) for section in sections if section.startswith("Plan ")]
     possible = possible_plans(spare, target)
-    assert (result.returncode, result.stderr) == (0 if possible else 1, ""), context
+    warnings = expected_warnings(paths)
+    assert result.returncode == (0 if possible else 1), context
+    assert result.stderr == "".join(f"make-room: warning: {text}\n" for text in warnings), context
+    if plans and warnings:
+        more = [f"and {len(warnings) - 5} more (--all lists them)"] if len(warnings) > 5 else []
+        assert sections[-2].split("\n  ") == [CAUTION] + warnings[:5] + more, context
+    else:
+        assert CAUTION not in result.stdout, context
     assert len({plan.runs for plan in plans}) == len(plans) == min(3, len(possible)), context
     for plan in plans:
         assert plan.freed == possible.get(plan.runs), context
@@ -153,8 +178,11 @@ def check(seed):
     assert not chosen or freed == chosen.freed, context
 
     shutil.rmtree("world")
-    return bool(plans)
+    return bool(plans), bool(warnings)
 
 
-carried_out = sum(check(seed) for seed in range(300))
+carried_out = sum(check(seed)[0] for seed in range(300))
 assert carried_out >= 150, f"only {carried_out} of the trees had a plan"
+
+warned = sum(all(check(seed, has_broad_links=True)) for seed in range(300, 450))
+assert warned >= 30, f"only {warned} of the trees had both a plan and a warning"

@@ -56,6 +56,21 @@ ln -s ../current case/current
 survey 0 runs --target 4M --protect case
 says "warning: a folder that a protected link leads to wasn't fully checked"
 
+# A saved report has the warnings too, on one line each however their links are named.
+mkdir -p $'data\xe9/runs/a' $'data\xe9/case'
+(
+  cd $'data\xe9'
+  ln -s ../../current case/in
+  ln -s / ../current/root
+  ln -s .. case/$'up\n'
+  "$PROGRAM" runs --target 1 --protect case > report 2> warnings
+  [ "$(wc -l < warnings)" = 3 ]
+  diff <(sed 's/^make-room: warning: /  /' warnings) <(tail -n 5 report | head -n 3)
+  cp report ../out
+)
+says "/current/root leads to a folder that holds all the runs"
+says "/data\\xe9/case/up\\x0a' leads to a folder that holds all the runs"
+
 # Names are bytes, and needn't be UTF-8 or safe to print.
 odd=$'caf\xe9\n\e[2J'
 mv runs/b "runs/$odd"
