@@ -43,6 +43,13 @@ claim before report.report(survey, target, offer, _) {
     and identical(found, offer)
 }
 
+// The report is given every warning about protection, in order, and each has been printed by then.
+claim before report.report(survey, _, _, _) {
+  any Protection.of(_, _) returned protection {
+    survey.protection_warnings == protection.warnings()
+  } and every warning in survey.protection_warnings { warn(warning) called }
+}
+
 // Offers cheap sets of runs whose removal would free the target. It deletes nothing.
 data Options {
   folder: cli.File,

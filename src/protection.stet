@@ -31,9 +31,19 @@ pub fn Protection.of(folders: [Text], surveyed: Str) -> Protection {
   // Every folder that was found by a walk is needed, and so is each on a route, however that ended.
   claim if succeeds { result.needs_all_found() }
 
+  // A link to a folder with all the runs in it is only forgotten if a later pass saw no change.
+  claim if succeeds {
+    result.has_noted_broad_links(surveyed, pending: [])
+      or (Protection.make_pass.calls.size > 1 and result.changing is none)
+  }
+
   // A link that moves during a pass can be missed, so it takes one in which nothing has changed.
   var protection = Protection {}, ever_broad = Set<Text>()
-  for _ in 0..max_passes {
+  for pass in 0..max_passes {
+    invariant Protection.make_pass.calls.size == pass
+    invariant pass == 0 or protection.changing is not none
+    invariant Protection { broad_links: ever_broad }.has_noted_broad_links(surveyed, pending: [])
+
     protection.make_pass(folders, surveyed)
     protection.changing = protection.changed_folder()
     if protection.changing is none { return protection }
@@ -49,6 +59,9 @@ pub fn Protection.of(folders: [Text], surveyed: Str) -> Protection {
 fn Protection.make_pass(edit self, folders: [Text], surveyed: Str) {
   claim if succeeds { @needs_all_found() }
 
+  // Each link that was followed to a folder with all the runs in it is noted.
+  claim if succeeds { @has_noted_broad_links(surveyed, pending: []) }
+
   @walked.clear()
   @gaps.clear()
   @broad_links.clear()
@@ -56,12 +69,18 @@ fn Protection.make_pass(edit self, folders: [Text], surveyed: Str) {
 
   var linked_folders = List<(Text, Text)>()
   while @links.pop_front() is some(link) {
+    invariant @needs_all_found()
+    invariant @has_noted_broad_links(surveyed, linked_folders)
+
     if @follow(link) is some(folder) { linked_folders.push((link, folder)) }
   }
 
   // What's in a linked folder looks like part of the protected one, so its links count too. They
   // go beyond what was asked for, so a failure among them doesn't stop the survey.
   while linked_folders.pop() is some((link, folder)) {
+    invariant @needs_all_found()
+    invariant @has_noted_broad_links(surveyed, linked_folders)
+
     // A link such as `all-runs -> ..` still works once some of the runs have gone, though a path
     // through it may not. Its folder isn't read, since that could be the whole machine.
     if route.is_within(surveyed, folder) {
@@ -73,6 +92,7 @@ fn Protection.make_pass(edit self, folders: [Text], surveyed: Str) {
     @gaps.append(failures)
     while @links.pop_front() is some(inner) {
       invariant @needs_all_found()
+      invariant @has_noted_broad_links(surveyed, linked_folders)
 
       end = @follow(inner) catch e {
         @gaps.push(e)
@@ -103,6 +123,9 @@ fn Protection.changed_folder(self) -> Text? {
 
 // Tells the analyst of each place where protection stops short.
 pub fn Protection.warnings(self) -> List<Text> {
+  claim result.size == @gaps.size + (if @changing is none { 0 } else { 1 }) + @broad_links.size
+  claim every link in @broad_links { result.has(broad_link_warning(link)) }
+
   var warnings =
     @gaps.map(gap => "a folder that a protected link leads to wasn't fully checked: {gap}")
   if @changing is some(folder) {
@@ -110,13 +133,14 @@ pub fn Protection.warnings(self) -> List<Text> {
   }
 
   for link in @broad_links.keys().sorted_by(link => system.raw_name_bytes(link)) {
-    warnings.push(
-      "{words.name(link)} leads to a folder that holds all the runs,"
-        + " so protect what you use through it"
-    )
+    warnings.push(broad_link_warning(link))
   }
 
   warnings
+}
+
+fn broad_link_warning(link: Str) -> Text {
+  "{words.name(link)} leads to a folder that holds all the runs, so protect what you use through it"
 }
 
 // Why a run that has this folder in it has to stay, if it does.
@@ -140,6 +164,15 @@ spec fn Protection.needs_all_found(self) -> Bool {
     and every file_trees.metadata_of(_) returned found {
       if found is some(folder) { @needs(FolderId.of(folder)) }
     }
+}
+
+// `pending` has the links whose folders are still to be looked at.
+spec fn Protection.has_noted_broad_links(self, surveyed: Str, pending: [(Text, Text)]) -> Bool {
+  every Protection.follow(_, link) returned end {
+    if end is some(folder) and route.is_within(surveyed, folder) {
+      @broad_links.has(link) or pending.has((link, folder))
+    }
+  }
 }
 
 fn Protection.protect(edit self, folder: Str) {

@@ -20,6 +20,11 @@ type Holding {
 type Report { survey: read Survey, holdings: List<Holding>, shows_all: Bool }
 
 pub fn report(survey: Survey, target: Int, offer: Offer, shows_all: Bool) -> Text {
+  // Nobody is offered a plan without being told that there are warnings about protection.
+  claim if not offer.plans.is_empty() and not survey.protection_warnings.is_empty() {
+    result.contains("A plan may break something that a protected folder uses:")
+  }
+
   writer = Report { survey, holdings: holdings(survey), shows_all }
   var text = overview(survey, target)
   text.add(writer.futile_runs(offer.plans))
