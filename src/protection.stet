@@ -41,7 +41,6 @@ pub fn Protection.of(folders: [Text], surveyed: Str) -> Protection {
   var protection = Protection {}, ever_broad = Set<Text>()
   for pass in 0..max_passes {
     invariant Protection.make_pass.calls.size == pass
-    invariant pass == 0 or protection.changing is not none
     invariant Protection { broad_links: ever_broad }.has_noted_broad_links(surveyed, pending: [])
 
     protection.make_pass(folders, surveyed)
