@@ -357,3 +357,75 @@ test "what wasn't fully checked comes first, and a warning about costs isn't rep
     expect result.stdout.ends_with(ending(repeated))
   })
 }
+
+// Each file takes 4 KiB, as a short one does on a real disk. This machine's blocks are smaller.
+fn with_files(paths: [Str], scene: fn()) {
+  scenarios.run(main, autostart: false, () => {
+    for path in paths { store(4 * kib, [path]) }
+    scene()
+  })
+}
+
+test "protection with no gaps adds nothing to the report" with scenarios {
+  expected = """
+    Found 2 runs, holding 16.0 KiB. At most 8.0 KiB can be freed, and the target is 8.0 KiB.
+
+    Runs that stay:
+      case  runs/case is protected
+
+    Plan 1: remove 1 run at a cost of 1, to free 8.0 KiB (8,192 bytes)
+      Run  Cost    Holds  Frees alone
+      a       1  8.0 KiB      8.0 KiB
+
+    No plan costs less than plan 1. Nothing was deleted.
+
+    """
+  with_files(["runs/a/winds", "runs/case/notes"], () => {
+    expect run_command("runs -t 8K -p runs/case") == CommandResult { stdout: expected }
+  })
+}
+
+test "a warning about costs adds nothing to the report" with scenarios {
+  expected = """
+    Found 2 runs, holding 16.0 KiB. At most 8.0 KiB can be freed, and the target is 8.0 KiB.
+
+    Runs that stay:
+      b  it has no cost (list it, or give --default-cost)
+
+    Plan 1: remove 1 run at a cost of 7, to free 8.0 KiB (8,192 bytes)
+      Run  Cost    Holds  Frees alone
+      a       7  8.0 KiB      8.0 KiB
+
+    No plan costs less than plan 1. Nothing was deleted.
+
+    """
+  with_files(["runs/a/winds", "runs/b/tides"], () => {
+    write_file("costs.csv", "run,cost\na,7\nbb,1\n")
+    expect run_command("runs -t 8K --costs costs.csv")
+      == CommandResult { stdout: expected, stderr: warnings(["bb has a cost, but isn't a run"]) }
+  })
+}
+
+test "a hidden folder is a run, and a file isn't" with scenarios {
+  expected = """
+    Found 1 run, holding 8.0 KiB. At most 8.0 KiB can be freed, and the target is 8.0 KiB.
+
+    Plan 1: remove 1 run at a cost of 1, to free 8.0 KiB (8,192 bytes)
+      Run   Cost    Holds  Frees alone
+      .old     1  8.0 KiB      8.0 KiB
+
+    No plan costs less than plan 1. Nothing was deleted.
+
+    """
+  with_files(["runs/.old/winds", "runs/index"], () => {
+    expect run_command("runs -t 8K") == CommandResult { stdout: expected }
+  })
+}
+
+test "a missing protected folder gets no report" with scenarios {
+  with_files(["runs/a/winds"], () => {
+    expect run_command("runs -t 8K -p runs/case") == refusal(
+      "can't tell what the protected folders need: \"runs/case\": no such file or folder"
+    )
+  })
+}
