@@ -46,7 +46,7 @@ Each folder directly inside the one that you name is a run.
 | Option | Meaning |
 |-|-|
 | `-t`, `--target SIZE` | The space to free, such as `500G` or `1.5T`. Units are powers of 1,024. |
-| `-p`, `--protect FOLDER` | A folder to keep, along with all that its symbolic links need. It can be anywhere. Repeat the option for more. |
+| `-p`, `--protect FOLDER` | A folder to keep, along with what its symbolic links need, as far as [protection goes](#where-protection-stops). It can be anywhere. Repeat the option for more. |
 | `--costs FILE` | A CSV file with the columns `run` and `cost`. Costs are whole numbers from 0, in any unit. Without it, every run costs 1. |
 | `--default-cost N` | The cost of a run that isn't listed. Without it, such a run stays. |
 | `--plans N` | How many plans to offer, if there are that many. The default is 3. If the search gives up before it has them all, the report says so. |
@@ -56,12 +56,27 @@ It exits with 0 if there's a plan, 1 if the target is out of reach, and 2 for an
 
 The plans are for the disk as it was during the survey, so survey again if the runs or the protected folders have changed. Space also stays in use while a program has the file open, or a snapshot or a reflink copy shares its blocks. The survey can't see those.
 
+## Where protection stops
+
+The links in a folder that a protected link leads to are protected too. But if a link leads to the surveyed folder or to one above it, that folder isn't read, since it may be the whole machine. The link itself keeps working, but what you reach through it isn't protected.
+
+Say that `data/runs/case` has the link `data -> ../..`, and reads `data/current/winds` through it, which is a link into run a. With only `-p data/runs/case`, a plan may remove a, and you're warned:
+
+    make-room: warning: …/data/runs/case/data leads to a folder that holds all the runs, so protect what you use through it
+
+**Protect each folder that you use through such a link,** here by adding `-p data/current`. The warning is still given, since the survey can't tell what else you use. Or link straight to what the case needs, as in `in -> ../../current`, which keeps run a and gets no warning.
+
+There's also a warning if a folder that a protected link leads to "wasn't fully checked", or if a folder "kept changing" while it was read. A plan may break a link there, so make it readable or wait until it's quiet, and survey again.
+
+Standard error has all of these warnings. A report with a plan repeats them just before its last line, under "A plan may break something that a protected folder uses". It lists the first five, or all of them with `--all`.
+
 ## What's proved
 
 The proofs start from what the disk says about each folder and link that the survey looks at. That it looks at all the right ones, and at none twice, is only tested. They end at the plans that are handed to the report. They say nothing of a survey that stops with an error or a panic.
 
 - **Space.** Each visit to a folder or a link is recorded, unless its run stays. A file with several hard links counts as freed exactly when as many were found as the disk says it has, it didn't change between them, and the plan removes every run that they're in. A file that had one link when it was first seen counts as freed with that run.
 - **Protection.** A run is marked to stay if the scan finds a folder in it that was seen in a protected folder, or on the way along a protected link. That holds even if the link can't be followed to its end. No mark is lost, and no plan has a marked run.
+- **Warnings.** Each link that the survey followed and found to lead to a folder that holds all the runs gets a warning. That leaves out a survey in which the protected folders changed and then settled, which is only tested. If there's any warning about protection, a report with a plan has the heading "A plan may break something that a protected folder uses".
 - **There's a plan** whenever some set of unmarked runs would reach the target, however early the search stops.
 - **Costs.** A plan's cost is the sum of its runs' costs, and the plans are in order, cheapest first.
 - **"No plan costs less than plan 1"** is only the verdict when no set of unmarked runs reaches the target for less. The bound behind it is worked out in whole numbers.
@@ -74,6 +89,7 @@ Each set of runs that the search proposes goes through a proved check. That acce
 ## What's only tested
 
 - **Looking at the disk:** that every protected folder is read and every link in it is followed, that the scan visits every folder and link just once and puts it down to the right run, that a route is the one that the kernel takes, and that no run is marked without need. test/carry_out.py makes hundreds of random trees on a real disk, with links that go through /proc too. It asks the kernel which runs are needed, compares the plans with every set of the rest, carries one out, and checks the space freed to the byte and that every protected link still works. Mount points, unreadable folders and things that move during the survey are tested only on a simulated disk.
+- **The rest of the warnings:** telling which folders hold all the runs, that no other link gets that warning, the words and their order, that they reach standard error, and the lines under the report's heading. test/carry_out.py checks those for such links on a real disk.
 - **Reading the options and the costs,** and giving each run its cost.
 - **That plans differ, and are cheap** where the verdict doesn't promise it, that none is missing unless the report says so, and that the search ends. Small surveys are compared with trying every set of runs, and some of hundreds of runs with an exact method. On a large survey the search may stop early, and the report then says that a cheaper plan may exist.
 - **The printed report** and its explanations.
