@@ -1,7 +1,7 @@
 # Notes
 
 ## Open questions
-- **Should a link to a bind mount of a folder that holds all the runs get the warning too?** Here such a folder is known by its real path, so this one is read like any other, and every run stays, with no warning. Leaving it unread would offer plans where there were none.
+- **Should a list fail if a protected folder "kept changing", or one that it leads to "wasn't fully checked"?** Here it's judged by what was found, as a plan is, and the report repeats the warning. So `--paths` prints its paths, and a script that looks only at the exit code never sees that a link may have been missed.
 
 ## Rules that must always hold
 1. Space is only promised if the plan removes every hard link to it.
@@ -13,7 +13,10 @@
 7. No plan asks me to give up a run that it doesn't need.
 8. If I'm told that no plan costs less than plan 1, none does.
 9. No link from my protected folders to a folder that holds all the runs goes unmentioned.
-10. If I'm warned about protection, a report with a plan says so too.
+10. If I'm warned about protection, a report with a plan says so too, and so does any report on a list.
+11. A list only passes, and paths are only printed, if removing just those runs frees my target, touches no protected folder and breaks no link in one.
+12. A list that I was given reads back as the very same runs, whatever their names.
+13. If some further runs would make up a list's shortfall, I'm offered a top-up, and it has no run that it doesn't need. Every other rule for plans holds for top-ups too.
 
 ## Other rules
 - A run is a folder directly inside the surveyed one, even a hidden one or lost+found, and a plan removes whole runs.
@@ -26,7 +29,8 @@
 - A run stays if a protected link passes through it, even on the way to somewhere else, and even if the link dangles.
 - Links in a folder that a protected link leads to are kept working too. What can't be read or checked there gets a warning and doesn't stop the survey, so a plan may break it. A link there that can't be examined to its end keeps the runs that it passes through up to that point.
 - But the surveyed folder, or one above it, isn't read for a link's sake. Each link that leads to one gets one warning, whether it's in a protected folder or in one that a protected link leads to. These come after the other warnings about protection, in the byte order of the links' real paths.
-- A report that has a plan repeats the warnings about protection, in the same words and order, in a section just before its last line. That stops at five unless `--all` is given, while standard error has them all. A warning about costs isn't repeated.
+- Such a folder is known by its real path. So a bind mount of one is read like any other folder that a link leads to, and every run stays, with no warning.
+- A report that has a plan, or is on a list, repeats the warnings about protection, in the same words and order, in a section just before its last line. That stops at five unless `--all` is given, while standard error has them all. A warning about costs isn't repeated.
 - A link through /proc/self/root or /proc/self/cwd is followed, and /proc/self is the survey's own process. One that reaches a folder by any other link in /proc, such as /proc/PID/root, can't be examined, which is an error in a protected folder. One that reaches an open file, as /dev/stdout does, keeps no run.
 - There are no plans, only an error, if a protected folder is missing, can't be read in full, or has a link that can't be examined to its end.
 - If names are added, removed or moved in a protected folder, or one that it leads to, while those are being read, they're read again. If they change three times running, there's a warning that a link may have been missed, and the survey goes on.
@@ -40,3 +44,10 @@
 - A run frees "next to nothing" alone if that's under a tenth of what it holds.
 - The report has a caution on btrfs, ZFS, XFS and bcachefs, where blocks can be shared without hard links.
 - Names are quoted as bash would read them.
+- A line of a list names a run only if it's spelled just as the report spells it. So `old run`, `'a'` and `a/` aren't the runs `'old run'` and `a`. A `#` begins a comment only at the start of a line, after any spaces. A byte order mark at the start of the file is ignored.
+- "These can't be removed" is never cut short. A line there that isn't a run gets no quotes added, and each byte of it that's unsafe to print is written as `\xhh`.
+- The runs that a list could spare go costliest first, then in table order. They're shown even if a bad line fails the list.
+- A list with no runs falls short by the whole target, so its top-ups are the usual plans.
+- A top-up is explained as if the listed runs were gone, but it may name a shared file by its path in one of them.
+- The notes on a search that gave up and on protection say "plan" in a report on a list too. Only the last line says "top-up".
+- `--list N` doesn't raise `--plans`. Any number that the report doesn't have, even 0, prints nothing and exits with 1. With `--check`, that's so for a list that passes, since it has no top-ups.
