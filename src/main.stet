@@ -6,9 +6,10 @@ import settings
 import system
 import ./costs { Cost }
 import ./mounts
-import ./plan { is_sound }
+import ./plan { Plan, is_sound }
 import ./protection { Protection }
 import ./report
+import ./run_list
 import ./scan
 import ./search
 import ./survey { Survey, keeps_marks }
@@ -59,6 +60,7 @@ data Options {
   default_cost: Cost?,  // the cost of a run that isn't listed. Without it, such a run stays
   plans: PlanCount = 3,  // how many plans to offer
   all: Bool,  // give every explanation in full
+  list: Int?,  // print plan N as a list of runs, and send the report to standard error
 }
 
 Options is cli.Cli {
@@ -117,12 +119,25 @@ fn take_survey(options: Options) -> Survey {
 
 fn warn(message: Str) { io.print_error("make-room: warning: {message}") }
 
+// Standard output is left for the list, if one was asked for.
+fn print_report(options: Options, text: Str) {
+  if options.list is none { io.write_stdout(text) } else { io.print_error(text.trim_suffix("\n")) }
+}
+
+// Prints the plan with this number. Returns the exit code, which is 1 if there's none.
+fn print_list(survey: Survey, plans: [Plan], number: Int) -> u8 {
+  if not (1 <= number <= plans.size) { return 1 }
+  io.write_stdout(run_list.write(survey.runs, plans[number - 1].runs))
+  0
+}
+
 // Returns the exit code, which is 1 if the target is out of reach.
 fn survey_and_report(options: Options) -> u8 {
   target = options.target.bytes
   survey = take_survey(options)
   offer = search.offer(survey, target, options.plans, search.usual_steps)
-  io.write_stdout(report.report(survey, target, offer, options.all))
+  print_report(options, report.report(survey, target, offer, options.all))
+  if options.list is some(number) { return print_list(survey, offer.plans, number) }
   if offer.plans.is_empty() { 1 } else { 0 }
 }
 

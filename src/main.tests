@@ -429,3 +429,41 @@ test "a missing protected folder gets no report" with scenarios {
     )
   })
 }
+
+// Run b holds 12 KiB, and each of the others 8 KiB.
+fn with_archive(scene: fn()) {
+  files = ["a/winds", "b/tides", "b/tracks", "c/winds", "old run/winds", "case/notes"]
+  scenarios.run(main, autostart: false, () => {
+    for file in files { store(4 * kib, ["runs/{file}"]) }
+    write_file("costs.csv", "run,cost\na,2\nb,3\nc,5\nold run,1\n")
+    scene()
+  })
+}
+
+fn survey_archive(options: Str) -> CommandResult {
+  run_command("runs -p runs/case --costs costs.csv {options}")
+}
+
+test "a plan can be printed as a list, with the report on standard error" with scenarios {
+  with_archive(() => {
+    report = survey_archive("-t 16K").stdout
+    expect survey_archive("-t 16K --list 1")
+      == CommandResult { stdout: "a\n'old run'\n", stderr: report }
+    expect survey_archive("-t 16K --list 2")
+      == CommandResult { stdout: "b\n'old run'\n", stderr: report }
+  })
+}
+
+test "there's no list for a number that the report doesn't have" with scenarios {
+  with_archive(() => {
+    (options, number) = each(
+      ("-t 16K", 4),
+      ("-t 16K --plans 1", 2),
+      ("-t 16K", 0),
+      ("-t 16K", Int.min_value()),
+      ("-t 40K", 1),
+    )
+    expect survey_archive("{options} --list {number}")
+      == CommandResult { exit_code: 1, stderr: survey_archive(options).stdout }
+  })
+}
