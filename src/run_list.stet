@@ -2,6 +2,27 @@
 import ./survey { Run }
 import ./words
 
+const padding = ascii_set(" \t\r")
+
+pub type Line = run(Size) | other(Text)
+
 pub fn write(runs: [Run], listed: [Size]) -> Text {
   listed.map(run => "{words.name(runs[run].name)}\n").join("")
+}
+
+// Returns the lines in order, without blank ones, comments and repeats. Quotes are never undone, so
+// no other spelling of a name can be taken for a run.
+pub fn read(runs: [Run], text: Str) -> List<Line> {
+  var positions = Map<Text, Size>()
+  for at, run in runs { positions[words.name(run.name)] = at }
+
+  var seen = Set<Text>(), lines = List<Line>()
+  for padded in text.lines() {
+    line = padded.trim_chars(padding)
+    if line.is_empty() or line.starts_with("#") or seen.has(line) { continue }
+    seen.add(line)
+    lines.push(if positions.get(line) is some(run) { :run(run) } else { :other(line) })
+  }
+
+  lines
 }

@@ -1,0 +1,78 @@
+import system
+
+fn runs_named(names: [Str]) -> List<Run> { names.map(name => Run { name }) }
+
+test "padding, blank lines, comments and repeats are ignored" {
+  runs = runs_named(["a", "b", "old run"])
+  expect read(runs, "# agreed on Monday\n'old run'\r\n\n \t\r\n\r\t b \t\n  #a\nzz\na\n zz\nb")
+    == [:run(2), :run(1), :other("zz"), :run(0)]
+  expect read(runs, "\u{feff}b\r\n") == [:run(1)]
+  expect read(runs, "").is_empty()
+}
+
+test "a line that's spelled any other way than in the report isn't a run" {
+  line = each(
+    "old run",
+    "\"old run\"",
+    `old\ run`,
+    "'old run",
+    "'a'",
+    "$'a'",
+    "a/",
+    "./a",
+    "A",
+    "a b",
+    "a\rb",
+    "a # agreed",
+    "a\u{c}",
+    "a\u{a0}",
+    "a\u{0}",
+    "*",
+    ".",
+    "..",
+    "''",
+  )
+  expect read(runs_named(["a", "b", "old run"]), line) == [:other(line)]
+}
+
+// Expects that a list of all these runs has a line for each, and reads back as just those.
+fn expect_round_trip(names: [List<u8>]) {
+  runs = Set.of(names).keys().map(name => Run { name: system.decode_file_name(name) })
+  all: List<Size> = List.filled_by(runs.size, run => run)
+  list = write(runs, all)
+  expect list.count("\n") == runs.size
+  expect read(runs, system.decode_file_name(list)) == all.map(run => Line.run(run))
+}
+
+test "every short name made of awkward pieces reads back as itself" {
+  // The last three are a byte order mark, a direction mark and what 0xff is decoded as.
+  texts = [
+    "a",
+    " ",
+    "\t",
+    "\r",
+    "\n",
+    "#",
+    "'",
+    "$",
+    "\\",
+    "x0a",
+    "\u{feff}",
+    "\u{200e}",
+    "\u{10feff}",
+  ]
+  pieces = texts.map(text => copy text.bytes) + [[0xff], []]
+  pairs = pieces.flat_map(first => pieces.map(second => first + second))
+  expect_round_trip(pairs.flat_map(pair => pieces.map(third => pair + third)))
+
+  // The start of a file is special.
+  for pair in pairs { expect_round_trip([pair]) }
+}
+
+test "any names read back as themselves, even beside runs that are named as they're written" (
+  names: List<List<u8>>,
+) {
+  expect_round_trip(
+    names + names.map(name => words.name(system.decode_file_name(name)).into_bytes())
+  )
+}
