@@ -4,6 +4,7 @@ import error
 import io
 import settings
 import system
+import ./check { Check }
 import ./costs { Cost }
 import ./mounts
 import ./plan { Plan, is_sound }
@@ -60,11 +61,15 @@ data Options {
   default_cost: Cost?,  // the cost of a run that isn't listed. Without it, such a run stays
   plans: PlanCount = 3,  // how many plans to offer
   all: Bool,  // give every explanation in full
+  check: cli.File?,  // judge this list of runs, in place of offering plans
   list: Int?,  // print plan N as a list of runs, and send the report to standard error
 }
 
 Options is cli.Cli {
-  folder as "FOLDER", target as "-t --target SIZE", protect as "-p --protect FOLDER"
+  folder as "FOLDER",
+  target as "-t --target SIZE",
+  protect as "-p --protect FOLDER",
+  check as "--check FILE"
 }
 
 type PlanCount = Int where it >= 1
@@ -82,9 +87,11 @@ Target is Shown, FromText {
   }
 }
 
+// Reads a file of names, so that one that isn't UTF-8 matches its folder's.
+fn read_names(file: cli.File) -> Text { system.decode_file_name(io.reader(file.path()).read_all()) }
+
 fn read_costs(file: cli.File) -> Map<Text, Cost> {
-  // A name that isn't UTF-8 then matches its folder's.
-  text = system.decode_file_name(io.reader(file.path()).read_all())
+  text = read_names(file)
   costs.parse(text) catch e { fail error.other("{file}: {system.unquoted_line("{e}")}") }
 }
 
@@ -141,7 +148,25 @@ fn survey_and_report(options: Options) -> u8 {
   if offer.plans.is_empty() { 1 } else { 0 }
 }
 
+// Returns the exit code, which is 1 if the list fails.
+fn survey_and_check(options: Options, file: cli.File) -> u8 {
+  text = read_names(file)  // This comes first, so that a mistyped name doesn't cost a survey.
+  target = options.target.bytes
+  survey = take_survey(options)
+  check = Check.of(survey, run_list.read(survey.runs, text), target)
+  print_report(options, report.report_on_list(survey, target, check, options.all))
+  if check.passes() { 0 } else { 1 }
+}
+
 fn main() -> u8 {
   options = cli.read<Options>("make-room") catch e { return cli.report(e) }
-  survey_and_report(options) catch e { io.report(2, "make-room: {e}") }
+  {
+    if options.check is some(file) {
+      survey_and_check(options, file)
+    } else {
+      survey_and_report(options)
+    }
+  } catch e {
+    io.report(2, "make-room: {e}")
+  }
 }

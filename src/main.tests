@@ -467,3 +467,82 @@ test "there's no list for a number that the report doesn't have" with scenarios 
       == CommandResult { exit_code: 1, stderr: survey_archive(options).stdout }
   })
 }
+
+fn check_list(list: [u8], options: Str) -> CommandResult {
+  write_file("list", list)
+  survey_archive("--check list {options}")
+}
+
+test "an edited list that reaches the target passes" with scenarios {
+  expected = """
+    Found 5 runs, holding 44.0 KiB. At most 36.0 KiB can be freed, and the target is 20.0 KiB.
+
+    Your list: remove 3 runs at a cost of 6, to free 28.0 KiB (28,672 bytes)
+      Run        Cost     Holds  Frees alone
+      a             2   8.0 KiB      8.0 KiB
+      b             3  12.0 KiB     12.0 KiB
+      'old run'     1   8.0 KiB      8.0 KiB
+
+    You could spare any one of these:
+      a          saves 2
+      'old run'  saves 1
+
+    The list passes. Nothing was deleted.
+
+    """
+  with_archive(() => {
+    expect check_list("# agreed on Monday\n'old run'\r\n\n  b\na\nb", "-t 20K")
+      == CommandResult { stdout: expected }
+  })
+}
+
+test "bad lines fail a list that frees enough, and all are shown safely and in order"
+    with scenarios {
+  expected = """
+    Found 5 runs, holding 44.0 KiB. At most 28.0 KiB can be freed, and the target is 8.0 KiB.
+
+    These can't be removed:
+      old run      it isn't a run
+      case         runs/case is protected
+      \\x1b[2J\\xff  it isn't a run
+      c            it has no cost (list it, or give --default-cost)
+      'gone run'   it isn't a run
+      ../runs/b    it isn't a run
+
+    Your list: remove 1 run at a cost of 2, to free 8.0 KiB (8,192 bytes)
+      Run  Cost    Holds  Frees alone
+      a       2  8.0 KiB      8.0 KiB
+
+    The list fails. Nothing was deleted.
+
+    """
+  with_archive(() => {
+    write_file("costs.csv", "run,cost\na,2\nb,3\nold run,1\n")
+    list =
+      concat(["old run\ncase\n\u{1b}[2J", [0xff], "\nc\na\n'gone run'\n../runs/b\nold run\ncase\n"])
+    expect check_list(list, "-t 8K") == CommandResult { exit_code: 1, stdout: expected }
+  })
+}
+
+test "a list that can't be read is an error" with scenarios {
+  with_archive(() => {
+    expect survey_archive("-t 8K --check list") == refusal("\"list\": no such file or folder")
+    folder = survey_archive("-t 8K --check runs")
+    expect folder.exit_code == 2 and folder.stdout == ""
+  })
+}
+
+test "a report on a list repeats the warnings about protection, whether or not it passes"
+    with scenarios {
+  with_archive(() => {
+    symlink("runs/case/up", to: "..")
+    warning = too_broad("/here/runs/case/up")
+    (list, target, outcome) =
+      each(("a", "8K", "passes"), ("a\nzz", "8K", "fails"), ("", "1G", "fails"))
+    result = check_list(list, "-t {target}")
+    expect result.stderr == warnings([warning])
+    expect result.stdout.contains(
+      "\n\nA plan may break something that a protected folder uses:\n  {warning}\n\nThe list {outcome}."
+    )
+  })
+}

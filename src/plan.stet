@@ -21,7 +21,7 @@ pub fn Plan.of(survey: Survey, runs: RunSet, target: Int) -> Plan? {
 }
 
 // For each run in the survey, how much less these runs would free without it.
-fn losses_if_spared(survey: Survey, runs: [Size]) -> List<Int> {
+pub fn losses_if_spared(survey: Survey, runs: [Size]) -> List<Int> {
   claim result.size == survey.runs.size
   claim every run, loss in result {
     loss == space_freed(survey.groups, runs) - space_freed(survey.groups, sparing(runs, run))

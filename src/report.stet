@@ -1,7 +1,9 @@
-// Words the survey and its plans for the analyst.
+// Words the survey for the analyst, with its plans or with what it makes of their list.
 import unicode
+import ./check { Check }
 import ./ledger { Group }
 import ./plan { Plan, freed_by, is_freed }
+import ./run_list { Line }
 import ./search { Offer }
 import ./survey { Hold, Survey }
 import ./words { exact_size, name, size }
@@ -25,23 +27,40 @@ pub fn report(survey: Survey, target: Int, offer: Offer, shows_all: Bool) -> Tex
     result.contains("A plan may break something that a protected folder uses:")
   }
 
-  writer = Report { survey, holdings: holdings(survey), shows_all }
-  var text = overview(survey, target)
+  writer = Report.new(survey, shows_all)
+  var text = overview(survey, target) + runs_that_stay(survey)
   text.add(writer.futile_runs(offer.plans))
-  for at, plan in offer.plans { text.add(writer.plan(at + 1, plan)) }
+  for at, plan in offer.plans {
+    text.add(writer.removal("Plan {at + 1}", plan.runs, plan.cost, plan.freed))
+  }
+
   if offer.has_given_up {
     text.add("\nThe search gave up on finding more plans, so there may be others.\n")
   }
 
-  if survey.block_sharing is some(kind) {
-    text.add(
-      "\nThis disk is {kind}. Space that a snapshot or a reflink copy also uses won't come back,"
-    )
-    text.add(" and the survey can't see those.\n")
-  }
-
+  text.add(block_sharing(survey))
   if not offer.plans.is_empty() { text.add(writer.protection_warnings()) }
   text + "\n{verdict(survey, target, offer)} Nothing was deleted.\n"
+}
+
+pub fn report_on_list(survey: Survey, target: Int, check: Check, shows_all: Bool) -> Text {
+  writer = Report.new(survey, shows_all)
+  var text = overview(survey, target) + writer.refused_lines(check.refused)
+  if not check.runs.is_empty() {
+    text.add(writer.removal("Your list", check.runs, check.cost, check.freed))
+  }
+
+  text.add(writer.spare_runs(check.spare))
+  var outcome = if check.passes() { "The list passes." } else { "The list fails." }
+  if check.shortfall > 0 { outcome.add(" It's {exact_size(check.shortfall)} short.") }
+
+  text.add(block_sharing(survey))
+  text.add(writer.protection_warnings())
+  text + "\n{outcome} Nothing was deleted.\n"
+}
+
+fn Report.new(survey: Survey, shows_all: Bool) -> Report {
+  Report { survey, holdings: holdings(survey), shows_all }
 }
 
 fn holdings(survey: Survey) -> List<Holding> {
@@ -63,10 +82,13 @@ fn holdings(survey: Survey) -> List<Holding> {
 
 fn overview(survey: Survey, target: Int) -> Text {
   stored = survey.groups.sum(group => group.bytes)
-  heading = "Found {survey.runs.size.with_noun("run")}, holding {size(stored)}."
+  "Found {survey.runs.size.with_noun("run")}, holding {size(stored)}."
     + " At most {size(most_freed(survey))} can be freed, and the target is {size(target)}.\n"
+}
+
+fn runs_that_stay(survey: Survey) -> Text {
   held = survey.runs.filter_map(run => [name(run.name), reason(try run.hold)].list())
-  heading + section("Runs that stay:", columns(held, []))
+  section("Runs that stay:", columns(held, []))
 }
 
 fn most_freed(survey: Survey) -> Int { freed_by(survey.groups, survey.candidates()) }
@@ -105,11 +127,29 @@ fn Report.futile_runs(self, plans: [Plan]) -> Text {
   )
 }
 
-fn Report.plan(self, number: Int, plan: Plan) -> Text {
-  title = "Plan {number}: remove {plan.runs.size.with_noun("run")} at a cost of {plan.cost},"
-    + " to free {exact_size(plan.freed)}"
+fn Report.refused_lines(self, lines: [Line]) -> Text {
+  rows = lines.map(line => match line {
+    :run(run) => {
+      hold = @survey.runs[run].hold else panic("a run is only refused if it stays")
+      [@run_name(run), reason(hold)].list()
+    }
+    :other(text) => [words.line(text), "it isn't a run"].list()
+  })
+
+  section("These can't be removed:", columns(rows, []))
+}
+
+fn Report.spare_runs(self, runs: [Size]) -> Text {
+  rows = @first(runs).map(run => [@run_name(run), "saves {@survey.runs[run].cost}"].list())
+  section("You could spare any one of these:", columns(rows, []) + @omitted(runs.size))
+}
+
+// Lays out and explains a plan, or the analyst's own list.
+fn Report.removal(self, label: Str, runs: [Size], cost: Int, freed: Int) -> Text {
+  title = "{label}: remove {runs.size.with_noun("run")} at a cost of {cost},"
+    + " to free {exact_size(freed)}"
   var rows: List<List<Text>> = [["Run", "Cost", "Holds", "Frees alone"]]
-  for run in plan.runs {
+  for run in runs {
     holding = @holdings[run]
     rows.push([
       @run_name(run),
@@ -119,7 +159,7 @@ fn Report.plan(self, number: Int, plan: Plan) -> Text {
     ])
   }
 
-  removed = Set.of(plan.runs)
+  removed = Set.of(runs)
   combined = @survey.groups.filter(group => group.holders.size > 1 and is_freed(group, removed))
   left = @survey.groups.filter(group => {
     group.holders.any(run => removed.has(run)) and not is_freed(group, removed)
@@ -136,6 +176,12 @@ fn Report.plan(self, number: Int, plan: Plan) -> Text {
     })
 
   section(title, body)
+}
+
+fn block_sharing(survey: Survey) -> Text {
+  kind = survey.block_sharing else return ""
+  "\nThis disk is {kind}. Space that a snapshot or a reflink copy also uses won't come back,"
+    + " and the survey can't see those.\n"
 }
 
 fn Report.protection_warnings(self) -> Text {

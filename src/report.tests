@@ -95,3 +95,34 @@ test "the warnings about protection come after every other caution" {
 
     """)
 }
+
+// The report on a list of these runs.
+fn check_of(survey: Survey, runs: [Size], target: Int, shows_all: Bool = false) -> Text {
+  check = Check.of(survey, runs.map(run => Line.run(run)), target)
+  report_on_list(survey, target, check, shows_all)
+}
+
+test "the runs to spare stop at five unless all are asked for" {
+  survey = Survey {
+    runs: List.filled_by(7, run => Run { name: "r{run}", cost: 9 + run / 2 }),
+    groups: List.filled_by(7, run => Group { holders: [run], bytes: gib }),
+    block_sharing: "zfs",
+  }
+
+  expect check_of(survey, [6, 5, 4, 3, 2, 1, 0], gib).ends_with("""
+    You could spare any one of these:
+      r6  saves 12
+      r4  saves 11
+      r5  saves 11
+      r2  saves 10
+      r3  saves 10
+      and 2 more (--all lists them)
+
+    This disk is zfs. Space that a snapshot or a reflink copy also uses won't come back, and the survey can't see those.
+
+    The list passes. Nothing was deleted.
+
+    """)
+  expect check_of(survey, [6, 5, 4, 3, 2, 1, 0], gib, shows_all: true)
+    .contains("  r3  saves 10\n  r0  saves 9\n  r1  saves 9\n\n")
+}

@@ -21,7 +21,24 @@ pub fn name(text: Str) -> Text {
   quoted + "'"
 }
 
+// Makes a line of a list safe to print. It adds no quotes, since the line `old run` would then look
+// just like the run that it fails to name.
+pub fn line(text: Str) -> Text {
+  var shown = ""
+  for c in text.chars {
+    if c.is_unsafe_to_print() {
+      for byte in system.raw_name_bytes("{c}") { shown.add("\\x{byte.hex(2)}") }
+    } else {
+      shown.push_char(c)
+    }
+  }
+
+  shown
+}
+
 expect name("2026-drift_a") == "2026-drift_a"
 expect name("old run") == "'old run'"
 expect name("it's\n") == `$'it\x27s\x0a'`
 expect name(system.decode_file_name(['a', 0xff])) == `$'a\xff'`
+expect line("'é b'") == "'é b'"
+expect line(system.decode_file_name([0x1b, '[', 0xff, 0xe2, 0x80, 0xae])) == `\x1b[\xff\xe2\x80\xae`

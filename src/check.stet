@@ -1,0 +1,39 @@
+// Judges a list of runs that the analyst has edited.
+import ./plan { freed_by, losses_if_spared }
+import ./run_list { Line }
+import ./run_set { RunSet }
+import ./survey { Survey }
+
+pub type Check {
+  pub readonly refused: List<Line>,  // the lines that aren't runs, or are runs that stay
+  pub readonly runs: RunSet,         // the other lines' runs, which all the rest is about
+  pub readonly cost: Int,
+  pub readonly freed: Int,
+  pub readonly shortfall: Int,     // 0 if they reach the target
+  pub readonly spare: List<Size>,  // each that the target can do without, costliest first
+}
+
+pub fn Check.of(survey: Survey, lines: [Line], target: Int) -> Check {
+  listed = Set.of(lines.filter_map(line => removable_run(survey, line)))
+
+  // allow(slow-guard): checking the order costs less than the sort does.
+  runs: RunSet = listed.keys().sorted()
+  freed = freed_by(survey.groups, runs)
+  losses = losses_if_spared(survey, runs)
+  Check {
+    refused: lines.filter(line => removable_run(survey, line) is none),
+    cost: runs.sum(run => survey.runs[run].cost),
+    shortfall: max(target - freed, 0),
+    spare: runs
+      .filter(run => freed - losses[run] >= target)
+      .sorted_by(run => -survey.runs[run].cost),
+    runs,
+    freed,
+  }
+}
+
+pub fn Check.passes(self) -> Bool { @refused.is_empty() and @shortfall == 0 }
+
+fn removable_run(survey: Survey, line: Line) -> Size? {
+  if line is :run(run) and survey.runs[run].hold is none { run } else { none }
+}
