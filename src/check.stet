@@ -1,7 +1,9 @@
-// Judges a list of runs that the analyst has edited.
+// Judges a list of runs that the analyst has edited, and finds what to add if it falls short.
+import ./ledger
 import ./plan { freed_by, losses_if_spared }
 import ./run_list { Line }
 import ./run_set { RunSet }
+import ./search { Offer }
 import ./survey { Survey }
 
 pub type Check {
@@ -12,6 +14,9 @@ pub type Check {
   pub readonly shortfall: Int,     // 0 if they reach the target
   pub readonly spare: List<Size>,  // each that the target can do without, costliest first
 }
+
+// The plans for a list's shortfall. In `rest`, the listed runs keep their places but hold nothing.
+pub data TopUps { rest: Survey, offer: Offer }
 
 pub fn Check.of(survey: Survey, lines: [Line], target: Int) -> Check {
   listed = Set.of(lines.filter_map(line => removable_run(survey, line)))
@@ -33,6 +38,13 @@ pub fn Check.of(survey: Survey, lines: [Line], target: Int) -> Check {
 }
 
 pub fn Check.passes(self) -> Bool { @refused.is_empty() and @shortfall == 0 }
+
+// Returns none if the list reaches the target. `count` and `steps` are as for plans.
+pub fn Check.top_ups(self, survey: Survey, count: Int, steps: Int) -> TopUps? {
+  if @shortfall == 0 { return none }
+  rest = Survey { runs: survey.runs, groups: ledger.left_after(survey.groups, @runs) }
+  TopUps { offer: search.offer(rest, @shortfall, count, steps), rest }
+}
 
 fn removable_run(survey: Survey, line: Line) -> Size? {
   if line is :run(run) and survey.runs[run].hold is none { run } else { none }

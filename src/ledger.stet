@@ -169,6 +169,27 @@ fn group(files: [File]) -> List<Group> {
   groups
 }
 
+// Returns the groups that would be left once these runs had gone, largest first. Those that end up
+// with the same holders are joined, and keep the first one's example.
+pub fn left_after(groups: [Group], gone: [Size]) -> List<Group> {
+  removed = Set.of(gone)
+  var left = List<Group>(), positions = Map<(List<Size>, Bool), Size>()
+  for group in groups {
+    holders = group.holders.filter(run => not removed.has(run))
+    if holders.is_empty() { continue }
+    at = positions.get_or_insert((holders, group.is_linked_elsewhere), left.size)
+    if at == left.size {
+      left.push(Group { ..group, holders })
+    } else {
+      left[at].bytes += group.bytes
+      left[at].files += group.files
+    }
+  }
+
+  left.sort_by_int(group => -group.bytes)
+  left
+}
+
 fn File.as_group(self) -> Group {
   claim result.bytes == @first.bytes
   claim every runs: List<Size> { is_released(result, runs) == loses_every_link(self, runs) }

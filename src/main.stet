@@ -154,7 +154,8 @@ fn survey_and_check(options: Options, file: cli.File) -> u8 {
   target = options.target.bytes
   survey = take_survey(options)
   check = Check.of(survey, run_list.read(survey.runs, text), target)
-  print_report(options, report.report_on_list(survey, target, check, options.all))
+  top_ups = check.top_ups(survey, options.plans, search.usual_steps)
+  print_report(options, report.report_on_list(survey, target, check, top_ups, options.all))
   if check.passes() { 0 } else { 1 }
 }
 

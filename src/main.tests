@@ -546,3 +546,58 @@ test "a report on a list repeats the warnings about protection, whether or not i
     )
   })
 }
+
+test "a list that falls short gets as many top-ups as are asked for" with scenarios {
+  expected = """
+    Found 5 runs, holding 44.0 KiB. At most 36.0 KiB can be freed, and the target is 20.0 KiB.
+
+    These can't be removed:
+      zz    it isn't a run
+      case  runs/case is protected
+
+    Your list: remove 1 run at a cost of 3, to free 12.0 KiB (12,288 bytes)
+      Run  Cost     Holds  Frees alone
+      b       3  12.0 KiB     12.0 KiB
+
+    Top-up 1: remove 1 run at a cost of 1, to free 8.0 KiB (8,192 bytes)
+      Run        Cost    Holds  Frees alone
+      'old run'     1  8.0 KiB      8.0 KiB
+
+    Top-up 2: remove 1 run at a cost of 2, to free 8.0 KiB (8,192 bytes)
+      Run  Cost    Holds  Frees alone
+      a       2  8.0 KiB      8.0 KiB
+
+    The list fails. It's 8.0 KiB (8,192 bytes) short. No top-up costs less than top-up 1. Nothing was deleted.
+
+    """
+  with_archive(() => {
+    expect check_list("zz\nb\ncase\n", "-t 20K --plans 2")
+      == CommandResult { exit_code: 1, stdout: expected }
+  })
+}
+
+test "a target out of reach gets no top-up" with scenarios {
+  expected = """
+    Found 5 runs, holding 44.0 KiB. At most 36.0 KiB can be freed, and the target is 40.0 KiB.
+
+    Your list: remove 1 run at a cost of 2, to free 8.0 KiB (8,192 bytes)
+      Run  Cost    Holds  Frees alone
+      a       2  8.0 KiB      8.0 KiB
+
+    The list fails. It's 32.0 KiB (32,768 bytes) short. No top-up reaches the target. The closest is 4.0 KiB (4,096 bytes) short. Nothing was deleted.
+
+    """
+  with_archive(() => {
+    expect check_list("a\n", "-t 40K") == CommandResult { exit_code: 1, stdout: expected }
+  })
+}
+
+test "a list with no runs fails, and its top-ups are the usual plans" with scenarios {
+  with_archive(() => {
+    usual = survey_archive("-t 16K").stdout.replace("Plan ", "Top-up ").split_text("\n\n").list()
+    result = check_list("# nothing yet\n", "-t 16K")
+    sections = result.stdout.split_text("\n\n").list()
+    expect result.exit_code == 1 and sections.size == 5 and sections[1..4] == usual[2..5]
+    expect sections[4].starts_with("The list fails. It's 16.0 KiB (16,384 bytes) short. No top-up")
+  })
+}

@@ -1,6 +1,6 @@
 // Words the survey for the analyst, with its plans or with what it makes of their list.
 import unicode
-import ./check { Check }
+import ./check { Check, TopUps }
 import ./ledger { Group }
 import ./plan { Plan, freed_by, is_freed }
 import ./run_list { Line }
@@ -30,20 +30,19 @@ pub fn report(survey: Survey, target: Int, offer: Offer, shows_all: Bool) -> Tex
   writer = Report.new(survey, shows_all)
   var text = overview(survey, target) + runs_that_stay(survey)
   text.add(writer.futile_runs(offer.plans))
-  for at, plan in offer.plans {
-    text.add(writer.removal("Plan {at + 1}", plan.runs, plan.cost, plan.freed))
-  }
-
-  if offer.has_given_up {
-    text.add("\nThe search gave up on finding more plans, so there may be others.\n")
-  }
-
+  text.add(writer.plans("Plan", offer))
   text.add(block_sharing(survey))
   if not offer.plans.is_empty() { text.add(writer.protection_warnings()) }
-  text + "\n{verdict(survey, target, offer)} Nothing was deleted.\n"
+  text + "\n{verdict("plan", survey, target, offer)} Nothing was deleted.\n"
 }
 
-pub fn report_on_list(survey: Survey, target: Int, check: Check, shows_all: Bool) -> Text {
+pub fn report_on_list(
+  survey: Survey,
+  target: Int,
+  check: Check,
+  top_ups: TopUps?,
+  shows_all: Bool,
+) -> Text {
   writer = Report.new(survey, shows_all)
   var text = overview(survey, target) + writer.refused_lines(check.refused)
   if not check.runs.is_empty() {
@@ -52,7 +51,11 @@ pub fn report_on_list(survey: Survey, target: Int, check: Check, shows_all: Bool
 
   text.add(writer.spare_runs(check.spare))
   var outcome = if check.passes() { "The list passes." } else { "The list fails." }
-  if check.shortfall > 0 { outcome.add(" It's {exact_size(check.shortfall)} short.") }
+  if top_ups is some(TopUps { rest, offer }) {
+    text.add(Report.new(rest, shows_all).plans("Top-up", offer))
+    outcome.add(" It's {exact_size(check.shortfall)} short. ")
+    outcome.add(verdict("top-up", rest, check.shortfall, offer))
+  }
 
   text.add(block_sharing(survey))
   text.add(writer.protection_warnings())
@@ -142,6 +145,19 @@ fn Report.refused_lines(self, lines: [Line]) -> Text {
 fn Report.spare_runs(self, runs: [Size]) -> Text {
   rows = @first(runs).map(run => [@run_name(run), "saves {@survey.runs[run].cost}"].list())
   section("You could spare any one of these:", columns(rows, []) + @omitted(runs.size))
+}
+
+fn Report.plans(self, label: Str, offer: Offer) -> Text {
+  var text = ""
+  for at, plan in offer.plans {
+    text.add(@removal("{label} {at + 1}", plan.runs, plan.cost, plan.freed))
+  }
+
+  if offer.has_given_up {
+    text.add("\nThe search gave up on finding more plans, so there may be others.\n")
+  }
+
+  text
 }
 
 // Lays out and explains a plan, or the analyst's own list.
@@ -238,16 +254,17 @@ fn files(group: Group) -> Text {
   "{name(group.example)} and {(group.files - 1).with_noun("other file")}"
 }
 
-fn verdict(survey: Survey, target: Int, offer: Offer) -> Text {
-  claim (result == "No plan costs less than plan 1.")
+// `noun` is "plan" or "top-up".
+fn verdict(noun: Str, survey: Survey, target: Int, offer: Offer) -> Text {
+  claim (result == "No {noun} costs less than {noun} 1.")
     == (offer.is_cheapest_certain and not offer.plans.is_empty())
 
   if offer.plans.is_empty() {
-    "No plan reaches the target. The closest is {exact_size(target - most_freed(survey))} short."
+    "No {noun} reaches the target. The closest is {exact_size(target - most_freed(survey))} short."
   } else if offer.is_cheapest_certain {
-    "No plan costs less than plan 1."
+    "No {noun} costs less than {noun} 1."
   } else {
-    "There were too many combinations to try them all, so a cheaper plan may exist."
+    "There were too many combinations to try them all, so a cheaper {noun} may exist."
   }
 }
 

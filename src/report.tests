@@ -99,7 +99,13 @@ test "the warnings about protection come after every other caution" {
 // The report on a list of these runs.
 fn check_of(survey: Survey, runs: [Size], target: Int, shows_all: Bool = false) -> Text {
   check = Check.of(survey, runs.map(run => Line.run(run)), target)
-  report_on_list(survey, target, check, shows_all)
+  report_on_list(
+    survey,
+    target,
+    check,
+    check.top_ups(survey, count: 2, steps: 1_000_000),
+    shows_all,
+  )
 }
 
 test "the runs to spare stop at five unless all are asked for" {
@@ -125,4 +131,65 @@ test "the runs to spare stop at five unless all are asked for" {
     """)
   expect check_of(survey, [6, 5, 4, 3, 2, 1, 0], gib, shows_all: true)
     .contains("  r3  saves 10\n  r0  saves 9\n  r1  saves 9\n\n")
+}
+
+test "a top-up is explained as if the listed runs were gone" {
+  survey = Survey {
+    runs: [
+      Run { name: "a", cost: 1 },
+      Run { name: "b", cost: 2 },
+      Run { name: "c", cost: 4 },
+      Run { name: "case", hold: :protected("runs/case") },
+    ],
+    groups: [
+      Group { holders: [1, 2], bytes: 30 * gib, example: "b/winds" },
+      Group { holders: [0, 1, 2], bytes: 20 * gib, files: 2, example: "a/tides" },
+      Group { holders: [0, 1], bytes: 8 * gib, example: "a/tracks" },
+      Group { holders: [0, 2, 3], bytes: 4 * gib, example: "a/coast" },
+      Group { holders: [0], is_linked_elsewhere: true, bytes: 2 * gib, example: "a/chart" },
+      Group { holders: [0], bytes: gib },
+    ],
+  }
+
+  expect check_of(survey, [0], 50 * gib) == """
+    Found 4 runs, holding 65.0 GiB. At most 59.0 GiB can be freed, and the target is 50.0 GiB.
+
+    Your list: remove 1 run at a cost of 1, to free 1.0 GiB (1,073,741,824 bytes)
+      Run  Cost     Holds  Frees alone
+      a       1  35.0 GiB      1.0 GiB
+      34.0 GiB of what these runs hold stays on the disk:
+        20.0 GiB  also held by b, c: a/tides and 1 other file
+         8.0 GiB  also held by b: a/tracks
+         4.0 GiB  also held by case (stays), c: a/coast
+         2.0 GiB  also linked from outside the runs: a/chart
+
+    Top-up 1: remove 2 runs at a cost of 6, to free 58.0 GiB (62,277,025,792 bytes)
+      Run  Cost     Holds  Frees alone
+      b       2  58.0 GiB      8.0 GiB
+      c       4  54.0 GiB          0 B
+      50.0 GiB only comes back in combination:
+        50.0 GiB  held by b, c: b/winds and 2 other files
+      4.0 GiB of what these runs hold stays on the disk:
+        4.0 GiB  also held by case (stays): a/coast
+
+    The list fails. It's 49.0 GiB (52,613,349,376 bytes) short. No top-up costs less than top-up 1. Nothing was deleted.
+
+    """
+}
+
+test "a search for top-ups that was cut short says so" {
+  survey = Survey {
+    runs: List.filled_by(3, run => Run { name: "r{run}" }),
+    groups: [Group { holders: [0, 1], bytes: 2 }, Group { holders: [2], bytes: 1 }],
+  }
+
+  check = Check.of(survey, [:run(0)], target: 2)
+  top_ups = check.top_ups(survey, count: 1, steps: 0) else panic("the list is short")
+  gave_up = TopUps { ..top_ups, offer: Offer { ..top_ups.offer, has_given_up: true } }
+  expect report_on_list(survey, 2, check, gave_up, shows_all: false).ends_with("""
+    The search gave up on finding more plans, so there may be others.
+
+    The list fails. It's 2 B (2 bytes) short. There were too many combinations to try them all, so a cheaper top-up may exist. Nothing was deleted.
+
+    """)
 }

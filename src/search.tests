@@ -1,6 +1,8 @@
 import random
+import ./check { Check }
 import ./ledger { Group }
 import ./report
+import ./run_list { Line }
 import ./survey { Run }
 
 const plenty = 100_000_000
@@ -63,12 +65,13 @@ fn reaches(survey: Survey, runs: [Size], target: Int) -> Bool {
   freed >= target and runs.all(run => survey.runs[run].hold is none)
 }
 
-fn plans_with_nothing_to_spare(survey: Survey, target: Int) -> List<List<Size>> {
+// `gone` has the runs that are removed in any case.
+fn plans_with_nothing_to_spare(survey: Survey, target: Int, gone: [Size] = []) -> List<List<Size>> {
   var sets: List<List<Size>> = [[]]
   for run in 0..survey.runs.size { sets += sets.map(runs => runs + [run]) }
   sets.filter(runs => {
-    reaches(survey, runs, target)
-      and not runs.any(spared => reaches(survey, runs.filter(run => run != spared), target))
+    reaches(survey, runs + gone, target)
+      and not runs.any(spared => reaches(survey, runs.filter(run => run != spared) + gone, target))
   })
 }
 
@@ -177,6 +180,36 @@ test "however short the search, the report has the plans asked for or says that 
       expect 0 < found.plans.size < count and steps < plenty
     } else {
       expect found.plans.size == min(count, possible.size)
+    }
+  }
+}
+
+test "a list is judged as the model judges it, and its top-ups are the cheapest with none to spare" {
+  var rng = random.new(6)
+  for _ in 0..1000 {
+    survey = small_survey(edit rng)
+    target = 1 + rng.below(1 + survey.groups.sum(group => group.bytes))
+    listed: List<Size> = List.filled_by(rng.below(6), _ => rng.below(survey.runs.size))
+    check = Check.of(survey, listed.map(run => Line.run(run)), target)
+    expect check.passes() == reaches(survey, listed, target)
+
+    gone = Set.of(listed).keys().filter(run => survey.runs[run].hold is none).sorted()
+    expect check.runs == gone
+      and check.spare.sorted()
+        == gone.filter(spared => reaches(survey, gone.filter(run => run != spared), target))
+
+    count = rng.between(1, 4)
+    top_ups = check.top_ups(survey, count, plenty)
+    expect (top_ups is none) == reaches(survey, gone, target)
+    plans = top_ups?.offer.plans else continue
+    possible = plans_with_nothing_to_spare(survey, target, gone)
+    expect Set.of(plans.map(plan => plan.runs)).size == plans.size
+    expect plans.size == min(count, possible.size)
+    expect plans.first()?.cost == possible.map(runs => cost_of(survey, runs)).min()
+    for plan in plans {
+      expect possible.has(plan.runs)
+      expect reaches(survey, gone + plan.runs, check.freed + plan.freed)
+      expect not reaches(survey, gone + plan.runs, check.freed + plan.freed + 1)
     }
   }
 }
