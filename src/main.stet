@@ -4,7 +4,7 @@ import error
 import io
 import settings
 import system
-import ./check { Check }
+import ./check { Check, TopUps }
 import ./costs { Cost }
 import ./mounts
 import ./plan { Plan, is_sound }
@@ -62,7 +62,7 @@ data Options {
   plans: PlanCount = 3,  // how many plans to offer
   all: Bool,  // give every explanation in full
   check: cli.File?,  // judge this list of runs, in place of offering plans
-  list: Int?,  // print plan N as a list of runs, and send the report to standard error
+  list: Int?,  // print plan N as a list, or with --check, that list and top-up N as one
 }
 
 Options is cli.Cli {
@@ -131,10 +131,11 @@ fn print_report(options: Options, text: Str) {
   if options.list is none { io.write_stdout(text) } else { io.print_error(text.trim_suffix("\n")) }
 }
 
-// Prints the plan with this number. Returns the exit code, which is 1 if there's none.
-fn print_list(survey: Survey, plans: [Plan], number: Int) -> u8 {
+// Prints the plan with this number, and the runs that are `listed` already, as one list. Returns
+// the exit code, which is 1 if there's no such plan.
+fn print_list(survey: Survey, plans: [Plan], number: Int, listed: [Size] = []) -> u8 {
   if not (1 <= number <= plans.size) { return 1 }
-  io.write_stdout(run_list.write(survey.runs, plans[number - 1].runs))
+  io.write_stdout(run_list.write(survey.runs, (plans[number - 1].runs + listed).sorted()))
   0
 }
 
@@ -156,6 +157,11 @@ fn survey_and_check(options: Options, file: cli.File) -> u8 {
   check = Check.of(survey, run_list.read(survey.runs, text), target)
   top_ups = check.top_ups(survey, options.plans, search.usual_steps)
   print_report(options, report.report_on_list(survey, target, check, top_ups, options.all))
+  if options.list is some(number) {
+    some(TopUps { offer, .. }) = top_ups else return 1
+    return print_list(survey, offer.plans, number, check.runs)
+  }
+
   if check.passes() { 0 } else { 1 }
 }
 

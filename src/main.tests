@@ -601,3 +601,22 @@ test "a list with no runs fails, and its top-ups are the usual plans" with scena
     expect sections[4].starts_with("The list fails. It's 16.0 KiB (16,384 bytes) short. No top-up")
   })
 }
+
+test "a list and its top-up can be printed as one list, which then passes" with scenarios {
+  with_archive(() => {
+    report = check_list("zz\nb\ncase\n", "-t 20K").stdout
+    (number, expected) = each((1, "b\n'old run'\n"), (2, "a\nb\n"))
+    expect check_list("zz\nb\ncase\n", "-t 20K --list {number}")
+      == CommandResult { stdout: expected, stderr: report }
+    expect check_list(expected, "-t 20K").exit_code == 0
+  })
+}
+
+test "there's no list if there's no such top-up, even if the list passes" with scenarios {
+  with_archive(() => {
+    (options, number) = each(("-t 20K", 4), ("-t 20K --plans 1", 2), ("-t 40K", 1), ("-t 12K", 1))
+    report = check_list("b", options).stdout
+    expect check_list("b", "{options} --list {number}")
+      == CommandResult { exit_code: 1, stderr: report }
+  })
+}
