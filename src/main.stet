@@ -63,7 +63,10 @@ data Options {
   all: Bool,  // give every explanation in full
   check: cli.File?,  // judge this list of runs, in place of offering plans
   list: Int?,  // print plan N as a list, or with --check, that list and top-up N as one
+  paths: Bool,  // with --check, print the runs' paths if the list passes, each ended by a zero byte
 }
+  where not paths or check is not none, "--paths needs --check",
+    not paths or list is none, "--paths can't be used with --list"
 
 Options is cli.Cli {
   folder as "FOLDER",
@@ -111,6 +114,7 @@ fn take_survey(options: Options) -> Survey {
   for warning in warnings { warn(warning) }
 
   var survey = scan.scan(top, protection, mounts.below(mounted, surveyed))
+  survey.path = surveyed
   survey.protection_warnings = warnings
   survey.block_sharing = mounts.block_sharing_kind(mounted, surveyed)
 
@@ -126,13 +130,17 @@ fn take_survey(options: Options) -> Survey {
 
 fn warn(message: Str) { io.print_error("make-room: warning: {message}") }
 
-// Standard output is left for the list, if one was asked for.
+// Standard output is left for the list or the paths, if those were asked for.
 fn print_report(options: Options, text: Str) {
-  if options.list is none { io.write_stdout(text) } else { io.print_error(text.trim_suffix("\n")) }
+  if options.list is none and not options.paths {
+    io.write_stdout(text)
+  } else {
+    io.print_error(text.trim_suffix("\n"))
+  }
 }
 
-// Prints the plan with this number, and the runs that are `listed` already, as one list. Returns
-// the exit code, which is 1 if there's no such plan.
+// Prints the plan with this number as one list with the runs that are `listed` already.
+// Returns the exit code, which is 1 if there's no such plan.
 fn print_list(survey: Survey, plans: [Plan], number: Int, listed: [Size] = []) -> u8 {
   if not (1 <= number <= plans.size) { return 1 }
   io.write_stdout(run_list.write(survey.runs, (plans[number - 1].runs + listed).sorted()))
@@ -162,7 +170,9 @@ fn survey_and_check(options: Options, file: cli.File) -> u8 {
     return print_list(survey, offer.plans, number, check.runs)
   }
 
-  if check.passes() { 0 } else { 1 }
+  if not check.passes() { return 1 }
+  if options.paths { io.write_stdout(run_list.paths(survey, check.runs)) }
+  0
 }
 
 fn main() -> u8 {

@@ -620,3 +620,33 @@ test "there's no list if there's no such top-up, even if the list passes" with s
       == CommandResult { exit_code: 1, stderr: report }
   })
 }
+
+test "a list that passes gives its runs' real paths, in table order" with scenarios {
+  with_archive(() => {
+    report = check_list("'old run'\nb\na\nb\n", "-t 16K").stdout
+    symlink("shortcut", to: "runs")
+    folder = each("runs", "shortcut", "./runs/a/../")
+    expect run_command("{folder} -p runs/case --costs costs.csv -t 16K --check list --paths")
+      == CommandResult {
+        stdout: "/here/runs/a\u{0}/here/runs/b\u{0}/here/runs/old run\u{0}",
+        stderr: report,
+      }
+  })
+}
+
+test "a list that fails gives no paths" with scenarios {
+  with_archive(() => {
+    list = each("a\nb\nold run\n", "a\nb\ncase\n", "a\n", "")
+    report = check_list(list, "-t 16K").stdout
+    expect report.contains("\nThe list fails.")
+    expect check_list(list, "-t 16K --paths") == CommandResult { exit_code: 1, stderr: report }
+  })
+}
+
+test "paths are only for a check, and not for a list" with scenarios {
+  with_archive(() => {
+    expect survey_archive("-t 8K --paths") == refusal("--paths needs --check (see --help)")
+    expect check_list("a", "-t 8K --paths --list 1")
+      == refusal("--paths can't be used with --list (see --help)")
+  })
+}

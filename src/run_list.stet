@@ -1,5 +1,7 @@
 // Lists of runs for an analyst to take away and edit. Each line is a name as the report writes it.
-import ./survey { Run }
+import system
+import ./route
+import ./survey { Run, Survey }
 import ./words
 
 const padding = ascii_set(" \t\r")
@@ -25,4 +27,11 @@ pub fn read(runs: [Run], text: Str) -> List<Line> {
   }
 
   lines
+}
+
+// The runs' real paths for a script, unquoted and each ended by a zero byte.
+pub fn paths(survey: Survey, listed: [Size]) -> List<u8> {
+  listed.flat_map(
+    run => system.raw_name_bytes(route.join(survey.path, survey.runs[run].name)) + [0]
+  )
 }

@@ -76,3 +76,10 @@ test "any names read back as themselves, even beside runs that are named as they
     names + names.map(name => words.name(system.decode_file_name(name)).into_bytes())
   )
 }
+
+test "paths are the names' own bytes, even for runs in the root" {
+  runs = runs_named(["a", "it's\n", system.decode_file_name([0xff])])
+  (path, prefix) = each(("/", "/"), ("/old runs", "/old runs/"))
+  expect paths(Survey { runs, groups: [], path }, [1, 2])
+    == concat([prefix, "it's\n", [0], prefix, [0xff, 0]])
+}

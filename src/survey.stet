@@ -32,6 +32,7 @@ pub spec fn keeps_marks(before: [Run], after: [Run]) -> Bool {
 pub data Survey {
   runs: List<Run>,
   groups: List<Group>,          // largest first
+  path: Text = "",              // the real path of the surveyed folder
   block_sharing: Text? = none,  // the kind of file system, if it has snapshots or reflinks
   protection_warnings: List<Text> = [],
   folders: ProofOnly<List<RunFolder>> = proof_only([]),
