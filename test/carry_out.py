@@ -1,6 +1,7 @@
 #!/usr/bin/env python3
 # Surveys random trees on the real disk, carries out one of the plans, and lets the kernel judge it.
 # It also works out for itself which runs have to stay, and every plan that there could be.
+# Then it does the same for random lists and their top-ups.
 import collections
 import itertools
 import os
@@ -68,8 +69,7 @@ def is_needed(run, paths):
     return after != before
 
 
-def possible_plans(runs, target):
-    """Returns what each set of these runs frees, if that's enough and it has none to spare."""
+def freed_by_each_set(runs):
     holders, sizes = {}, {}
     for path in entries("world"):
         stat, in_run = os.lstat(path), re.match(r"world/runs/(r\d)", path)
@@ -80,6 +80,12 @@ def possible_plans(runs, target):
     for count in range(len(runs) + 1):
         for removed in map(frozenset, itertools.combinations(runs, count)):
             freed[removed] = sum(size for inode, size in sizes.items() if holders[inode] <= removed)
+    return freed
+
+
+def possible_plans(runs, target):
+    """Returns what each set of these runs frees, if that's enough and it has none to spare."""
+    freed = freed_by_each_set(runs)
     return {removed: size for removed, size in freed.items()
             if size >= target and all(freed[removed - {run}] < target for run in removed)}
 
@@ -128,21 +134,30 @@ def read_plan(section):
     return Plan(runs, int(cost), int(freed.replace(",", "")))
 
 
+def make_costs(rng, runs):
+    costs = {run: rng.randint(0, 9) for run in runs}
+    with open("costs.csv", "w") as file:
+        file.write("run,cost\n" + "".join(f"{run},{cost}\n" for run, cost in costs.items()))
+    return costs
+
+
+def survey(target, protected, *options):
+    command = [os.environ["PROGRAM"], "world/runs", "-t", str(target), "--costs", "costs.csv"]
+    return subprocess.run(command + [f"--protect={folder}" for folder in protected] + list(options),
+                          capture_output=True, text=True)
+
+
 def check(seed, has_broad_links=False):
     """Returns whether there was a plan to carry out, and whether there was a warning."""
     rng = random.Random(seed)
     runs, protected = make_world(rng, has_broad_links)
-    costs = {run: rng.randint(0, 9) for run in runs}
-    with open("costs.csv", "w") as file:
-        file.write("run,cost\n" + "".join(f"{run},{cost}\n" for run, cost in costs.items()))
+    costs = make_costs(rng, runs)
 
     paths = protected_paths(protected)
     spare = [run for run in runs if not is_needed(run, paths)]
     used, reachable, before = space_used(), destinations(paths), snapshot()
     target = rng.randint(1, used // 3)
-    command = [os.environ["PROGRAM"], "world/runs", "-t", str(target), "--costs", "costs.csv"]
-    result = subprocess.run(command + [f"--protect={folder}" for folder in protected],
-                            capture_output=True, text=True)
+    result = survey(target, protected)
     context = f"seed {seed}:\n{result.stdout}{result.stderr}"
     assert snapshot() == before, context
 
@@ -181,8 +196,72 @@ def check(seed, has_broad_links=False):
     return bool(plans), bool(warnings)
 
 
+def check_list(seed):
+    """Checks a random list, mends it if it can, and removes the paths that are printed for it.
+    Returns what the list needed."""
+    rng = random.Random(seed)
+    runs, protected = make_world(rng, has_broad_links=False)
+    costs = make_costs(rng, runs)
+    paths = protected_paths(protected)
+    spare = [run for run in runs if not is_needed(run, paths)]
+    used, reachable, before = space_used(), destinations(paths), snapshot()
+    target, freed = rng.randint(1, used // 4), freed_by_each_set(spare)
+
+    choices = rng.choice([spare, runs + ["gone"]])
+    lines = rng.sample(choices, rng.randint(0, len(choices)))
+    pathlib.Path("list").write_text("\n".join(lines))
+    listed = frozenset(lines) & frozenset(spare)
+    refused = [line for line in lines if line not in listed]
+    is_short = freed[listed] < target
+
+    result = survey(target, protected, "--check", "list", "--paths")
+    context = f"seed {seed}, list {lines}:\n{result.stderr}"
+    assert result.returncode == (1 if refused or is_short else 0), context
+    assert bool(result.stdout) == (result.returncode == 0), context
+
+    def sections(title):
+        return [section for section in result.stderr.split("\n\n") if section.startswith(title)]
+
+    assert re.findall(r"^  (\w+) ", "".join(sections("These can't")), re.M) == refused, context
+    yours = Plan(listed, sum(map(costs.get, listed)), freed[listed])
+    assert list(map(read_plan, sections("Your list"))) == ([yours] if listed else []), context
+
+    # The top-ups are the plans that there would be if the listed runs were gone.
+    possible = {added: freed[listed | added] - freed[listed] for added in freed
+                if is_short and freed[listed | added] >= target
+                and all(freed[listed | (added - {run})] < target for run in added)}
+    top_ups = list(map(read_plan, sections("Top-up")))
+    assert len({plan.runs for plan in top_ups}) == len(top_ups) == min(3, len(possible)), context
+    assert all(plan.freed == possible.get(plan.runs) for plan in top_ups), context
+    if is_short and not top_ups:
+        shutil.rmtree("world")
+        return "too much"
+
+    if top_ups:
+        assert top_ups[0].cost == min(sum(map(costs.get, other)) for other in possible), context
+        number = rng.randint(1, len(top_ups))
+        mended = survey(target, protected, "--check", "list", "--list", str(number)).stdout
+        listed |= top_ups[number - 1].runs
+        assert mended.splitlines() == sorted(listed), context
+
+    pathlib.Path("list").write_text("\n".join(sorted(listed)))
+    doomed = survey(target, protected, "--check", "list", "--paths").stdout.split("\0")[:-1]
+    assert doomed == [os.path.realpath(f"world/runs/{run}") for run in sorted(listed)], context
+    assert snapshot() == before, context
+    for path in doomed:
+        shutil.rmtree(path)
+    assert used - space_used() == freed[listed] >= target, context
+    assert destinations(paths) == reachable, context
+
+    shutil.rmtree("world")
+    return "a top-up" if top_ups else "fewer lines" if refused else "nothing"
+
+
 carried_out = sum(check(seed)[0] for seed in range(300))
 assert carried_out >= 150, f"only {carried_out} of the trees had a plan"
 
 warned = sum(all(check(seed, has_broad_links=True)) for seed in range(300, 450))
 assert warned >= 30, f"only {warned} of the trees had both a plan and a warning"
+
+needs = collections.Counter(map(check_list, range(450, 700)))
+assert len(needs) == 4 and min(needs.values()) >= 15, needs

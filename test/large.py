@@ -31,3 +31,10 @@ report = subprocess.run([os.environ["PROGRAM"], "runs", "--target", "8M"],
 plans = [re.findall(r"^  (run-\d+) ", section, re.M)
          for section in report.split("\n\n") if section.startswith("Plan ")]
 assert len(plans) == 3 and plans[0] == hidden, report
+
+# Half of that plan is topped up with the other half.
+with open("list", "w") as file:
+    file.write("\n".join(hidden[::2]))
+mended = subprocess.run([os.environ["PROGRAM"], "runs", "-t", "8M", "--check", "list", "--list", "1"],
+                        capture_output=True, text=True, check=True).stdout
+assert mended.splitlines() == hidden, mended
