@@ -45,7 +45,7 @@
 - The report has a caution on btrfs, ZFS, XFS and bcachefs, where blocks can be shared without hard links.
 - Names are quoted as bash would read them.
 - A line of a list names a run only if it's spelled just as the report spells it. So `old run`, `'a'` and `a/` aren't the runs `'old run'` and `a`. A `#` begins a comment only at the start of a line, after any spaces. A byte order mark at the start of the file is ignored.
-- "These can't be removed" is never cut short. A line there that isn't a run gets no quotes added, and each byte of it that's unsafe to print is written as `\xhh`.
+- "These can't be removed" is never cut short. A line there that isn't a run gets no quotes added, and each byte of it that's unsafe to print is written as `\xhh`. The reasons aren't lined up if one line is too long to be any run's name.
 - The runs that a list could spare go costliest first, then in table order. They're shown even if a bad line fails the list.
 - A list with no runs falls short by the whole target, so its top-ups are the usual plans.
 - A top-up is explained as if the listed runs were gone, but it may name a shared file by its path in one of them.

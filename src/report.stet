@@ -12,6 +12,9 @@ import ./words { exact_size, name, size }
 // in a plan are always listed in full.
 const short_list = 5
 
+// No run's name is written longer than this: 255 bytes, each escaped as four, between $' and '.
+const longest_name = 1023
+
 // One run's part in the stored data.
 type Holding {
   total: Int = 0,
@@ -139,7 +142,12 @@ fn Report.refused_lines(self, lines: [Line]) -> Text {
     :other(text) => [words.line(text), "it isn't a run"].list()
   })
 
-  section("These can't be removed:", columns(rows, []))
+  // If a data file is checked by mistake, padding each line to its longest could take gigabytes.
+  is_aligned = rows.all(row => row[0].size <= longest_name)
+  section(
+    "These can't be removed:",
+    if is_aligned { columns(rows, []) } else { rows.map(row => columns([row], [])).join("") },
+  )
 }
 
 fn Report.spare_runs(self, runs: [Size]) -> Text {

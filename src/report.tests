@@ -193,3 +193,13 @@ test "a search for top-ups that was cut short says so" {
 
     """)
 }
+
+test "a line that's too long to be a name doesn't pad all the others" {
+  survey = Survey { runs: [], groups: [] }
+  (width, padding) = each((1023, 1021), (1024, 0))
+  long = "x".repeat(width)
+  check = Check.of(survey, [:other("zz"), :other(long)], target: 1)
+  top_ups = check.top_ups(survey, count: 1, steps: 0)
+  expect report_on_list(survey, 1, check, top_ups, shows_all: false)
+    .contains("\n  zz{" ".repeat(padding)}  it isn't a run\n  {long}  it isn't a run\n")
+}
