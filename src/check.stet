@@ -1,6 +1,6 @@
 // Judges a list of runs that the analyst has edited, and finds what to add if it falls short.
-import ./ledger
-import ./plan { freed_by, losses_if_spared }
+import ./ledger { space_freed }
+import ./plan { freed_by, is_enough, losses_if_spared, may_all_go, sparing, total_cost }
 import ./run_list { Line }
 import ./run_set { RunSet }
 import ./search { Offer }
@@ -19,6 +19,21 @@ pub type Check {
 pub data TopUps { rest: Survey, offer: Offer }
 
 pub fn Check.of(survey: Survey, lines: [Line], target: Int) -> Check {
+  claim result.is_true_of(survey, target)
+  claim every run: Size {
+    result.runs.has(run) == (lines.has(:run(run)) and may_all_go(survey, [run]))
+  }
+
+  // It passes exactly when every line is one of those runs, and they reach the target.
+  claim result.passes()
+    == ((every line in lines { line is :run(run) and result.runs.has(run) })
+      and is_enough(survey, result.runs, target))
+
+  claim every run: Size {
+    result.spare.has(run)
+      == (result.runs.has(run) and space_freed(survey.groups, sparing(result.runs, run)) >= target)
+  }
+
   listed = Set.of(lines.filter_map(line => removable_run(survey, line)))
 
   // allow(slow-guard): checking the order costs less than the sort does.
@@ -48,4 +63,12 @@ pub fn Check.top_ups(self, survey: Survey, count: Int, steps: Int) -> TopUps? {
 
 fn removable_run(survey: Survey, line: Line) -> Size? {
   if line is :run(run) and survey.runs[run].hold is none { run } else { none }
+}
+
+// Its runs may all go, and what it says they cost, free and leave to be freed is right.
+pub spec fn Check.is_true_of(self, survey: Survey, target: Int) -> Bool {
+  may_all_go(survey, @runs)
+    and @cost == total_cost(survey, @runs)
+    and @freed == space_freed(survey.groups, @runs)
+    and @shortfall == max(target - @freed, 0)
 }

@@ -7,7 +7,7 @@ import system
 import ./check { Check, TopUps }
 import ./costs { Cost }
 import ./mounts
-import ./plan { Plan, is_sound }
+import ./plan { Plan, is_enough, is_sound }
 import ./protection { Protection }
 import ./report
 import ./run_list
@@ -50,6 +50,40 @@ claim before report.report(survey, _, _, _) {
   any Protection.of(_, _) returned protection {
     survey.protection_warnings == protection.warnings()
   } and every warning in survey.protection_warnings { warn(warning) called }
+}
+
+// A list is judged by the target that was asked for, and by the disk as it was scanned. The runs
+// that count have no mark from the scan, and no folder that the protection needs.
+claim before report.report_on_list(survey, target, check, _, _) {
+  check.is_true_of(survey, target)
+    and (any cli.read<Options>(_, _, _, _, _) returned options { target == options.target.bytes })
+    and any Protection.of(_, _) returned protection {
+      any scan.scan(_, _, _) returned scanned {
+        survey.groups == scanned.groups
+          and survey.runs.size == scanned.runs.size
+          and keeps_marks(scanned.runs, survey.runs)
+          and survey.protection_warnings == protection.warnings()
+          and every folder in scanned.folders {
+            if protection.needs(folder.id) { not check.runs.has(folder.run) }
+          }
+      }
+    }
+}
+
+// Paths are only made for a list that was reported to pass, and just for its runs.
+claim before run_list.paths(survey, runs) {
+  last report.report_on_list(reported, target, judged, _, _) returned _
+    and identical(reported, survey)
+    and judged.passes()
+    and runs == judged.runs
+    and is_enough(survey, runs, target)
+}
+
+// With --paths, nothing else is written to standard output.
+claim before io.write_stdout(bytes) {
+  any cli.read<Options>(_, _, _, _, _) returned options {
+    if options.paths { last run_list.paths(_, _) returned paths and bytes == paths }
+  }
 }
 
 // Offers cheap sets of runs whose removal would free the target. It deletes nothing.
@@ -159,6 +193,10 @@ fn survey_and_report(options: Options) -> u8 {
 
 // Returns the exit code, which is 1 if the list fails.
 fn survey_and_check(options: Options, file: cli.File) -> u8 {
+  claim if succeeds and options.list is none {
+    last report.report_on_list(_, _, judged, _, _) returned _ and (result == 0) == judged.passes()
+  }
+
   text = read_names(file)  // This comes first, so that a mistyped name doesn't cost a survey.
   target = options.target.bytes
   survey = take_survey(options)

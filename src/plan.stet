@@ -88,4 +88,4 @@ pub spec fn total_cost(survey: Survey, runs: [Size]) -> Int {
   runs.sum(run => if run < survey.runs.size { survey.runs[run].cost } else { 0 })
 }
 
-spec fn sparing(runs: [Size], spared: Int) -> [Size] { runs.filter(run => run != spared) }
+pub spec fn sparing(runs: [Size], spared: Int) -> [Size] { runs.filter(run => run != spared) }

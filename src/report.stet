@@ -46,6 +46,10 @@ pub fn report_on_list(
   top_ups: TopUps?,
   shows_all: Bool,
 ) -> Text {
+  claim if not survey.protection_warnings.is_empty() {
+    result.contains("A plan may break something that a protected folder uses:")
+  }
+
   writer = Report.new(survey, shows_all)
   var text = overview(survey, target) + writer.refused_lines(check.refused)
   if not check.runs.is_empty() {
