@@ -1,6 +1,6 @@
 // Judges a list of runs that the analyst has edited, and finds what to add if it falls short.
 import ./ledger { space_freed }
-import ./plan { freed_by, is_enough, losses_if_spared, may_all_go, sparing, total_cost }
+import ./plan { Plan, freed_by, is_enough, losses_if_spared, may_all_go, sparing, total_cost }
 import ./run_list { Line }
 import ./run_set { RunSet }
 import ./search { Offer }
@@ -56,6 +56,23 @@ pub fn Check.passes(self) -> Bool { @refused.is_empty() and @shortfall == 0 }
 
 // Returns none if the list reaches the target. `count` and `steps` are as for plans.
 pub fn Check.top_ups(self, survey: Survey, count: Int, steps: Int) -> TopUps? {
+  claim (result is none) == (@shortfall == 0)
+  claim if result is some(found) {
+    found.offer.plans.map(plan => plan.cost).is_sorted()
+      and every plan in found.offer.plans { @is_topped_up_by(plan, survey) }
+  }
+
+  // If some further runs would make up the shortfall, there's a top-up.
+  // If the search says so, none costs less than the first.
+  claim if result is some(found) {
+    every runs: List<Size> {
+      if may_all_go(survey, runs) and @gain(survey, runs) >= @shortfall {
+        found.offer.plans.first() is some(cheapest)
+          and (not found.offer.is_cheapest_certain or cheapest.cost <= total_cost(survey, runs))
+      }
+    }
+  }
+
   if @shortfall == 0 { return none }
   rest = Survey { runs: survey.runs, groups: ledger.left_after(survey.groups, @runs) }
   TopUps { offer: search.offer(rest, @shortfall, count, steps), rest }
@@ -71,4 +88,19 @@ pub spec fn Check.is_true_of(self, survey: Survey, target: Int) -> Bool {
     and @cost == total_cost(survey, @runs)
     and @freed == space_freed(survey.groups, @runs)
     and @shortfall == max(target - @freed, 0)
+}
+
+// The plan's runs may all go, and they make up the shortfall, which takes every one of them.
+// What it says it adds and costs is right.
+pub spec fn Check.is_topped_up_by(self, plan: Plan, survey: Survey) -> Bool {
+  may_all_go(survey, plan.runs)
+    and plan.freed == @gain(survey, plan.runs)
+    and plan.freed >= @shortfall
+    and plan.cost == total_cost(survey, plan.runs)
+    and every run in plan.runs { @gain(survey, sparing(plan.runs, run)) < @shortfall }
+}
+
+// How much more is freed if these runs are removed along with the list's.
+pub spec fn Check.gain(self, survey: Survey, runs: [Size]) -> Int {
+  space_freed(survey.groups, @runs + runs) - space_freed(survey.groups, @runs)
 }

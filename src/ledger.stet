@@ -172,10 +172,30 @@ fn group(files: [File]) -> List<Group> {
 // Returns the groups that would be left once these runs had gone, largest first. Those that end up
 // with the same holders are joined, and keep the first one's example.
 pub fn left_after(groups: [Group], gone: [Size]) -> List<Group> {
+  // Any further runs free just what they would add to those that have gone.
+  claim every runs: List<Size> {
+    space_freed(result, runs) == space_freed(groups, gone + runs) - space_freed(groups, gone)
+  }
+
   removed = Set.of(gone)
   var left = List<Group>(), positions = Map<(List<Size>, Bool), Size>()
-  for group in groups {
+  for done, group in groups {
+    invariant every key, at in positions {
+      at < left.size and key == (left[at].holders, left[at].is_linked_elsewhere)
+    }
+
+    invariant every runs: List<Size> {
+      space_freed(left, runs)
+        == space_freed(groups[..done], gone + runs) - space_freed(groups[..done], gone)
+    }
+
     holders = group.holders.filter(run => not removed.has(run))
+    prove every runs: List<Size> {
+      is_released(group, gone + runs)
+        == (not group.is_linked_elsewhere and every run in holders { runs.has(run) })
+    }
+
+    prove is_released(group, gone) == (not group.is_linked_elsewhere and holders.is_empty())
     if holders.is_empty() { continue }
     at = positions.get_or_insert((holders, group.is_linked_elsewhere), left.size)
     if at == left.size {

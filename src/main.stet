@@ -70,6 +70,14 @@ claim before report.report_on_list(survey, target, check, _, _) {
     }
 }
 
+// The report gets just the top-ups that were found for that list, so their claims hold of it.
+claim before report.report_on_list(survey, _, check, top_ups, _) {
+  last Check.top_ups(judged, searched, _, _) returned found
+    and identical(judged, check)
+    and identical(searched, survey)
+    and identical(found, top_ups)
+}
+
 // Paths are only made for a list that was reported to pass, and just for its runs.
 claim before run_list.paths(survey, runs) {
   last report.report_on_list(reported, target, judged, _, _) returned _
