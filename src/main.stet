@@ -70,6 +70,13 @@ claim before report.report_on_list(survey, target, check, _, _) {
     }
 }
 
+// It's the list that was read, against the runs of that same survey.
+claim before report.report_on_list(survey, target, check, _, _) {
+  last run_list.read(runs, _) returned lines
+    and runs == survey.runs
+    and check == Check.of(survey, lines, target)
+}
+
 // The report gets just the top-ups that were found for that list, so their claims hold of it.
 claim before report.report_on_list(survey, _, check, top_ups, _) {
   last Check.top_ups(judged, searched, _, _) returned found

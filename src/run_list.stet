@@ -15,8 +15,22 @@ pub fn write(runs: [Run], listed: [Size]) -> Text {
 // Returns the lines in order, without blank ones, comments and repeats. Quotes are never undone, so
 // no other spelling of a name can be taken for a run.
 pub fn read(runs: [Run], text: Str) -> List<Line> {
+  // A run is only taken to be listed if a line has its name, spelled just as the report spells it.
+  claim every line in result {
+    if line is :run(run) {
+      run < runs.size
+        and any padded in text.lines() { padded.trim_chars(padding) == words.name(runs[run].name) }
+    }
+  }
+
   var positions = Map<Text, Size>()
-  for at, run in runs { positions[words.name(run.name)] = at }
+  for at, run in runs {
+    invariant every name, run_at in positions {
+      run_at < runs.size and name == words.name(runs[run_at].name)
+    }
+
+    positions[words.name(run.name)] = at
+  }
 
   var seen = Set<Text>(), lines = List<Line>()
   for padded in text.lines() {
