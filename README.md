@@ -51,10 +51,63 @@ Each folder directly inside the one that you name is a run.
 | `--default-cost N` | The cost of a run that isn't listed. Without it, such a run stays. |
 | `--plans N` | How many plans to offer, if there are that many. The default is 3. If the search gives up before it has them all, the report says so. |
 | `--all` | Give every explanation in full, and not just the first five of each kind. |
+| `--list N` | Print plan N as a [list](#from-survey-to-removal). With `--check`, print the list's usable runs and top-up N as one list. |
+| `--check FILE` | Judge this list, in place of offering plans. |
+| `--paths` | With `--check`, and without `--list`, print each run's real path, ended by a zero byte, but only if the list passes. |
 
-It exits with 0 if there's a plan, 1 if the target is out of reach, and 2 for an error. A million links in 2,000 runs took from 4 to 9 seconds and from 65 to 100 MB, on two made-up trees with a warm cache.
+It exits with 0 if there's a plan, 1 if the target is out of reach, and 2 for an error. With `--check`, 0 means that the list passes and 1 that it fails. With `--list`, they mean that a list was printed, or that there's no such plan or top-up. With `--list` or `--paths`, the report goes to standard error.
+
+A million links in 2,000 runs took from 4 to 9 seconds and from 65 to 100 MB, on two made-up trees with a warm cache.
 
 The plans are for the disk as it was during the survey, so survey again if the runs or the protected folders have changed. Space also stays in use while a program has the file open, or a snapshot or a reflink copy shares its blocks. The survey can't see those.
+
+## From survey to removal
+
+This goes on with the same made-up runs. Give every step the same options, since a list has only names, and doesn't remember what you protected.
+
+    room() { ../make-room runs --target 40M --protect runs/case-41 --costs costs.csv "$@"; }
+
+**1. Take a plan away** as a list.
+
+    room --list 1 > list
+
+**2. Edit it.** A list has a run on each line, named exactly as the report writes it, quotes included, as in `'old run'`. Spaces, tabs and carriage returns around a line are ignored, and so are blank lines, repeats and lines that begin with `#`. Say that a colleague strikes out gale-b:
+
+    sed -i 's/^gale-b$/# gale-b/' list
+
+**3. Check what's left.** This surveys the disk afresh. The list passes if every line names a run that doesn't stay, and together they free the target.
+
+    room --check list
+
+It prints:
+
+    Found 5 runs, holding 150.0 MiB. At most 90.0 MiB can be freed, and the target is 40.0 MiB.
+
+    Your list: remove 1 run at a cost of 2, to free 4.0 KiB (4,096 bytes)
+      Run     Cost     Holds  Frees alone
+      gale-a     2  40.0 MiB      4.0 KiB
+      40.0 MiB of what these runs hold stays on the disk:
+        40.0 MiB  also held by gale-b: gale-a/winds.nc
+
+    Top-up 1: remove 1 run at a cost of 3, to free 40.0 MiB (41,947,136 bytes)
+      Run     Cost     Holds  Frees alone
+      gale-b     3  40.0 MiB     40.0 MiB
+
+    Top-up 2: remove 1 run at a cost of 9, to free 50.0 MiB (52,432,896 bytes)
+      Run    Cost     Holds  Frees alone
+      spill     9  50.0 MiB     50.0 MiB
+
+    The list fails. It's 40.0 MiB (41,938,944 bytes) short. No top-up costs less than top-up 1. Nothing was deleted.
+
+The top-ups are the plans for the missing bytes, as if the listed runs were gone already. They may bring back a run that was struck out, so protect that run to rule it out. The report also names any lines that can't be removed, and any runs that you could spare.
+
+**4. Top it up** if it falls short. This also drops the comments and the bad lines. Write to a new file, or the shell will empty the list before it's read.
+
+    room --check list --list 2 > agreed
+
+**5. Check it again and remove the runs,** in one go, so that the disk has little time to change. If the list fails, no paths are printed. Read any [warning about protection](#where-protection-stops) first, since it doesn't fail a list. Only `rm` deletes anything here, and it can't be undone.
+
+    room --check agreed --paths > paths && xargs -0 rm -rf -- < paths
 
 ## Where protection stops
 
@@ -68,32 +121,36 @@ Say that `data/runs/case` has the link `data -> ../..`, and reads `data/current/
 
 There's also a warning if a folder that a protected link leads to "wasn't fully checked", or if a folder "kept changing" while it was read. A plan may break a link there, so make it readable or wait until it's quiet, and survey again.
 
-Standard error has all of these warnings. A report with a plan repeats them just before its last line, under "A plan may break something that a protected folder uses". It lists the first five, or all of them with `--all`.
+Standard error has all of these warnings. A report with a plan, and any report on a list, repeats them just before its last line, under "A plan may break something that a protected folder uses". It lists the first five, or all of them with `--all`.
 
 ## What's proved
 
-The proofs start from what the disk says about each folder and link that the survey looks at. That it looks at all the right ones, and at none twice, is only tested. They end at the plans that are handed to the report. They say nothing of a survey that stops with an error or a panic.
+The proofs start from what the disk says about each folder and link that the survey looks at. That it looks at all the right ones, and at none twice, is only tested. They end at the plans and the judgement of a list that are handed to the report, and at the runs whose paths are to be printed. They say nothing of a survey that stops with an error or a panic.
 
 - **Space.** Each visit to a folder or a link is recorded, unless its run stays. A file with several hard links counts as freed exactly when as many were found as the disk says it has, it didn't change between them, and the plan removes every run that they're in. A file that had one link when it was first seen counts as freed with that run.
 - **Protection.** A run is marked to stay if the scan finds a folder in it that was seen in a protected folder, or on the way along a protected link. That holds even if the link can't be followed to its end. No mark is lost, and no plan has a marked run.
-- **Warnings.** Each link that the survey followed and found to lead to a folder that holds all the runs gets a warning. That leaves out a survey in which the protected folders changed and then settled, which is only tested. If there's any warning about protection, a report with a plan has the heading "A plan may break something that a protected folder uses".
+- **Warnings.** Each link that the survey followed and found to lead to a folder that holds all the runs gets a warning. That leaves out a survey in which the protected folders changed and then settled, which is only tested. If there's any warning about protection, a report with a plan or on a list has the heading "A plan may break something that a protected folder uses".
 - **There's a plan** whenever some set of unmarked runs would reach the target, however early the search stops.
 - **Costs.** A plan's cost is the sum of its runs' costs, and the plans are in order, cheapest first.
 - **"No plan costs less than plan 1"** is only the verdict when no set of unmarked runs reaches the target for less. The bound behind it is worked out in whole numbers.
+- **A list passes** exactly when each line that was read from it is an unmarked run, and those runs free the target. Without `--list`, the exit code is 0 just then. A line is only taken for a run if it has that run's name as the report spells it. The list's cost, the space that it frees, its shortfall and which runs it could spare are right.
+- **`--paths`** writes to standard output only for a list that passes, and only the paths made for its runs.
+- **There's a top-up** whenever some further unmarked runs would make up the shortfall. What it frees is just what it adds to the list. The rules above on protection, costs and the verdict hold for top-ups too.
 - **The program can only read files.**
 
 ## What's checked on every run
 
-Each set of runs that the search proposes goes through a proved check. That accepts it exactly when none of its runs is marked to stay, it frees at least the target, and it would fall short without any one of them. The amount that the plan carries is what it frees. If a proposal failed the check, the program would panic before it printed any plan. That none ever does is only tested.
+Each set of runs that the search proposes goes through a proved check. That accepts it exactly when none of its runs is marked to stay, it frees at least the target, and it would fall short without any one of them. The amount that the plan carries is what it frees. If a proposal failed the check, the program would panic before it printed any plan. That none ever does is only tested. Top-ups go through the same check, so each makes up the shortfall and has no run that it doesn't need.
 
 ## What's only tested
 
 - **Looking at the disk:** that every protected folder is read and every link in it is followed, that the scan visits every folder and link just once and puts it down to the right run, that a route is the one that the kernel takes, and that no run is marked without need. test/carry_out.py makes hundreds of random trees on a real disk, with links that go through /proc too. It asks the kernel which runs are needed, compares the plans with every set of the rest, carries one out, and checks the space freed to the byte and that every protected link still works. Mount points, unreadable folders and things that move during the survey are tested only on a simulated disk.
 - **The rest of the warnings:** telling which folders hold all the runs, that no other link gets that warning, the words and their order, that they reach standard error, and the lines under the report's heading. test/carry_out.py checks those for such links on a real disk.
 - **Reading the options and the costs,** and giving each run its cost.
-- **That plans differ, and are cheap** where the verdict doesn't promise it, that none is missing unless the report says so, and that the search ends. Small surveys are compared with trying every set of runs, and some of hundreds of runs with an exact method. On a large survey the search may stop early, and the report then says that a cheaper plan may exist.
+- **Writing and reading lists:** that a list reads back as the same runs whatever their names, that no line is skipped that shouldn't be, that `--list` prints the right runs, and how a path is spelled. test/lists.py tries odd names on a real disk. test/carry_out.py checks random lists against every set of runs, tops them up, removes the paths that are printed, and checks the space and the protected links.
+- **That plans and top-ups differ, and are cheap** where the verdict doesn't promise it, that none is missing unless the report says so, and that the search ends. Small surveys are compared with trying every set of runs, and some of hundreds of runs with an exact method. On a large survey the search may stop early, and the report then says that a cheaper plan may exist.
 - **The printed report** and its explanations.
 
 ## The code
 
-In src/, `protection` and `route` find the folders that have to stay, `scan` walks the runs and remembers what it has seen in an `inode_set`, and `ledger` groups their data. `search` proposes sets of runs, by way of `peel`, `improve` and `branch`, whose bound is in `shares`. `plan` checks them, and `report` words them.
+In src/, `protection` and `route` find the folders that have to stay, `scan` walks the runs and remembers what it has seen in an `inode_set`, and `ledger` groups their data. `search` proposes sets of runs, by way of `peel`, `improve` and `branch`, whose bound is in `shares`. `plan` checks them, and `report` words them. `run_list` writes and reads lists, and `check` judges one and finds its top-ups.
