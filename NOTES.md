@@ -1,7 +1,7 @@
 # Notes
 
 ## Open questions
-- **Should a list fail if a protected folder "kept changing", or one that it leads to "wasn't fully checked"?** Here it's judged by what was found, as a plan is, and the report repeats the warning. So `--paths` prints its paths, and a script that looks only at the exit code never sees that a link may have been missed.
+- **If there are runs named both `a` and `-a`, what should the line `-a` mean?** Here it lists the run `-a`, as it always has, since rule 12 outranks the new syntax. Only `- a`, with a space or a tab, strikes out `a`, and `--list` writes it that way. So someone who types `-a` to keep `a` puts `-a` up for removal, and only "Your list" shows it. The same goes for an older list if a run named `-a` has been made since.
 
 ## Rules that must always hold
 1. Space is only promised if the plan removes every hard link to it.
@@ -16,7 +16,9 @@
 10. If I'm warned about protection, a report with a plan says so too, and so does any report on a list.
 11. A list only passes, and paths are only printed, if removing just those runs frees my target, touches no protected folder and breaks no link in one.
 12. A list that I was given reads back as the very same runs, whatever their names.
-13. If some further runs would make up a list's shortfall, I'm offered a top-up, and it has no run that it doesn't need. Every other rule for plans holds for top-ups too.
+13. If some further runs that I haven't struck out would make up a list's shortfall, I'm offered a top-up, and it has no run that it doesn't need. Every other rule for plans holds for top-ups too.
+14. No top-up has a run that I struck out, and `--paths` never prints one.
+15. A run that I struck out is still struck out in the topped-up list.
 
 ## Other rules
 - A run is a folder directly inside the surveyed one, even a hidden one or lost+found, and a plan removes whole runs.
@@ -31,6 +33,7 @@
 - But the surveyed folder, or one above it, isn't read for a link's sake. Each link that leads to one gets one warning, whether it's in a protected folder or in one that a protected link leads to. These come after the other warnings about protection, in the byte order of the links' real paths.
 - Such a folder is known by its real path. So a bind mount of one is read like any other folder that a link leads to, and every run stays, with no warning.
 - A report that has a plan, or is on a list, repeats the warnings about protection, in the same words and order, in a section just before its last line. That stops at five unless `--all` is given, while standard error has them all. A warning about costs isn't repeated.
+- A warning about protection doesn't fail a list, since a busy folder would then block every removal.
 - A link through /proc/self/root or /proc/self/cwd is followed, and /proc/self is the survey's own process. One that reaches a folder by any other link in /proc, such as /proc/PID/root, can't be examined, which is an error in a protected folder. One that reaches an open file, as /dev/stdout does, keeps no run.
 - There are no plans, only an error, if a protected folder is missing, can't be read in full, or has a link that can't be examined to its end.
 - If names are added, removed or moved in a protected folder, or one that it leads to, while those are being read, they're read again. If they change three times running, there's a warning that a link may have been missed, and the survey goes on.
@@ -45,6 +48,10 @@
 - The report has a caution on btrfs, ZFS, XFS and bcachefs, where blocks can be shared without hard links.
 - Names are quoted as bash would read them.
 - A line of a list names a run only if it's spelled just as the report spells it. So `old run`, `'a'` and `a/` aren't the runs `'old run'` and `a`. A `#` begins a comment only at the start of a line, after any spaces. A byte order mark at the start of the file is ignored.
+- A minus sign before a run's name, with any spaces or tabs between them, strikes that run out, unless the whole line is a run's name. Before anything else it makes a bad line.
+- For that check, a struck-out run stays, as one with no cost does, but it isn't protected. Striking it out, even twice, doesn't fail the list or add a section to the report.
+- A line that lists a struck-out run, before or after it's struck out, can't be removed because "it's struck out". A run that stays anyway keeps its usual reason.
+- With `--check`, `--list N` ends with a line for each struck-out run, even one that stays anyway, in table order. It's written as `-a`, or as `- a` if `-a` is a run.
 - "These can't be removed" is never cut short. A line there that isn't a run gets no quotes added, and each byte of it that's unsafe to print is written as `\xhh`. The reasons aren't lined up if one line is too long to be any run's name.
 - The runs that a list could spare go costliest first, then in table order. They're shown even if a bad line fails the list.
 - A list with no runs falls short by the whole target, so its top-ups are the usual plans.
