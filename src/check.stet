@@ -7,8 +7,8 @@ import ./search { Offer }
 import ./survey { Survey }
 
 pub type Check {
-  pub readonly refused: List<Line>,  // the lines that aren't runs, or are runs that stay
-  pub readonly runs: RunSet,         // the other lines' runs, which all the rest is about
+  pub readonly refused: List<Line>,  // the lines that name no run, or list one that stays
+  pub readonly runs: RunSet,         // the other listed runs, which all the rest is about
   pub readonly cost: Int,
   pub readonly freed: Int,
   pub readonly shortfall: Int,     // 0 if they reach the target
@@ -18,16 +18,18 @@ pub type Check {
 // The plans for a list's shortfall. In `rest`, the listed runs keep their places but hold nothing.
 pub data TopUps { rest: Survey, offer: Offer }
 
+// The runs that the lines strike out have to be marked in `survey` already.
 pub fn Check.of(survey: Survey, lines: [Line], target: Int) -> Check {
   claim result.is_true_of(survey, target)
   claim every run: Size {
     result.runs.has(run) == (lines.has(:run(run)) and may_all_go(survey, [run]))
   }
 
-  // It passes exactly when every line is one of those runs, and they reach the target.
+  // It passes exactly when every line is one of those runs or strikes one out, and they're enough.
   claim result.passes()
-    == ((every line in lines { line is :run(run) and result.runs.has(run) })
-      and is_enough(survey, result.runs, target))
+    == ((every line in lines {
+      line is :struck_out(_) or (line is :run(run) and result.runs.has(run))
+    }) and is_enough(survey, result.runs, target))
 
   claim every run: Size {
     result.spare.has(run)
@@ -41,7 +43,9 @@ pub fn Check.of(survey: Survey, lines: [Line], target: Int) -> Check {
   freed = freed_by(survey.groups, runs)
   losses = losses_if_spared(survey, runs)
   Check {
-    refused: lines.filter(line => removable_run(survey, line) is none),
+    refused: lines.filter(
+      line => line is not :struck_out(_) and removable_run(survey, line) is none
+    ),
     cost: runs.sum(run => survey.runs[run].cost),
     shortfall: max(target - freed, 0),
     spare: runs

@@ -70,10 +70,11 @@ claim before report.report_on_list(survey, target, check, _, _) {
     }
 }
 
-// It's the list that was read, against the runs of that same survey.
+// It's the list that was read, against the runs of that same survey, less those that it strikes
+// out.
 claim before report.report_on_list(survey, target, check, _, _) {
   last run_list.read(runs, _) returned lines
-    and runs == survey.runs
+    and run_list.is_struck_out_by(lines, runs, survey.runs)
     and check == Check.of(survey, lines, target)
 }
 
@@ -214,8 +215,10 @@ fn survey_and_check(options: Options, file: cli.File) -> u8 {
 
   text = read_names(file)  // This comes first, so that a mistyped name doesn't cost a survey.
   target = options.target.bytes
-  survey = take_survey(options)
-  check = Check.of(survey, run_list.read(survey.runs, text), target)
+  var survey = take_survey(options)
+  lines = run_list.read(survey.runs, text)
+  run_list.strike_out(edit survey.runs, lines)
+  check = Check.of(survey, lines, target)
   top_ups = check.top_ups(survey, options.plans, search.usual_steps)
   print_report(options, report.report_on_list(survey, target, check, top_ups, options.all))
   if options.list is some(number) {

@@ -111,6 +111,7 @@ fn reason(hold: Hold) -> Text {
     :mounted(path) => "{name(path)} is a mount point, or on another disk"
     :changed(path) => "{name(path)} was moved or made during the survey (survey again)"
     :no_cost => "it has no cost (list it, or give --default-cost)"
+    :struck_out => "it's struck out"
   }
 }
 
@@ -143,6 +144,7 @@ fn Report.refused_lines(self, lines: [Line]) -> Text {
       hold = @survey.runs[run].hold else panic("a run is only refused if it stays")
       [@run_name(run), reason(hold)].list()
     }
+    :struck_out(_) => panic("striking a run out is never refused")
     :other(text) => [words.line(text), "it isn't a run"].list()
   })
 

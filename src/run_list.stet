@@ -1,12 +1,14 @@
 // Lists of runs for an analyst to take away and edit. Each line is a name as the report writes it.
+// A minus sign before the name strikes that run out.
 import system
 import ./route
 import ./survey { Run, Survey }
 import ./words
 
 const padding = ascii_set(" \t\r")
+const after_sign = ascii_set(" \t")
 
-pub type Line = run(Size) | other(Text)
+pub type Line = run(Size) | struck_out(Size) | other(Text)
 
 pub fn write(runs: [Run], listed: [Size]) -> Text {
   listed.map(run => "{words.name(runs[run].name)}\n").join("")
@@ -37,10 +39,44 @@ pub fn read(runs: [Run], text: Str) -> List<Line> {
     line = padded.trim_chars(padding)
     if line.is_empty() or line.starts_with("#") or seen.has(line) { continue }
     seen.add(line)
-    lines.push(if positions.get(line) is some(run) { :run(run) } else { :other(line) })
+    lines.push(read_line(positions, line))
   }
 
   lines
+}
+
+// A run's own name comes first, or a list with the run `-a` would read back as striking out `a`.
+fn read_line(positions: Map<Text, Size>, line: Str) -> Line {
+  if positions.get(line) is some(run) { return :run(run) }
+  if struck_name(line) is some(name) and positions.get(name) is some(run) {
+    return :struck_out(run)
+  }
+
+  :other(line)
+}
+
+fn struck_name(line: Str) -> Str? { (try line.strip_prefix("-")).trim_start_chars(after_sign) }
+
+// Makes the runs that these lines strike out stay.
+pub fn strike_out(edit runs: [Run], lines: [Line]) {
+  claim is_struck_out_by(lines, old runs, runs)
+
+  for line in lines {
+    if line is :struck_out(run) { runs[run].keep(:struck_out) }
+  }
+}
+
+// Each run that the lines strike out stays, for the reason that it had if any. Nothing else
+// differs.
+pub spec fn is_struck_out_by(lines: [Line], before: [Run], after: [Run]) -> Bool {
+  after.size == before.size and every at, run in before {
+    after[at]
+      == if lines.has(:struck_out(at)) and run.hold is none {
+        Run { ..run, hold: :struck_out }
+      } else {
+        run
+      }
+  }
 }
 
 // The runs' real paths for a script, unquoted and each ended by a zero byte.

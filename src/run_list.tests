@@ -35,6 +35,36 @@ test "a line that's spelled any other way than in the report isn't a run" {
   expect read(runs_named(["a", "b", "old run"]), line) == [:other(line)]
 }
 
+test "a minus sign strikes a run out, even with spaces or tabs after it" {
+  sign = each("-", "- ", "-\t", " \t- \t ", "\u{feff}-")
+  expect read(runs_named(["a", "b", "old run"]), "{sign}'old run' \r\n# -a\n#-a\nb\n-b")
+    == [:struck_out(2), :run(1), :struck_out(1)]
+}
+
+test "a minus sign before anything but a run's name is a bad line" {
+  line = each(
+    "-",
+    "-zz",
+    "- zz",
+    "--a",
+    "- -a",
+    "-old run",
+    "-'a'",
+    "-a/",
+    "-\ra",
+    "-#a",
+    "-a # no",
+    "a-",
+    "\u{2212}a",
+  )
+  expect read(runs_named(["a", "b", "old run"]), line) == [:other(line)]
+}
+
+test "a run's own name lists it, even if it begins with a minus sign" {
+  expect read(runs_named(["a", "-a", "-"]), "-a\n- a\n--a\n- -a\n-\n--")
+    == [:run(1), :struck_out(0), :struck_out(1), :struck_out(1), :run(2), :struck_out(2)]
+}
+
 // Expects that a list of all these runs has a line for each, and reads back as just those.
 fn expect_round_trip(names: [List<u8>]) {
   runs = Set.of(names).keys().map(name => Run { name: system.decode_file_name(name) })
@@ -53,6 +83,7 @@ test "every short name made of awkward pieces reads back as itself" {
     "\r",
     "\n",
     "#",
+    "-",
     "'",
     "$",
     "\\",

@@ -11,6 +11,7 @@ pub type Hold =
   | mounted(path: Text)  // removing the run would reach into another file system
   | changed(path: Text)  // it turned up there during the survey, after being counted elsewhere
   | no_cost
+  | struck_out  // by the list that's being checked
 
 pub data Run { name: Text, cost: Size = 1, hold: Hold? = none }
 
