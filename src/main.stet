@@ -189,11 +189,18 @@ fn print_report(options: Options, text: Str) {
   }
 }
 
-// Prints the plan with this number as one list with the runs that are `listed` already.
-// Returns the exit code, which is 1 if there's no such plan.
-fn print_list(survey: Survey, plans: [Plan], number: Int, listed: [Size] = []) -> u8 {
+// Prints the plan with this number as one list with the runs that are `listed` already, and
+// then those that are `struck_out`. Returns the exit code, which is 1 if there's no such plan.
+fn print_list(
+  survey: Survey,
+  plans: [Plan],
+  number: Int,
+  listed: [Size] = [],
+  struck_out: [Size] = [],
+) -> u8 {
   if not (1 <= number <= plans.size) { return 1 }
-  io.write_stdout(run_list.write(survey.runs, (plans[number - 1].runs + listed).sorted()))
+  removed = (plans[number - 1].runs + listed).sorted()
+  io.write_stdout(run_list.write(survey.runs, removed, struck_out))
   0
 }
 
@@ -223,7 +230,7 @@ fn survey_and_check(options: Options, file: cli.File) -> u8 {
   print_report(options, report.report_on_list(survey, target, check, top_ups, options.all))
   if options.list is some(number) {
     some(TopUps { offer, .. }) = top_ups else return 1
-    return print_list(survey, offer.plans, number, check.runs)
+    return print_list(survey, offer.plans, number, check.runs, run_list.struck_out(lines))
   }
 
   if not check.passes() { return 1 }

@@ -763,3 +763,28 @@ test "a struck-out run is reported just as one with no cost is, and its links ke
     expect check_list("b\n", "-t 20K") == result
   })
 }
+
+test "a topped-up list ends with the runs that were struck out, in table order" with scenarios {
+  with_archive(() => {
+    list = "  - 'old run'\r\nb\n-case\n-c\n-\tc\n-zz\n" + each("", "c\n")
+    report = check_list(list, "-t 20K").stdout
+    expect report.contains("\nTop-up 1:")
+    expect check_list(list, "-t 20K --list 1")
+      == CommandResult { stdout: "a\nb\n-c\n-case\n-'old run'\n", stderr: report }
+    expect check_list(list, "-t 20K --list 2") == CommandResult { exit_code: 1, stderr: report }
+  })
+}
+
+test "a run is still struck out in a topped-up list that has its name with a minus sign"
+    with scenarios {
+  with_files(["runs/-a/winds", "runs/a/winds", "runs/b/winds"], () => {
+    write_file("list", "b\n- a\n")
+    topped_up = run_command("runs -t 16K --check list --list 1").stdout
+    expect topped_up == "-a\nb\n- a\n"
+
+    write_file("list", topped_up)
+    expect run_command("runs -t 16K --check list --paths").stdout
+      == "/here/runs/-a\u{0}/here/runs/b\u{0}"
+    expect run_command("runs -t 24K --check list").stdout.contains("No top-up reaches the target.")
+  })
+}

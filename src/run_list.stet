@@ -10,8 +10,17 @@ const after_sign = ascii_set(" \t")
 
 pub type Line = run(Size) | struck_out(Size) | other(Text)
 
-pub fn write(runs: [Run], listed: [Size]) -> Text {
-  listed.map(run => "{words.name(runs[run].name)}\n").join("")
+pub fn write(runs: [Run], listed: [Size], struck_out: [Size]) -> Text {
+  names = runs.map(run => words.name(run.name))
+  taken = Set.of(names)
+  var text = listed.map(run => "{names[run]}\n").join("")
+  for run in struck_out {
+    // The line `-a` would list a run of that name, but no name is written with a bare space.
+    sign = if taken.has("-{names[run]}") { "- " } else { "-" }
+    text.add("{sign}{names[run]}\n")
+  }
+
+  text
 }
 
 // Returns the lines in order, without blank ones, comments and repeats. Quotes are never undone, so
@@ -56,6 +65,13 @@ fn read_line(positions: Map<Text, Size>, line: Str) -> Line {
 }
 
 fn struck_name(line: Str) -> Str? { (try line.strip_prefix("-")).trim_start_chars(after_sign) }
+
+// The runs that these lines strike out, once each and in table order.
+pub fn struck_out(lines: [Line]) -> List<Size> {
+  Set.of(lines.filter_map(line => if line is :struck_out(run) { run } else { none }))
+    .keys()
+    .sorted()
+}
 
 // Makes the runs that these lines strike out stay.
 pub fn strike_out(edit runs: [Run], lines: [Line]) {

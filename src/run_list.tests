@@ -65,13 +65,23 @@ test "a run's own name lists it, even if it begins with a minus sign" {
     == [:run(1), :struck_out(0), :struck_out(1), :struck_out(1), :run(2), :struck_out(2)]
 }
 
-// Expects that a list of all these runs has a line for each, and reads back as just those.
+test "a space only follows the sign where the line would otherwise be a run's name" {
+  runs = runs_named(["--a", "-a", "-old run", "a", "b", "old run"])
+  expect write(runs, [2], [0, 1, 3, 4, 5]) == "'-old run'\n---a\n- -a\n- a\n-b\n-'old run'\n"
+}
+
+// Expects that a list of all these runs has a line for each, and reads back as just those,
+// whether they're listed or struck out.
 fn expect_round_trip(names: [List<u8>]) {
   runs = Set.of(names).keys().map(name => Run { name: system.decode_file_name(name) })
   all: List<Size> = List.filled_by(runs.size, run => run)
-  list = write(runs, all)
-  expect list.count("\n") == runs.size
-  expect read(runs, system.decode_file_name(list)) == all.map(run => Line.run(run))
+  for count in [runs.size, runs.size / 2, 0] {
+    (listed, struck) = (all[..count], all[count..])
+    list = write(runs, listed, struck)
+    expect list.count("\n") == runs.size
+    expect read(runs, system.decode_file_name(list))
+      == listed.map(run => Line.run(run)) + struck.map(run => Line.struck_out(run))
+  }
 }
 
 test "every short name made of awkward pieces reads back as itself" {
@@ -103,8 +113,9 @@ test "every short name made of awkward pieces reads back as itself" {
 test "any names read back as themselves, even beside runs that are named as they're written" (
   names: List<List<u8>>,
 ) {
+  written = names.map(name => words.name(system.decode_file_name(name)).into_bytes())
   expect_round_trip(
-    names + names.map(name => words.name(system.decode_file_name(name)).into_bytes())
+    names + written + written.flat_map(name => [concat(["-", name]), concat(["- ", name])].list())
   )
 }
 
