@@ -196,22 +196,26 @@ def check(seed, has_broad_links=False):
     return bool(plans), bool(warnings)
 
 
-def check_list(seed):
+def check_list(seed, has_strikes=False):
     """Checks a random list, mends it if it can, and removes the paths that are printed for it.
     Returns what the list needed."""
     rng = random.Random(seed)
     runs, protected = make_world(rng, has_broad_links=False)
     costs = make_costs(rng, runs)
     paths = protected_paths(protected)
-    spare = [run for run in runs if not is_needed(run, paths)]
+    struck = sorted(rng.sample(runs, rng.randint(1, 2))) if has_strikes else []
+    spare = [run for run in runs if not is_needed(run, paths) and run not in struck]
     used, reachable, before = space_used(), destinations(paths), snapshot()
     target, freed = rng.randint(1, used // 4), freed_by_each_set(spare)
 
     choices = rng.choice([spare, runs + ["gone"]])
     lines = rng.sample(choices, rng.randint(0, len(choices)))
-    pathlib.Path("list").write_text("\n".join(lines))
     listed = frozenset(lines) & frozenset(spare)
     refused = [line for line in lines if line not in listed]
+    for run in struck:
+        lines.insert(rng.randint(0, len(lines)), rng.choice(["-", "- ", "-\t"]) + run)
+    pathlib.Path("list").write_text("\n".join(lines))
+    strikes = [f"-{run}" for run in struck]
     is_short = freed[listed] < target
 
     result = survey(target, protected, "--check", "list", "--paths")
@@ -242,9 +246,9 @@ def check_list(seed):
         number = rng.randint(1, len(top_ups))
         mended = survey(target, protected, "--check", "list", "--list", str(number)).stdout
         listed |= top_ups[number - 1].runs
-        assert mended.splitlines() == sorted(listed), context
+        assert mended.splitlines() == sorted(listed) + strikes, context
 
-    pathlib.Path("list").write_text("\n".join(sorted(listed)))
+    pathlib.Path("list").write_text("\n".join(sorted(listed) + strikes))
     doomed = survey(target, protected, "--check", "list", "--paths").stdout.split("\0")[:-1]
     assert doomed == [os.path.realpath(f"world/runs/{run}") for run in sorted(listed)], context
     assert snapshot() == before, context
@@ -265,3 +269,6 @@ assert warned >= 30, f"only {warned} of the trees had both a plan and a warning"
 
 needs = collections.Counter(map(check_list, range(450, 700)))
 assert len(needs) == 4 and min(needs.values()) >= 15, needs
+
+needs = collections.Counter(check_list(seed, has_strikes=True) for seed in range(700, 900))
+assert len(needs) == 4 and min(needs.values()) >= 10, needs

@@ -61,6 +61,14 @@ report = check(0, gales, *demo)
 assert removals(report) == [(["gale-a", "gale-b"], 5, 41_951_232 + winds_extra)], report
 assert check(0, gales, *demo, "--paths") == paths(b"runs", gales)
 
+edited = [b"gale-a", b"-gale-b"]
+report = check(1, edited, *demo)
+assert removals(report) == [(["gale-a"], 2, 4096), spill], report
+assert b"At most 50.0 MiB" in report and b"also held by gale-b (stays): " in report, report
+agreed = check(0, edited, *demo, "--list", "1").splitlines()
+assert agreed == [b"gale-a", b"spill", b"-gale-b"], agreed
+assert check(0, agreed, *demo, "--paths") == paths(b"runs", [b"gale-a", b"spill"])
+
 os.link("runs/gale-a/winds.nc", "winds.nc")
 report = check(1, gales, *demo)
 assert removals(report) == [(["gale-a", "gale-b"], 5, 8192), spill], report
@@ -84,6 +92,16 @@ lines = survey(0, *odd, "--list", "1").splitlines()
 assert len(lines) == 7, lines
 assert removals(check(0, lines, *odd)) == [([line.decode() for line in lines], 7, 28_672)]
 assert check(0, lines, *odd, "--paths") == paths(b"odd", names)
+
+# Whichever run is struck out, the top-up is all the others, though one is named rf and one -rf.
+os.mkdir("odd/rf")
+for line, name in zip(lines + [b"rf"], names + [b"rf"]):
+    topped_up = check(0, [b"- " + line], *odd, "--list", "1").splitlines()
+    assert topped_up[-1] == (b"- rf" if name == b"rf" else b"-" + line), topped_up
+    others = sorted(set(names + [b"rf"]) - {name})
+    assert check(0, topped_up, *odd, "--paths") == paths(b"odd", others), topped_up
+    assert b"No top-up reaches" in check(1, topped_up, "odd", "-t", "32K"), topped_up
+os.rmdir("odd/rf")
 
 fewer = [line for line in lines if line != b"a"]
 report = check(1, fewer, *odd)
