@@ -86,6 +86,23 @@ claim before report.report_on_list(survey, _, check, top_ups, _) {
     and identical(found, top_ups)
 }
 
+// A run that the list strikes out is in no top-up, and doesn't count as one of the list's runs.
+claim before report.report_on_list(_, _, check, top_ups, _) {
+  last run_list.read(_, _) returned lines and every line in lines {
+    if line is :struck_out(run) {
+      not check.runs.has(run)
+        and if top_ups is some(found) {
+          every plan in found.offer.plans { not plan.runs.has(run) }
+        }
+    }
+  }
+}
+
+// No path is made for a run that's struck out.
+claim before run_list.paths(_, runs) {
+  last run_list.read(_, _) returned lines and every run in runs { not lines.has(:struck_out(run)) }
+}
+
 // Paths are only made for a list that was reported to pass, and just for its runs.
 claim before run_list.paths(survey, runs) {
   last report.report_on_list(reported, target, judged, _, _) returned _
@@ -227,6 +244,12 @@ fn survey_and_check(options: Options, file: cli.File) -> u8 {
   run_list.strike_out(edit survey.runs, lines)
   check = Check.of(survey, lines, target)
   top_ups = check.top_ups(survey, options.plans, search.usual_steps)
+  prove if top_ups is some(found) {
+    every plan in found.offer.plans {
+      every run in plan.runs { not lines.has(:struck_out(run)) }
+    }
+  }
+
   print_report(options, report.report_on_list(survey, target, check, top_ups, options.all))
   if options.list is some(number) {
     some(TopUps { offer, .. }) = top_ups else return 1
