@@ -34,8 +34,20 @@ pub fn read(runs: [Run], text: Str) -> List<Line> {
     }
   }
 
+  // No line that strikes out a run is missed, unless the whole line is another run's name.
+  claim every padded in text.lines() {
+    line = padded.trim_chars(padding)
+    if (any run in runs { strikes(line, words.name(run.name)) })
+        and (every run in runs { line != words.name(run.name) }) {
+      any at, run in runs {
+        result.has(:struck_out(at)) and strikes(line, words.name(run.name))
+      }
+    }
+  }
+
   var positions = Map<Text, Size>()
   for at, run in runs {
+    invariant every earlier in runs[..at] { positions.has(words.name(earlier.name)) }
     invariant every name, run_at in positions {
       run_at < runs.size and name == words.name(runs[run_at].name)
     }
@@ -44,7 +56,13 @@ pub fn read(runs: [Run], text: Str) -> List<Line> {
   }
 
   var seen = Set<Text>(), lines = List<Line>()
-  for padded in text.lines() {
+  for done, padded in text.lines() {
+    invariant every line in seen { lines.has(read_line(positions, line)) }
+    invariant every earlier in text.lines()[..done] {
+      line = earlier.trim_chars(padding)
+      if line.starts_with("-") { lines.has(read_line(positions, line)) }
+    }
+
     line = padded.trim_chars(padding)
     if line.is_empty() or line.starts_with("#") or seen.has(line) { continue }
     seen.add(line)
@@ -52,6 +70,11 @@ pub fn read(runs: [Run], text: Str) -> List<Line> {
   }
 
   lines
+}
+
+// The line is a minus sign, then any spaces or tabs, and then this name.
+spec fn strikes(line: Str, name: Str) -> Bool {
+  line.strip_prefix("-") is some(rest) and rest.trim_start_chars(after_sign) == name
 }
 
 // A run's own name comes first, or a list with the run `-a` would read back as striking out `a`.
