@@ -51,7 +51,7 @@ Each folder directly inside the one that you name is a run.
 | `--default-cost N` | The cost of a run that isn't listed. Without it, such a run stays. |
 | `--plans N` | How many plans to offer, if there are that many. The default is 3. If the search gives up before it has them all, the report says so. |
 | `--all` | Give every explanation in full, and not just the first five of each kind. |
-| `--list N` | Print plan N as a [list](#from-survey-to-removal). With `--check`, print the list's usable runs and top-up N as one list. |
+| `--list N` | Print plan N as a [list](#from-survey-to-removal). With `--check`, print the list's usable runs and top-up N as one list, and then the runs that it strikes out. |
 | `--check FILE` | Judge this list, in place of offering plans. |
 | `--paths` | With `--check`, and without `--list`, print each run's real path, ended by a zero byte, but only if the list passes. |
 
@@ -71,39 +71,41 @@ This goes on with the same made-up runs. Give every step the same options, since
 
     room --list 1 > list
 
-**2. Edit it.** A list has a run on each line, named exactly as the report writes it, quotes included, as in `'old run'`. Spaces, tabs and carriage returns around a line are ignored, and so are blank lines, repeats and lines that begin with `#`. Say that a colleague strikes out gale-b:
+**2. Edit it.** A list has a run on each line, named exactly as the report writes it, quotes included, as in `'old run'`. Spaces, tabs and carriage returns around a line are ignored, and so are blank lines, repeats and lines that begin with `#`.
 
-    sed -i 's/^gale-b$/# gale-b/' list
+A minus sign before a run's name strikes that run out, as in `-gale-b` or `-'old run'`, and spaces or tabs may follow the sign. Say that a colleague wants to keep gale-b:
 
-**3. Check what's left.** This surveys the disk afresh. The list passes if every line names a run that doesn't stay, and together they free the target.
+    sed -i 's/^gale-b$/-gale-b/' list
+
+When this list is checked, gale-b stays, just as a run with no cost does, so no top-up has it. A run that you only delete from the list, or comment out, may come back in a top-up. **A struck-out run isn't protected, so its symbolic links may still break.** Use `--protect` to keep those working.
+
+A line that is a run's own name always lists that run. So if you have runs named both `a` and `-a`, strike out `a` with a space, as `- a`.
+
+**3. Check what's left.** This surveys the disk afresh. The list passes if every line either strikes out a run or names one that doesn't stay, and the named runs together free the target. So it fails if a run is both listed and struck out, or if a minus sign is before anything but a run's name.
 
     room --check list
 
 It prints:
 
-    Found 5 runs, holding 150.0 MiB. At most 90.0 MiB can be freed, and the target is 40.0 MiB.
+    Found 5 runs, holding 150.0 MiB. At most 50.0 MiB can be freed, and the target is 40.0 MiB.
 
     Your list: remove 1 run at a cost of 2, to free 4.0 KiB (4,096 bytes)
       Run     Cost     Holds  Frees alone
       gale-a     2  40.0 MiB      4.0 KiB
       40.0 MiB of what these runs hold stays on the disk:
-        40.0 MiB  also held by gale-b: gale-a/winds.nc
+        40.0 MiB  also held by gale-b (stays): gale-a/winds.nc
 
-    Top-up 1: remove 1 run at a cost of 3, to free 40.0 MiB (41,947,136 bytes)
-      Run     Cost     Holds  Frees alone
-      gale-b     3  40.0 MiB     40.0 MiB
-
-    Top-up 2: remove 1 run at a cost of 9, to free 50.0 MiB (52,432,896 bytes)
+    Top-up 1: remove 1 run at a cost of 9, to free 50.0 MiB (52,432,896 bytes)
       Run    Cost     Holds  Frees alone
       spill     9  50.0 MiB     50.0 MiB
 
     The list fails. It's 40.0 MiB (41,938,944 bytes) short. No top-up costs less than top-up 1. Nothing was deleted.
 
-The top-ups are the plans for the missing bytes, as if the listed runs were gone already. They may bring back a run that was struck out, so protect that run to rule it out. The report also names any lines that can't be removed, and any runs that you could spare.
+The top-ups are the plans for the missing bytes, as if the listed runs were gone already. The report also names any lines that can't be removed, and any runs that you could spare.
 
-**4. Top it up** if it falls short. This also drops the comments and the bad lines. Write to a new file, or the shell will empty the list before it's read.
+**4. Top it up** if it falls short. This drops the comments and the bad lines, and ends with the struck-out runs, so that the next check knows of them too. Write to a new file, or the shell will empty the list before it's read.
 
-    room --check list --list 2 > agreed
+    room --check list --list 1 > agreed
 
 **5. Check it again and remove the runs,** in one go, so that the disk has little time to change. If the list fails, no paths are printed. Read any [warning about protection](#where-protection-stops) first, since it doesn't fail a list. Only `rm` deletes anything here, and it can't be undone.
 
@@ -133,7 +135,8 @@ The proofs start from what the disk says about each folder and link that the sur
 - **There's a plan** whenever some set of unmarked runs would reach the target, however early the search stops.
 - **Costs.** A plan's cost is the sum of its runs' costs, and the plans are in order, cheapest first.
 - **"No plan costs less than plan 1"** is only the verdict when no set of unmarked runs reaches the target for less. The bound behind it is worked out in whole numbers.
-- **A list passes** exactly when each line that was read from it is an unmarked run, and those runs free the target. Without `--list`, the exit code is 0 just then. A line is only taken for a run if it has that run's name as the report spells it. The list's cost, the space that it frees, its shortfall and which runs it could spare are right.
+- **A list passes** exactly when each line that was read from it is an unmarked run or strikes a run out, and the listed runs free the target. Without `--list`, the exit code is 0 just then. A line is only taken to list a run if it has that run's name as the report spells it. The list's cost, the space that it frees, its shortfall and which runs it could spare are right.
+- **Striking out.** A line that's a minus sign and a run's name is always read as striking out a run that's spelled that way, unless the whole line is a run's name. The runs that are read as struck out are marked to stay, and keep any reason that they had. No other run is changed. None of them is in a top-up or counts as listed, and no path is made for one.
 - **`--paths`** writes to standard output only for a list that passes, and only the paths made for its runs.
 - **There's a top-up** whenever some further unmarked runs would make up the shortfall. What it frees is just what it adds to the list. The rules above on protection, costs and the verdict hold for top-ups too.
 - **The program can only read files.**
@@ -147,10 +150,10 @@ Each set of runs that the search proposes goes through a proved check. That acce
 - **Looking at the disk:** that every protected folder is read and every link in it is followed, that the scan visits every folder and link just once and puts it down to the right run, that a route is the one that the kernel takes, and that no run is marked without need. test/carry_out.py makes hundreds of random trees on a real disk, with links that go through /proc too. It asks the kernel which runs are needed, compares the plans with every set of the rest, carries one out, and checks the space freed to the byte and that every protected link still works. Mount points, unreadable folders and things that move during the survey are tested only on a simulated disk.
 - **The rest of the warnings:** telling which folders hold all the runs, that no other link gets that warning, the words and their order, that they reach standard error, and the lines under the report's heading. test/carry_out.py checks those for such links on a real disk.
 - **Reading the options and the costs,** and giving each run its cost.
-- **Writing and reading lists:** that a list reads back as the same runs whatever their names, that no line is skipped that shouldn't be, that `--list` prints the right runs, and how a path is spelled. test/lists.py tries odd names on a real disk. test/carry_out.py checks random lists against every set of runs, tops them up, removes the paths that are printed, and checks the space and the protected links.
+- **Writing and reading lists:** that a list reads back as the same runs whatever their names, that no two runs are spelled alike, that no line is skipped or taken to strike a run out that shouldn't be, that `--list` prints the right runs, that a struck-out run is still struck out in the topped-up list, and how a path is spelled. test/lists.py tries odd names on a real disk. test/carry_out.py checks random lists against every set of runs, tops them up, removes the paths that are printed, and checks the space and the protected links.
 - **That plans and top-ups differ, and are cheap** where the verdict doesn't promise it, that none is missing unless the report says so, and that the search ends. Small surveys are compared with trying every set of runs, and some of hundreds of runs with an exact method. On a large survey the search may stop early, and the report then says that a cheaper plan may exist.
 - **The printed report** and its explanations.
 
 ## The code
 
-In src/, `protection` and `route` find the folders that have to stay, `scan` walks the runs and remembers what it has seen in an `inode_set`, and `ledger` groups their data. `search` proposes sets of runs, by way of `peel`, `improve` and `branch`, whose bound is in `shares`. `plan` checks them, and `report` words them. `run_list` writes and reads lists, and `check` judges one and finds its top-ups.
+In src/, `protection` and `route` find the folders that have to stay, `scan` walks the runs and remembers what it has seen in an `inode_set`, and `ledger` groups their data. `search` proposes sets of runs, by way of `peel`, `improve` and `branch`, whose bound is in `shares`. `plan` checks them, and `report` words them. `run_list` writes and reads lists and marks the runs that they strike out, and `check` judges one and finds its top-ups.
