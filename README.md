@@ -127,31 +127,33 @@ Standard error has all of these warnings. A report with a plan, and any report o
 
 ## What's proved
 
-The proofs start from what the disk says about each folder and link that the survey looks at. That it looks at all the right ones, and at none twice, is only tested. They end at the plans and the judgement of a list that are handed to the report, and at the runs whose paths are to be printed. They say nothing of a survey that stops with an error or a panic.
+The proofs cover what the survey decides from what it has read. Reading the disk and your files, and printing the answer, are [only tested](#whats-only-tested). **That includes the text that `--list` and `--paths` print.** The proofs say nothing of a survey that stops with an error or a panic.
 
-- **Space.** Each visit to a folder or a link is recorded, unless its run stays. A file with several hard links counts as freed exactly when as many were found as the disk says it has, it didn't change between them, and the plan removes every run that they're in. A file that had one link when it was first seen counts as freed with that run.
-- **Protection.** A run is marked to stay if the scan finds a folder in it that was seen in a protected folder, or on the way along a protected link. That holds even if the link can't be followed to its end. No mark is lost, and no plan has a marked run.
-- **Warnings.** Each link that the survey followed and found to lead to a folder that holds all the runs gets a warning. That leaves out a survey in which the protected folders changed and then settled, which is only tested. If there's any warning about protection, a report with a plan or on a list has the heading "A plan may break something that a protected folder uses".
-- **There's a plan** whenever some set of unmarked runs would reach the target, however early the search stops.
+A run "stays" if the survey has ruled out removing it, as for one that's protected or has no cost.
+
+- **Space.** A file with several hard links counts as freed exactly when the survey found them all, the file didn't change meanwhile, and the plan removes every run that they're in. A file that had one link when it was first seen counts as freed with its run.
+- **Protection.** A run stays if it is, or contains, a folder that the survey saw in a protected folder or on the way along a protected link. That holds even if the link can't be followed to its end. No plan has a run that stays.
+- **Warnings.** If the survey finds that a protected link leads to a folder that holds all the runs, there's a warning. One case is only tested: a survey during which the protected folders changed and then settled. If there's any warning about protection, a report with a plan or on a list has the heading "A plan may break something that a protected folder uses".
+- **There's a plan** whenever the runs that don't stay could reach the target, however early the search stops.
 - **Costs.** A plan's cost is the sum of its runs' costs, and the plans are in order, cheapest first.
-- **"No plan costs less than plan 1"** is only the verdict when no set of unmarked runs reaches the target for less. The bound behind it is worked out in whole numbers.
-- **A list passes** exactly when each line that was read from it is an unmarked run or strikes a run out, and the listed runs free the target. Without `--list`, the exit code is 0 just then. A line is only taken to list a run if it has that run's name as the report spells it. The list's cost, the space that it frees, its shortfall and which runs it could spare are right.
-- **Striking out.** A line that's a minus sign and a run's name is always read as striking out a run that's spelled that way, unless the whole line is a run's name. The runs that are read as struck out are marked to stay, and keep any reason that they had. No other run is changed. None of them is in a top-up or counts as listed, and no path is made for one.
-- **`--paths`** writes to standard output only for a list that passes, and only the paths made for its runs.
-- **There's a top-up** whenever some further unmarked runs would make up the shortfall. What it frees is just what it adds to the list. The rules above on protection, costs and the verdict hold for top-ups too.
-- **The program can only read files.**
+- **"No plan costs less than plan 1"** is only said when no set of runs that don't stay reaches the target for less.
+- **A list passes** exactly when each line that was read either strikes out a run or names one that doesn't stay, and the named runs free the target. Without `--list`, the exit code is 0 only for a list that passes. A run only counts as listed if a line has its name as the report spells it. The list's cost, the space that it frees, its shortfall and which runs it could spare are right.
+- **Striking out.** A line that's a minus sign and a run's name strikes that run out, unless the whole line is another run's name. A struck-out run stays, so it's in no top-up and doesn't count as listed. If it stayed anyway it keeps its reason, and the other runs are unchanged. That it's still struck out in the topped-up list is only tested.
+- **`--paths`** prints paths only for a list that passes, and the runs chosen for printing are just the listed ones. That each printed path is the right one for its run is only tested.
+- **There's a top-up** whenever further runs that don't stay could make up the shortfall. The space that it frees is just what it adds to the list. The rules above on protection, costs and "No plan costs less" hold for top-ups too.
+- **The program changes no file.** It can only read them.
 
-## What's checked on every run
+## What's checked in every survey
 
-Each set of runs that the search proposes goes through a proved check. That accepts it exactly when none of its runs is marked to stay, it frees at least the target, and it would fall short without any one of them. The amount that the plan carries is what it frees. If a proposal failed the check, the program would panic before it printed any plan. That none ever does is only tested. Top-ups go through the same check, so each makes up the shortfall and has no run that it doesn't need.
+Every plan frees at least the target, has no run that it doesn't need, and has the right figure for what it frees. The same goes for a top-up and the shortfall. A proved check tests each one before it's offered. If one failed, the program would panic before it printed any plan. That none ever fails is only tested.
 
 ## What's only tested
 
-- **Looking at the disk:** that every protected folder is read and every link in it is followed, that the scan visits every folder and link just once and puts it down to the right run, that a route is the one that the kernel takes, and that no run is marked without need. test/carry_out.py makes hundreds of random trees on a real disk, with links that go through /proc too. It asks the kernel which runs are needed, compares the plans with every set of the rest, carries one out, and checks the space freed to the byte and that every protected link still works. Mount points, unreadable folders and things that move during the survey are tested only on a simulated disk.
+- **Looking at the disk:** that every protected folder is read and every link in it is followed, that everything in a run is counted just once and for the right run, that a link is followed as the kernel follows it, and that no run stays without need. test/carry_out.py makes hundreds of random trees on a real disk, with links that go through /proc too. It asks the kernel which runs are needed, compares the plans with every set of the rest, carries one out, and checks the space freed to the byte and that every protected link still works. Mount points, unreadable folders and things that move during the survey are tested only on a simulated disk.
 - **The rest of the warnings:** telling which folders hold all the runs, that no other link gets that warning, the words and their order, that they reach standard error, and the lines under the report's heading. test/carry_out.py checks those for such links on a real disk.
-- **Reading the options and the costs,** and giving each run its cost.
-- **Writing and reading lists:** that a list reads back as the same runs whatever their names, that no two runs are spelled alike, that no line is skipped or taken to strike a run out that shouldn't be, that `--list` prints the right runs, that a struck-out run is still struck out in the topped-up list, and how a path is spelled. test/lists.py tries odd names on a real disk. test/carry_out.py checks random lists against every set of runs, tops them up, removes the paths that are printed, and checks the space and the protected links.
-- **That plans and top-ups differ, and are cheap** where the verdict doesn't promise it, that none is missing unless the report says so, and that the search ends. Small surveys are compared with trying every set of runs, and some of hundreds of runs with an exact method. On a large survey the search may stop early, and the report then says that a cheaper plan may exist.
+- **Reading the options and the costs,** giving each run its cost, and keeping a run that has none.
+- **Writing and reading lists:** that every line of your file is read, that no run is struck out by mistake, and that no two runs are spelled alike. Also that `--list` prints the right runs and strike-outs, that they read back the same whatever their names, and that `--paths` prints the right paths. test/lists.py tries odd names on a real disk. test/carry_out.py checks random lists against every set of runs, tops them up, removes the paths that are printed, and checks the space and the protected links.
+- **That plans and top-ups differ, and are cheap** where the report's last line doesn't promise it, that none is missing unless the report says so, and that the search ends. Small surveys are compared with trying every set of runs, and some of hundreds of runs with an exact method. On a large survey the search may stop early, and the report then says that a cheaper plan may exist.
 - **The printed report** and its explanations.
 
 ## The code
