@@ -19,6 +19,15 @@ import ./words
 // The survey changes nothing on any disk.
 claim never uses files except [files.read]
 
+// What protection needs is read both before the runs are and after, for any report.
+claim before scan.scan(_, _, _) { Protection.of returned _ }
+claim before report.report(_, _, _, _) { is_protection_read_after_runs() }
+claim before report.report_on_list(_, _, _, _, _) { is_protection_read_after_runs() }
+
+spec fn is_protection_read_after_runs() -> Bool {
+  after scan.scan(_, _, _) returned _ { Protection.of returned _ }
+}
+
 // The plans in a report are for the target that was asked for, and for the disk as it was scanned.
 // None has a run that the scan marked to stay, or one with a folder that the protection needs.
 claim before report.report(survey, target, offer, _) {

@@ -230,6 +230,46 @@ test "however a protected link moves during the survey, and whenever, no plan br
   })
 }
 
+// Moves a new version of a run into its place.
+fn replace_run(run: Str) {
+  store(4 * kib, ["copy/f"])
+  io.remove_tree("runs/{run}")
+  io.rename("copy", "runs/{run}")
+}
+
+fn repoint(link: Str, to: Str) {
+  io.remove(system.any_path(link))
+  symlink(link, to)
+}
+
+test "whenever the disk changes, a run stays if protection needs it at the start or at the end"
+    with scenarios {
+  set_time_limit(120s)
+  with_files(["runs/a/f", "runs/m/f", "runs/z/f", "charts/f"], () => {
+    (was_needed, is_needed) = (each(false, true), each(false, true))
+    symlink("case/in", to: "../current/f")
+    symlink("current", to: if was_needed { "runs/m" } else { "charts" })
+    is_replaced = each(false, true)
+    operation = each(1..=120)
+    result = run_with_change("runs -t 1 -p case", operation, () => {
+      if is_replaced { replace_run("m") }
+      repoint("current", to: if is_needed { "runs/m" } else { "charts" })
+
+      // The report shows whether the first and the last run had been read by now.
+      for run in ["a", "z"] { file_details.make_hard_link("charts/f", "runs/{run}/mark") }
+    }) else return
+
+    expect operation < 120  // So none was left out.
+
+    is_after_start = not result.stdout.contains(" a/mark")
+    is_before_end = result.stdout.contains("also linked from outside the runs")
+    stays = result.stdout.contains("\n  m  the symbolic link /here/case/in needs it\n")
+    if was_needed and is_after_start { expect stays }
+    if is_needed and is_before_end { expect stays }
+    if not was_needed and not is_needed { expect not stays and result.exit_code == 0 }
+  })
+}
+
 fn warnings(texts: [Text]) -> Text { texts.map(text => "make-room: warning: {text}\n").join("") }
 
 fn too_broad(link: Str) -> Text {

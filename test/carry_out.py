@@ -1,7 +1,7 @@
 #!/usr/bin/env python3
 # Surveys random trees on the real disk, carries out one of the plans, and lets the kernel judge it.
 # It also works out for itself which runs have to stay, and every plan that there could be.
-# Then it does the same for random lists and their top-ups.
+# Then it does the same for random lists and their top-ups, and for trees that change meanwhile.
 import collections
 import itertools
 import os
@@ -12,8 +12,11 @@ import shlex
 import shutil
 import subprocess
 
+from pausing import in_time, make_slow_run, run_with_changes
+
 Plan = collections.namedtuple("Plan", "runs cost freed")
 CAUTION = "A plan may break something that a protected folder uses:"
+SLOW_RUNS = ["first", "ultimate"]  # These are read before and after the others.
 
 
 def entries(top):
@@ -50,10 +53,14 @@ def protected_paths(protected):
     return paths
 
 
-def expected_warnings(paths):
+def broad_links(paths):
+    return set(filter(holds_all_runs, paths))
+
+
+def expected_warnings(links):
     return [f"{shlex.quote(link)} leads to a folder that holds all the runs,"
             " so protect what you use through it"
-            for link in sorted(set(filter(holds_all_runs, paths)))]
+            for link in sorted(links)]
 
 
 def destinations(paths):
@@ -141,10 +148,9 @@ def make_costs(rng, runs):
     return costs
 
 
-def survey(target, protected, *options):
+def survey(target, protected, *options, changes=()):
     command = [os.environ["PROGRAM"], "world/runs", "-t", str(target), "--costs", "costs.csv"]
-    return subprocess.run(command + [f"--protect={folder}" for folder in protected] + list(options),
-                          capture_output=True, text=True)
+    return run_with_changes([*command, *(f"--protect={path}" for path in protected), *options], changes)
 
 
 def check(seed, has_broad_links=False):
@@ -167,7 +173,7 @@ def check(seed, has_broad_links=False):
 
     plans = [read_plan(section) for section in sections if section.startswith("Plan ")]
     possible = possible_plans(spare, target)
-    warnings = expected_warnings(paths)
+    warnings = expected_warnings(broad_links(paths))
     assert result.returncode == (0 if possible else 1), context
     assert result.stderr == "".join(f"make-room: warning: {text}\n" for text in warnings), context
     if plans and warnings:
@@ -261,6 +267,59 @@ def check_list(seed, has_strikes=False):
     return "a top-up" if top_ups else "fewer lines" if refused else "nothing"
 
 
+def change_world(rng, runs):
+    """Replaces some runs with copies, and makes or repoints some links."""
+    for _ in range(rng.randint(0, 4)):
+        folders = [f"world/runs/{run}{below}" for run in runs for below in ("", "/in")]
+        links = sorted(filter(os.path.islink, (path for top in ["world/case", "world/charts", *folders[::2]]
+                                               for path in entries(top))))
+        kind, name = rng.choice(["replace", "link", "repoint"]), f"new{rng.getrandbits(64)}"
+        if kind == "replace":
+            # The old one is put aside, so that no other folder takes over its inodes.
+            run = f"world/runs/{rng.choice(runs)}"
+            os.rename(run, f"world/{name}")
+            shutil.copytree(f"world/{name}", run, symlinks=True)
+            continue
+
+        link = f"{rng.choice(['world/case', rng.choice(folders)])}/{name}"
+        if kind == "repoint" and links:
+            link = rng.choice(links)
+            os.remove(link)
+        os.symlink(os.path.abspath(rng.choice(folders + ["world/charts", "world"])), link)
+
+
+def check_changes(seed):
+    """Changes a tree just before its runs are read, and again just after. Returns whether
+    protection needed other runs at the end than at the start."""
+    rng = random.Random(seed)
+    runs, protected = make_world(rng, has_broad_links=True)
+    make_costs(rng, runs)
+
+    def needs():
+        paths = protected_paths(protected)
+        return {run for run in runs if is_needed(run, paths)}, broad_links(paths)
+
+    for slow in SLOW_RUNS:
+        os.rename(slow, f"world/runs/{slow}")
+    try:
+        first, first_links = needs()
+        changes = [(f"world/runs/{slow}", lambda: change_world(rng, runs)) for slow in SLOW_RUNS]
+        result = survey(1, protected, changes=changes)
+        last, last_links = needs()
+        warnings = expected_warnings(first_links | last_links)
+    finally:
+        for slow in SLOW_RUNS:
+            os.rename(f"world/runs/{slow}", slow)
+        shutil.rmtree("world")
+
+    context = f"seed {seed}:\n{result.stdout}{result.stderr}"
+    held = re.findall(r"^  (r\d) +(?:\S+ is protected|the symbolic link .* needs it)$", result.stdout, re.M)
+    assert held == sorted(first | last), context
+    assert result.returncode == (1 if held == runs else 0), context
+    assert result.stderr == "".join(f"make-room: warning: {text}\n" for text in warnings), context
+    return first != last
+
+
 carried_out = sum(check(seed)[0] for seed in range(300))
 assert carried_out >= 150, f"only {carried_out} of the trees had a plan"
 
@@ -272,3 +331,8 @@ assert len(needs) == 4 and min(needs.values()) >= 15, needs
 
 needs = collections.Counter(check_list(seed, has_strikes=True) for seed in range(700, 900))
 assert len(needs) == 4 and min(needs.values()) >= 10, needs
+
+for slow in SLOW_RUNS:
+    make_slow_run(slow)
+changed = sum(in_time(lambda: check_changes(seed)) for seed in range(900, 1020))
+assert changed >= 30, f"only {changed} of the trees needed other runs at the end"
