@@ -13,19 +13,19 @@ import ./report
 import ./run_list
 import ./scan
 import ./search
-import ./survey { Survey, keeps_marks }
+import ./survey { Survey, keeps_marks_or_protects }
 import ./words
 
 // The survey changes nothing on any disk.
 claim never uses files except [files.read]
 
 // What protection needs is read both before the runs are and after, for any report.
-claim before scan.scan(_, _, _) { Protection.of returned _ }
+claim before scan.scan(_, _) { Protection.of returned _ }
 claim before report.report(_, _, _, _) { is_protection_read_after_runs() }
 claim before report.report_on_list(_, _, _, _, _) { is_protection_read_after_runs() }
 
 spec fn is_protection_read_after_runs() -> Bool {
-  after scan.scan(_, _, _) returned _ { Protection.of returned _ }
+  after scan.scan(_, _) returned _ { Protection.of returned _ }
 }
 
 // The plans in a report are for the target that was asked for, and for the disk as it was scanned.
@@ -33,10 +33,10 @@ spec fn is_protection_read_after_runs() -> Bool {
 claim before report.report(survey, target, offer, _) {
   (any cli.read<Options>(_, _, _, _, _) returned options { target == options.target.bytes })
     and any Protection.of(_, _) returned protection {
-      any scan.scan(_, _, _) returned scanned {
+      any scan.scan(_, _) returned scanned {
         survey.groups == scanned.groups
           and survey.runs.size == scanned.runs.size
-          and keeps_marks(scanned.runs, survey.runs)
+          and keeps_marks_or_protects(scanned.runs, survey.runs)
           and every plan in offer.plans {
             is_sound(plan, survey, target) and every folder in scanned.folders {
               if protection.needs(folder.id) { not plan.runs.has(folder.run) }
@@ -67,10 +67,10 @@ claim before report.report_on_list(survey, target, check, _, _) {
   check.is_true_of(survey, target)
     and (any cli.read<Options>(_, _, _, _, _) returned options { target == options.target.bytes })
     and any Protection.of(_, _) returned protection {
-      any scan.scan(_, _, _) returned scanned {
+      any scan.scan(_, _) returned scanned {
         survey.groups == scanned.groups
           and survey.runs.size == scanned.runs.size
-          and keeps_marks(scanned.runs, survey.runs)
+          and keeps_marks_or_protects(scanned.runs, survey.runs)
           and survey.protection_warnings == protection.warnings()
           and every folder in scanned.folders {
             if protection.needs(folder.id) { not check.runs.has(folder.run) }
@@ -189,7 +189,8 @@ fn take_survey(options: Options) -> Survey {
   warnings = protection.warnings()
   for warning in warnings { warn(warning) }
 
-  var survey = scan.scan(top, protection, mounts.below(mounted, surveyed))
+  var survey = scan.scan(top, mounts.below(mounted, surveyed))
+  protection.keep_runs(edit survey.runs, survey.folders)
   survey.path = surveyed
   survey.protection_warnings = warnings
   survey.block_sharing = mounts.block_sharing_kind(mounted, surveyed)

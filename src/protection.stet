@@ -4,14 +4,17 @@ import file_trees
 import io
 import system { FileTime }
 import ./route { FolderId }
-import ./survey { Hold, Run, RunFolder }
+import ./survey { Hold, Run, RunFolder, keeps_marks_or_protects }
 import ./words
 
 // How often to look through folders that keep changing, as one does while a simulation fills it.
 const max_passes = 3
 
 pub type Protection {
+  surveyed: Text = "",  // the real path of the folder of runs
   needed: Map<FolderId, Hold> = Map(),
+  // A run is removed by its name, so that's needed too, whichever folder has it by then.
+  needed_names: Map<Text, Hold> = Map(),
   walked: Map<Text, FileTime> = Map(),     // when each folder had last changed
   links: Deque<Text> = Deque(),            // those that are still to be followed
   pub readonly gaps: List<io.Error> = [],  // what couldn't be checked in folders that links lead to
@@ -38,7 +41,7 @@ pub fn Protection.of(folders: [Text], surveyed: Str) -> Protection {
   }
 
   // A link that moves during a pass can be missed, so it takes one in which nothing has changed.
-  var protection = Protection {}, ever_broad = Set<Text>()
+  var protection = Protection { surveyed }, ever_broad = Set<Text>()
   for pass in 0..max_passes {
     invariant Protection.make_pass.calls.size == pass
     invariant Protection { broad_links: ever_broad }.has_noted_broad_links(surveyed, pending: [])
@@ -142,14 +145,28 @@ fn broad_link_warning(link: Str) -> Text {
   "{words.name(link)} leads to a folder that holds all the runs, so protect what you use through it"
 }
 
-// Why a run that has this folder in it has to stay, if it does.
-pub fn Protection.hold_on(self, folder: FolderId) -> Hold? { @needed.get(folder) }
+// Marks the runs that are needed to stay. `folders` are those that the scan found in them.
+pub fn Protection.keep_runs(self, edit runs: [Run], folders: [RunFolder]) {
+  claim @is_respected_by(runs, folders) and keeps_marks_or_protects(old runs, runs)
 
-// Each run that has a needed folder in it is marked to stay.
-pub spec fn Protection.is_respected_by(self, runs: [Run], folders: [RunFolder]) -> Bool {
-  every folder in folders {
-    folder.run < runs.size and (not @needs(folder.id) or runs[folder.run].hold is not none)
+  // A name comes first, since an inode may have passed from one needed folder to another.
+  var holds = runs.map(run => @needed_names.get(run.name))
+  for folder in folders {
+    if holds[folder.run] is none { holds[folder.run] = @needed.get(folder.id) }
   }
+
+  // This outranks what the scan found inside a run, which may only be that it was being replaced.
+  for at, edit run in runs {
+    if holds[at] is some(hold) and run.hold != :mounted(run.name) { run.hold = hold }
+  }
+}
+
+// Each run that has a needed name, or a needed folder in it, is marked to stay.
+pub spec fn Protection.is_respected_by(self, runs: [Run], folders: [RunFolder]) -> Bool {
+  (every run in runs { not @needed_names.has(run.name) or run.hold is not none })
+    and every folder in folders {
+      folder.run < runs.size and (not @needs(folder.id) or runs[folder.run].hold is not none)
+    }
 }
 
 pub spec fn Protection.needs(self, folder: FolderId) -> Bool { @needed.has(folder) }
@@ -199,7 +216,7 @@ fn Protection.need_route(edit self, start: Str, path: Str, hold: Hold) -> Text? 
   claim every route.follow(_, _) returned found { found.failure is none or fails }
 
   found = route.follow(start, path)
-  @need(found.folders, hold)
+  @need(found.folders, found.steps, hold)
   if found.failure is some(failure) { fail failure }
   found.end
 }
@@ -219,7 +236,7 @@ fn Protection.walk(edit self, top: Str, hold: Hold) -> List<io.Error> {
         if @walked.has(path) { return :skip }
         found = file_trees.metadata_of(entry) else return :skip
         @walked[path] = found.changed
-        @need([FolderId.of(found)], hold)
+        @need([FolderId.of(found)], [path], hold)
       }
       :found(:link | :unknown) => @links.push_back(path)
       :found(_) | :leaving(_) => {}
@@ -233,14 +250,21 @@ fn Protection.walk(edit self, top: Str, hold: Hold) -> List<io.Error> {
   failures
 }
 
-// The first reason for each folder is the one that's kept.
-fn Protection.need(edit self, folders: [FolderId], hold: Hold) {
+// Needs these folders, and any runs that these real paths are in. The first reason for each is the
+// one that's kept.
+fn Protection.need(edit self, folders: [FolderId], paths: [Text], hold: Hold) {
   claim every folder: FolderId {
     @needs(folder) == ((old self).needs(folder) or folders.has(folder))
   }
 
   for folder in folders {
     if not @needed.has(folder) { @needed[folder] = hold }
+  }
+
+  for path in paths {
+    if route.name_in(@surveyed, path) is some(name) and not @needed_names.has(name) {
+      @needed_names[name] = hold
+    }
   }
 }
 

@@ -11,8 +11,11 @@ fn make_runs() {
 
 fn protect(folders: [Text]) -> Protection { Protection.of(folders, surveyed: "/here/runs") }
 
-fn holds(protected: [Text]) -> List<(Text, Hold)> {
-  survey = scan.scan(io.Folder.open_to_read("runs"), protect(protected), Set())
+fn holds(protected: [Text]) -> List<(Text, Hold)> { holds_of(protect(protected)) }
+
+fn holds_of(protection: Protection, mount_points: [Text] = []) -> List<(Text, Hold)> {
+  var survey = scan.scan(io.Folder.open_to_read("runs"), Set.of(mount_points))
+  protection.keep_runs(edit survey.runs, survey.folders)
   survey.runs.filter_map(run => (run.name, try run.hold))
 }
 
@@ -23,6 +26,37 @@ test "a run stays if it's protected, or has a protected folder in it, however th
   symlink("shortcut", to: "runs/a")
   folder = each("runs/a", "/here/runs/a/", "./runs//a/in", "case/../runs/a", "shortcut")
   expect holds([folder]) == [("a", Hold.protected(folder))]
+}
+
+test "a run stays by its name once it's replaced, and by its folder once it's renamed" {
+  make_runs()
+  symlink("case/link", to: "../runs/a/in/winds")
+  protection = protect(["case", "runs/b"])
+  for run in ["a", "b"] {
+    io.rename("runs/{run}", "runs/old-{run}")
+    io.make_folders("runs/{run}")
+  }
+
+  (linked, protected) = (Hold.linked("/here/case/link"), Hold.protected("runs/b"))
+  expect holds_of(protection)
+    == [("a", linked), ("b", protected), ("old-a", linked), ("old-b", protected)]
+}
+
+test "a run stays if a link leads to its name while it's being replaced" {
+  make_runs()
+  symlink("case/link", to: "../runs/b/winds")
+  io.rename("runs/b", "copy")
+  protection = protect(["case"])
+  io.rename("copy", "runs/b")
+  expect holds_of(protection) == [("b", Hold.linked("/here/case/link"))]
+}
+
+test "protection is the reason that's given, unless the run itself is a mount point" {
+  make_runs()
+  symlink("case/link", to: "../runs/a")
+  mount_point = each("a", "a/in")
+  expect holds_of(protect(["case"]), [mount_point])
+    == [("a", if mount_point == "a" { Hold.mounted("a") } else { Hold.linked("/here/case/link") })]
 }
 
 test "every run stays if they're inside a protected folder" {

@@ -18,6 +18,7 @@ pub fn FolderId.of(folder: Metadata) -> FolderId {
 
 pub data Route {
   folders: List<FolderId> = [],  // each folder that's entered by its name
+  steps: List<Text> = [],        // the real path of each name on the way, even a missing one
   end: Text? = none,             // the real path that it leads to, if that's a folder
   failure: io.Error? = none,     // a step couldn't be examined, so the rest of it is unknown
 }
@@ -26,13 +27,13 @@ pub data Route {
 pub fn follow(start: Str, path: Str) -> Route {
   claim has_all_entered(result.folders)
 
-  var folders = List<FolderId>()
-  end = find_end(start, path, edit folders) catch e { return Route { folders, failure: e } }
-  Route { folders, end }
+  var found = Route {}
+  end = find_end(start, path, edit found) catch e { return Route { ..found, failure: e } }
+  Route { ..found, end }
 }
 
-fn find_end(start: Str, path: Str, edit entered: List<FolderId>) -> Text? {
-  claim has_all_entered(entered)
+fn find_end(start: Str, path: Str, edit so_far: Route) -> Text? {
+  claim has_all_entered(so_far.folders)
 
   var here: Text = start, pending = List<Text>(), links = 0
   queue_names(path, edit here, edit pending)
@@ -47,13 +48,14 @@ fn find_end(start: Str, path: Str, edit entered: List<FolderId>) -> Text? {
 
     if next == "/proc" {
       here = try cross_proc(edit pending)
-      entered.push(FolderId.of(try look(here, follow: false)))
+      so_far.folders.push(FolderId.of(try look(here, follow: false)))
       continue
     }
 
+    so_far.steps.push(next)
     found = try look(next, follow: false)
     if found.kind is :folder {
-      entered.push(FolderId.of(found))
+      so_far.folders.push(FolderId.of(found))
       here = next
     } else if found.kind is :link and links < max_links {
       links += 1
@@ -116,6 +118,12 @@ pub fn join(folder: Str, name: Str) -> Text { "{folder.trim_suffix("/")}/{name}"
 pub fn parent(path: Str) -> Text {
   (above, _) = path.cut_last('/')
   if above.is_empty() { "/" } else { above }
+}
+
+// The name in `folder` that `path` is at or below, if any. Both are real paths.
+pub fn name_in(folder: Str, path: Str) -> Str? {
+  below = try (try path.strip_prefix(folder.trim_suffix("/"))).strip_prefix("/")
+  below.cut('/').0
 }
 
 // Both are real paths. A folder is within itself.

@@ -6,7 +6,6 @@ import system
 import unix { Metadata }
 import ./inode_set { InodeSet }
 import ./ledger { Ledger, Link, OwnSpace, Sighting, has_added_link }
-import ./protection { Protection }
 import ./route { FolderId }
 import ./survey { Hold, Run, RunFolder, Survey, keeps_marks }
 
@@ -15,32 +14,24 @@ const bytes_per_block = 512  // The unit of st_blocks, whatever the disk's own b
 type Scan {
   runs: List<Run> = [],
   ledger: Ledger,
-  protection: Protection,
   device: Int,
   mount_points: Set<Text>,
   seen_singly: InodeSet = InodeSet.new(),  // the folders, and the files that had just one link
-  folders: ProofOnly<List<RunFolder>> = proof_only([]),
+  folders: List<RunFolder> = [],
 }
-  claim @protection.is_respected_by(@runs, @folders)
-  claim every method {
-    identical(@protection, old @protection) and keeps_marks(old @runs, @runs)
-  }
+  claim every method { keeps_marks(old @runs, @runs) }
   claim every method { (old @folders).is_prefix_of(@folders) }
 
 // Each folder directly inside `top` is a run. `mount_points` are relative to `top`.
-pub fn scan(top: io.Folder, take protection: Protection, take mount_points: Set<Text>) -> Survey {
-  claim if succeeds {
-    (old protection).is_respected_by(result.runs, result.folders)
-  }
-
+pub fn scan(top: io.Folder, take mount_points: Set<Text>) -> Survey {
   claim if succeeds {
     last Ledger.into_groups(_) returned groups and result.groups == groups
   }
 
   device = file_details.metadata_of(top).device
-  var found = Scan { ledger: Ledger.new(), protection, device, mount_points }
+  var found = Scan { ledger: Ledger.new(), device, mount_points }
   file_trees.walk_in(top, entry => found.visit(entry))
-  Survey { runs: take found.runs, groups: found.ledger.into_groups(), folders: found.folders }
+  Survey { runs: take found.runs, folders: take found.folders, groups: found.ledger.into_groups() }
 }
 
 fn Scan.visit(edit self, entry: WalkEntry) -> WalkAction {
@@ -78,9 +69,7 @@ fn Scan.measure(edit self, entry: WalkEntry, path: Str) -> WalkAction {
   bytes = metadata.blocks * bytes_per_block
   if metadata.kind is :folder {
     @ledger.add_own(run, bytes)
-    id = FolderId.of(metadata)
-    if @protection.hold_on(id) is some(hold) { @runs[run].keep(hold) }
-    @folders = proof_only(@folders + [RunFolder { run, id }])
+    @folders.push(RunFolder { run, id: FolderId.of(metadata) })
   } else {
     sighting = Sighting {
       inode: metadata.inode,

@@ -6,7 +6,7 @@ import ./plan { freed_by }
 with Fs, Disk, FileInfo, FileControl = FakeDisk.new()
 
 fn scan_runs(mount_points: [Text] = []) -> Survey {
-  scan(io.Folder.open_to_read("runs"), Protection.of([], "/here/runs"), Set.of(mount_points))
+  scan(io.Folder.open_to_read("runs"), Set.of(mount_points))
 }
 
 fn linked_groups() -> List<Group> { scan_runs().groups.filter(group => group.example != "") }

@@ -15,7 +15,7 @@ pub type Hold =
 
 pub data Run { name: Text, cost: Size = 1, hold: Hold? = none }
 
-// A folder that the scan found in a run, or that is the run. Only proofs use these.
+// A folder that the scan found in a run, or that is the run.
 pub data RunFolder { run: Size, id: FolderId }
 
 // Keeps the run out of every plan. The first reason is the one that's reported.
@@ -30,13 +30,24 @@ pub spec fn keeps_marks(before: [Run], after: [Run]) -> Bool {
   }
 }
 
+// No run has lost its place or its name, and each that stayed still does. Only protection has
+// taken the place of a reason.
+pub spec fn keeps_marks_or_protects(before: [Run], after: [Run]) -> Bool {
+  before.size == after.size and every at, run in before {
+    after[at].name == run.name
+      and (run.hold is none
+        or after[at].hold == run.hold
+        or after[at].hold is some(:protected(_) | :linked(_)))
+  }
+}
+
 pub data Survey {
   runs: List<Run>,
   groups: List<Group>,          // largest first
   path: Text = "",              // the real path of the surveyed folder
   block_sharing: Text? = none,  // the kind of file system, if it has snapshots or reflinks
   protection_warnings: List<Text> = [],
-  folders: ProofOnly<List<RunFolder>> = proof_only([]),
+  folders: List<RunFolder> = [],
 }
 
 // The runs that a plan may remove.
