@@ -19,6 +19,7 @@
 13. If some further runs that I haven't struck out would make up a list's shortfall, I'm offered a top-up, and it has no run that it doesn't need. Every other rule for plans holds for top-ups too.
 14. No top-up has a run that I struck out, and `--paths` never prints one.
 15. A run that I struck out is still struck out in the topped-up list.
+16. No plan, top-up or path has a run that protection needs at the survey's start or at its end.
 
 ## Other rules
 - A run is a folder directly inside the surveyed one, even a hidden one or lost+found, and a plan removes whole runs.
@@ -31,6 +32,7 @@
 - A run stays if a protected link passes through it, even on the way to somewhere else, and even if the link dangles.
 - Protection keeps a run by its name, even if nothing had that name just then. It also keeps any run in which the survey finds a needed folder's inode, so one may stay because an inode was reused during the survey.
 - A run that protection needs is given the first reason that protection found, and no other, unless the run is itself a mount point.
+- Protection is read before the runs and again after them, and an error at either time stops the survey. The warnings are printed after the second reading, and one that both readings have is given once.
 - Links in a folder that a protected link leads to are kept working too. What can't be read or checked there gets a warning and doesn't stop the survey, so a plan may break it. A link there that can't be examined to its end keeps the runs that it passes through up to that point.
 - But the surveyed folder, or one above it, isn't read for a link's sake. Each link that leads to one gets one warning, whether it's in a protected folder or in one that a protected link leads to. These come after the other warnings about protection, in the byte order of the links' real paths.
 - Such a folder is known by its real path. So a bind mount of one is read like any other folder that a link leads to, and every run stays, with no warning.
@@ -39,7 +41,7 @@
 - A link through /proc/self/root or /proc/self/cwd is followed, and /proc/self is the survey's own process. One that reaches a folder by any other link in /proc, such as /proc/PID/root, can't be examined, which is an error in a protected folder. One that reaches an open file, as /dev/stdout does, keeps no run.
 - There are no plans, only an error, if a protected folder is missing, can't be read in full, or has a link that can't be examined to its end.
 - If names are added, removed or moved in a protected folder, or one that it leads to, while those are being read, they're read again. If they change three times running, there's a warning that a link may have been missed, and the survey goes on.
-- A link to a folder that holds all the runs is named as the last reading found it. If the folders never stopped changing, it's named by each path that any reading found it at.
+- A link to a folder that holds all the runs is named as it was last found, even if it has gone by the survey's end. If the folders never stopped changing, it may be named by each path that it was found at.
 - A plan may break a symbolic link that isn't protected.
 - A run stays if part of it can't be read, or if it is or contains a mount point.
 - A run with no cost stays, unless there's a default cost. With no costs at all, every run costs 1.

@@ -59,7 +59,9 @@ It exits with 0 if there's a plan, 1 if the target is out of reach, and 2 for an
 
 A million links in 2,000 runs took from 4 to 9 seconds and from 65 to 100 MB, on two made-up trees with a warm cache.
 
-The plans are for the disk as it was during the survey, so survey again if the runs or the protected folders have changed. Space also stays in use while a program has the file open, or a snapshot or a reflink copy shares its blocks. The survey can't see those.
+A run stays if protection needs it either when the survey begins or once all the runs have been read, however often it's replaced between. Protection's errors and warnings cover both moments. **Later changes aren't seen,** so survey again if the runs or the protected folders have changed.
+
+Space stays in use while a program has the file open, or a snapshot or a reflink copy shares its blocks. The survey can't see those.
 
 ## From survey to removal
 

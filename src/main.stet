@@ -19,23 +19,27 @@ import ./words
 // The survey changes nothing on any disk.
 claim never uses files except [files.read]
 
-// What protection needs is read both before the runs are and after, for any report.
+// What protection needs is read both before the runs are and after, for any report. The protection
+// that the claims below speak of covers every reading, and each run whose name it needs stays.
 claim before scan.scan(_, _) { Protection.of returned _ }
-claim before report.report(_, _, _, _) { is_protection_read_after_runs() }
-claim before report.report_on_list(_, _, _, _, _) { is_protection_read_after_runs() }
+claim before report.report(survey, _, _, _) { is_protected_throughout(survey) }
+claim before report.report_on_list(survey, _, _, _, _) { is_protected_throughout(survey) }
 
-spec fn is_protection_read_after_runs() -> Bool {
-  after scan.scan(_, _) returned _ { Protection.of returned _ }
+spec fn is_protected_throughout(survey: Survey) -> Bool {
+  (after scan.scan(_, _) returned _ { Protection.of returned _ })
+    and every Protection.join(_, _) returned protection {
+      protection.is_respected_by(survey.runs, folders: [])
+        and every Protection.of(_, _) returned reading { protection.covers(reading) }
+    }
 }
 
 // The plans in a report are for the target that was asked for, and for the disk as it was scanned.
 // None has a run that the scan marked to stay, or one with a folder that the protection needs.
 claim before report.report(survey, target, offer, _) {
   (any cli.read<Options>(_, _, _, _, _) returned options { target == options.target.bytes })
-    and any Protection.of(_, _) returned protection {
+    and any Protection.join(_, _) returned protection {
       any scan.scan(_, _) returned scanned {
         survey.groups == scanned.groups
-          and survey.runs.size == scanned.runs.size
           and keeps_marks_or_protects(scanned.runs, survey.runs)
           and every plan in offer.plans {
             is_sound(plan, survey, target) and every folder in scanned.folders {
@@ -56,7 +60,7 @@ claim before report.report(survey, target, offer, _) {
 
 // The report is given every warning about protection, in order, and each has been printed by then.
 claim before report.report(survey, _, _, _) {
-  any Protection.of(_, _) returned protection {
+  any Protection.join(_, _) returned protection {
     survey.protection_warnings == protection.warnings()
   } and every warning in survey.protection_warnings { warn(warning) called }
 }
@@ -66,10 +70,9 @@ claim before report.report(survey, _, _, _) {
 claim before report.report_on_list(survey, target, check, _, _) {
   check.is_true_of(survey, target)
     and (any cli.read<Options>(_, _, _, _, _) returned options { target == options.target.bytes })
-    and any Protection.of(_, _) returned protection {
+    and any Protection.join(_, _) returned protection {
       any scan.scan(_, _) returned scanned {
         survey.groups == scanned.groups
-          and survey.runs.size == scanned.runs.size
           and keeps_marks_or_protects(scanned.runs, survey.runs)
           and survey.protection_warnings == protection.warnings()
           and every folder in scanned.folders {
@@ -185,12 +188,15 @@ fn take_survey(options: Options) -> Survey {
   top = io.Folder.open_to_read(options.folder.path())
   surveyed = io.real_path(options.folder.path())
   mounted = mounts.list()
-  protection = read_protection(options.protect, surveyed)
+
+  // The scan may take long enough for what's protected to change.
+  at_start = read_protection(options.protect, surveyed)
+  var survey = scan.scan(top, mounts.below(mounted, surveyed))
+  protection = Protection.join(at_start, read_protection(options.protect, surveyed))
+  protection.keep_runs(edit survey.runs, survey.folders)
   warnings = protection.warnings()
   for warning in warnings { warn(warning) }
 
-  var survey = scan.scan(top, mounts.below(mounted, surveyed))
-  protection.keep_runs(edit survey.runs, survey.folders)
   survey.path = surveyed
   survey.protection_warnings = warnings
   survey.block_sharing = mounts.block_sharing_kind(mounted, surveyed)

@@ -3,24 +3,28 @@ import file_details
 import file_trees
 import io
 import system { FileTime }
-import ./route { FolderId }
+import ./route { FolderId, LinkId, Route }
 import ./survey { Hold, Run, RunFolder, keeps_marks_or_protects }
 import ./words
 
 // How often to look through folders that keep changing, as one does while a simulation fills it.
 const max_passes = 3
 
+type Need = Hold where it is :protected(_) | :linked(_)
+
 pub type Protection {
   surveyed: Text = "",  // the real path of the folder of runs
-  needed: Map<FolderId, Hold> = Map(),
+  needed: Map<FolderId, Need> = Map(),
   // A run is removed by its name, so that's needed too, whichever folder has it by then.
-  needed_names: Map<Text, Hold> = Map(),
+  needed_names: Map<Text, Need> = Map(),
   walked: Map<Text, FileTime> = Map(),     // when each folder had last changed
   links: Deque<Text> = Deque(),            // those that are still to be followed
   pub readonly gaps: List<io.Error> = [],  // what couldn't be checked in folders that links lead to
-  pub readonly changing: Text? = none,     // a folder that changed even during the last pass
+  // for each reading, a folder that changed in its last pass
+  pub readonly changing: List<Text> = [],
   // The links that lead to a folder with all the runs in it, where protection stops.
   pub readonly broad_links: Set<Text> = Set(),
+  link_ids: Map<Text, LinkId> = Map(),  // for each link that leads to a folder
 }
   claim every method {
     every folder: FolderId {
@@ -37,7 +41,7 @@ pub fn Protection.of(folders: [Text], surveyed: Str) -> Protection {
   // A link to a folder with all the runs in it is only forgotten if a later pass saw no change.
   claim if succeeds {
     result.has_noted_broad_links(surveyed, pending: [])
-      or (Protection.make_pass.calls.size > 1 and result.changing is none)
+      or (Protection.make_pass.calls.size > 1 and result.changing.is_empty())
   }
 
   // A link that moves during a pass can be missed, so it takes one in which nothing has changed.
@@ -47,14 +51,82 @@ pub fn Protection.of(folders: [Text], surveyed: Str) -> Protection {
     invariant Protection { broad_links: ever_broad }.has_noted_broad_links(surveyed, pending: [])
 
     protection.make_pass(folders, surveyed)
-    protection.changing = protection.changed_folder()
-    if protection.changing is none { return protection }
+    protection.changing = if protection.changed_folder() is some(folder) { [folder] } else { [] }
+    if protection.changing.is_empty() { return protection }
     ever_broad.add_all(protection.broad_links)
   }
 
   // The last pass may have missed a link that an earlier one found.
   protection.broad_links = ever_broad
   protection
+}
+
+// Combines the readings from the start and the end of a survey. What both found counts once.
+pub fn Protection.join(first: Protection, last: Protection) -> Protection {
+  claim result.covers(first) and result.covers(last)
+
+  known_gaps = Set.of(first.gaps)
+  Protection {
+    surveyed: first.surveyed,
+    needed: merge(first.needed, last.needed),
+    needed_names: merge(first.needed_names, last.needed_names),
+    gaps: first.gaps + last.gaps.filter(gap => not known_gaps.has(gap)),
+    changing: first.changing + last.changing.filter(folder => not first.changing.has(folder)),
+    broad_links: join_broad_links(first, last),
+    link_ids: merge(last.link_ids, first.link_ids),
+  }
+}
+
+// A link that has been renamed is known by its new path.
+fn join_broad_links(first: Protection, last: Protection) -> Set<Text> {
+  claim every link in last.broad_links { result.has(link) }
+  claim every link in first.broad_links {
+    result.has(link) or (first.link_ids.get(link) is some(id) and last.has_broad_link(id))
+  }
+
+  var arrived = Set<LinkId>()
+  for link in last.broad_links {
+    invariant every id in arrived { last.has_broad_link(id) }
+
+    if not first.broad_links.has(link) and last.link_ids.get(link) is some(id) { arrived.add(id) }
+  }
+
+  var links = last.broad_links
+  for link in first.broad_links {
+    if not (first.link_ids.get(link) is some(id) and arrived.has(id)) { links.add(link) }
+  }
+
+  links
+}
+
+spec fn Protection.has_broad_link(self, id: LinkId) -> Bool {
+  any link in @broad_links { @link_ids.get(link) == id }
+}
+
+fn merge<K: Key + Copy, V: Copy>(take preferred: Map<K, V>, other: Map<K, V>) -> Map<K, V> {
+  claim every key: K {
+    result.get(key) == ((old preferred).get(key) else other.get(key))
+  }
+
+  for key, value in other {
+    if not preferred.has(key) { preferred[key] = value }
+  }
+
+  preferred
+}
+
+// It needs all that the reading does, and notes every place where that stopped short. A link may
+// be noted by another path.
+pub spec fn Protection.covers(self, reading: Protection) -> Bool {
+  (every folder: FolderId { not reading.needs(folder) or @needs(folder) })
+    and (every name: Text {
+      not reading.needed_names.has(name) or @needed_names.has(name)
+    })
+    and (every gap in reading.gaps { @gaps.has(gap) })
+    and (every folder in reading.changing { @changing.has(folder) })
+    and every link in reading.broad_links {
+      @broad_links.has(link) or (reading.link_ids.get(link) is some(id) and @has_broad_link(id))
+    }
 }
 
 // Looks through all the folders afresh. What earlier passes needed is still needed.
@@ -125,12 +197,12 @@ fn Protection.changed_folder(self) -> Text? {
 
 // Tells the analyst of each place where protection stops short.
 pub fn Protection.warnings(self) -> List<Text> {
-  claim result.size == @gaps.size + (if @changing is none { 0 } else { 1 }) + @broad_links.size
+  claim result.size == @gaps.size + @changing.size + @broad_links.size
   claim every link in @broad_links { result.has(broad_link_warning(link)) }
 
   var warnings =
     @gaps.map(gap => "a folder that a protected link leads to wasn't fully checked: {gap}")
-  if @changing is some(folder) {
+  for folder in @changing {
     warnings.push("{words.name(folder)} kept changing, so a protected link may have been missed")
   }
 
@@ -151,12 +223,20 @@ pub fn Protection.keep_runs(self, edit runs: [Run], folders: [RunFolder]) {
 
   // A name comes first, since an inode may have passed from one needed folder to another.
   var holds = runs.map(run => @needed_names.get(run.name))
-  for folder in folders {
+  for done, folder in folders {
+    invariant holds.size == runs.size
+    invariant every at, run in runs { not @needed_names.has(run.name) or holds[at] is not none }
+    invariant every seen in folders[..done] {
+      seen.run < runs.size and (not @needs(seen.id) or holds[seen.run] is not none)
+    }
+
     if holds[folder.run] is none { holds[folder.run] = @needed.get(folder.id) }
   }
 
   // This outranks what the scan found inside a run, which may only be that it was being replaced.
   for at, edit run in runs {
+    invariant every done in 0..at { holds[done] is none or runs[done].hold is not none }
+
     if holds[at] is some(hold) and run.hold != :mounted(run.name) { run.hold = hold }
   }
 }
@@ -194,7 +274,9 @@ spec fn Protection.has_noted_broad_links(self, surveyed: Str, pending: [(Text, T
 fn Protection.protect(edit self, folder: Str) {
   claim if succeeds { @needs_all_found() }
 
-  path = @need_route(io.real_path("."), folder, :protected(folder)) else {
+  // The working folder may have gone with a run that was replaced, so don't ask for it needlessly.
+  start = if folder.starts_with("/") { "/" } else { io.real_path(".") }
+  path = @need_route(start, folder, :protected(folder)).end else {
     is_there = io.exists(system.any_path(folder))
     fail io.error(system.any_path(folder), if is_there { :not_folder } else { :missing })
   }
@@ -206,24 +288,25 @@ fn Protection.protect(edit self, folder: Str) {
 fn Protection.follow(edit self, link: Str) -> Text? {
   claim @needs_all_found()
 
-  @need_route(route.parent(link), last_name(link), :linked(link))
+  found = @need_route(route.parent(link), last_name(link), :linked(link))
+  if found.end is not none and found.first_link is some(id) { @link_ids[link] = id }
+  found.end
 }
 
-// Returns the folder that the path leads to, if it leads to one. Fails if a step can't be examined,
-// but the folders before that step are still needed.
-fn Protection.need_route(edit self, start: Str, path: Str, hold: Hold) -> Text? {
+// Fails if a step can't be examined, but the folders before that step are still needed.
+fn Protection.need_route(edit self, start: Str, path: Str, hold: Need) -> Route {
   claim @needs_all_found()
   claim every route.follow(_, _) returned found { found.failure is none or fails }
 
   found = route.follow(start, path)
   @need(found.folders, found.steps, hold)
   if found.failure is some(failure) { fail failure }
-  found.end
+  found
 }
 
 // Notes every folder and link at or below `top`, which is a real path. Returns what it couldn't
 // read.
-fn Protection.walk(edit self, top: Str, hold: Hold) -> List<io.Error> {
+fn Protection.walk(edit self, top: Str, hold: Need) -> List<io.Error> {
   claim @needs_all_found()
 
   var failures = List<io.Error>()
@@ -252,7 +335,7 @@ fn Protection.walk(edit self, top: Str, hold: Hold) -> List<io.Error> {
 
 // Needs these folders, and any runs that these real paths are in. The first reason for each is the
 // one that's kept.
-fn Protection.need(edit self, folders: [FolderId], paths: [Text], hold: Hold) {
+fn Protection.need(edit self, folders: [FolderId], paths: [Text], hold: Need) {
   claim every folder: FolderId {
     @needs(folder) == ((old self).needs(folder) or folders.has(folder))
   }

@@ -214,9 +214,9 @@ Restless is FileInfo {
 test "a protected folder that never stops changing is noted, and its links still count" {
   make_runs()
   symlink("case/link", to: "../runs/a/in/winds")
-  expect protect(["case"]).changing is none
+  expect protect(["case"]).changing.is_empty()
   with FileInfo = Restless {} {
-    expect protect(["case"]).changing == "/here/case"
+    expect protect(["case"]).changing == ["/here/case"]
     expect held_names(["case"]) == ["a"]
   }
 }
@@ -227,6 +227,52 @@ test "a link there to a folder above the runs is noted, even if the last pass mi
   with FileInfo = Restless { link_sightings: each(1, 2, 1000) } {
     expect protect(["case"]).broad_links == Set.of(["/here/case/up"])
   }
+}
+
+test "two readings of the same disk give the warnings of one" {
+  make_runs()
+  store(1, ["current/private/notes"])
+  symlink("case/all", to: "..")
+  symlink("case/inputs", to: "../current")
+  Fs.denied = ["current/private"]
+  with FileInfo = Restless {} {
+    warnings = protect(["case"]).warnings()
+    expect warnings.size == 3
+    expect Protection.join(protect(["case"]), protect(["case"])).warnings() == warnings
+  }
+}
+
+// Reads a folder that earns a warning of each kind.
+fn protect_troubled(folder: Str) -> Protection {
+  store(1, ["{folder}-in/private/notes"])
+  symlink("{folder}/all", to: "..")
+  symlink("{folder}/inputs", to: "../{folder}-in")
+  Fs.denied = ["{folder}-in/private"]
+  with FileInfo = Restless {} { protect([folder]) }
+}
+
+test "a warning from just one reading is kept, in the usual order" {
+  make_runs()
+  (y, x) = (protect_troubled("y"), protect_troubled("x"))
+  (of_y, of_x) = (y.warnings(), x.warnings())
+  expect Protection.join(y, x).warnings() == [of_y[0], of_x[0], of_y[1], of_x[1], of_x[2], of_y[2]]
+}
+
+test "a link above the runs is noted once if it's renamed or made again, and not lost to another" {
+  make_runs()
+  symlink("case/up", to: "..")
+  first = protect(["case"])
+  Fs.time += 1_000_000  // This disk reuses inodes, and its clock doesn't move by itself.
+  (is_renamed, name) = each((true, "case/top"), (false, "case/up"), (false, "case/top"))
+  if is_renamed {
+    io.rename("case/up", system.any_path(name))
+  } else {
+    io.remove("case/up")
+    symlink(name, to: "..")
+  }
+
+  expect Protection.join(first, protect(["case"])).broad_links
+    == Set.of(["/here/{name}", if is_renamed { "/here/{name}" } else { "/here/case/up" }])
 }
 
 test "the warnings are of what wasn't checked, what kept changing and then links above the runs" {

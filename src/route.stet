@@ -2,7 +2,7 @@
 // Its destination isn't enough: a path also breaks if a link or a folder along the way is removed.
 import file_details
 import io
-import system
+import system { FileTime }
 import unix { Metadata }
 
 // Linux's limits. A path that's beyond them leads nowhere.
@@ -16,11 +16,15 @@ pub fn FolderId.of(folder: Metadata) -> FolderId {
   FolderId { device: folder.device, inode: folder.inode }
 }
 
+// A link keeps this when it's renamed. The time tells it from a later one that reuses its inode.
+pub data LinkId { device: Int, inode: Int, made: FileTime }
+
 pub data Route {
   folders: List<FolderId> = [],  // each folder that's entered by its name
   steps: List<Text> = [],        // the real path of each name on the way, even a missing one
-  end: Text? = none,             // the real path that it leads to, if that's a folder
-  failure: io.Error? = none,     // a step couldn't be examined, so the rest of it is unknown
+  first_link: LinkId? = none,
+  end: Text? = none,          // the real path that it leads to, if that's a folder
+  failure: io.Error? = none,  // a step couldn't be examined, so the rest of it is unknown
 }
 
 // Follows `path` from the folder `start`, which is absolute and has no links in it.
@@ -58,6 +62,14 @@ fn find_end(start: Str, path: Str, edit so_far: Route) -> Text? {
       so_far.folders.push(FolderId.of(found))
       here = next
     } else if found.kind is :link and links < max_links {
+      if links == 0 {
+        so_far.first_link = LinkId {
+          device: found.device,
+          inode: found.inode,
+          made: found.modified,
+        }
+      }
+
       links += 1
       target = system.decode_file_name(file_details.link_target(system.any_path(next)))
       queue_names(target, edit here, edit pending)

@@ -12,7 +12,9 @@ fn ids(paths: [Str]) -> List<FolderId> {
 }
 
 // Has just the route's folders, and how it ended.
-fn outline(start: Str, path: Str) -> Route { Route { ..follow(start, path), steps: [] } }
+fn outline(start: Str, path: Str) -> Route {
+  Route { ..follow(start, path), steps: [], first_link: none }
+}
 
 test "a route has every folder on the way, even one that it backs out of" {
   store(1, ["a/log", "b/in/winds"])

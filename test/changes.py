@@ -65,6 +65,19 @@ for run in ["other", "tides"]:
     expect_to_stay(run, linked, before="ln -s runs/other current; ln -s ../../current/f runs/case/in",
                    late="ln -sfn runs/tides current")
 
+# The survey was started in the run that's replaced.
+expect_to_stay("case", protected, early=replace("case"), cwd="runs/case")
+
+# An error at the end stops the survey, as one at the start does.
+for change in ["rm -r runs/case", f"ln -s /proc/{os.getpid()}/cwd/runs/other/f runs/case/in"]:
+    result = check("other", late=change)
+    assert (result.returncode, result.stdout) == (2, ""), result
+    assert re.fullmatch("make-room: can't tell what the protected folders need: .*\n", result.stderr), result
+
+# A new link is warned of, though it takes over the inode of one that has gone.
+result = check("other", before="ln -s / runs/case/old", late="rm runs/case/old; ln -s / runs/case/new")
+assert re.findall(r"warning: .*/(\w+)'? leads to", result.stderr) == ["new", "old"], result
+
 # A harmless change makes no difference.
 quiet = check("other", before=LINK)
 assert (quiet.returncode, quiet.stdout) == (0, f"{HERE}/runs/other\0"), quiet
