@@ -176,6 +176,20 @@ fn Protection.make_pass(edit self, folders: [Text], surveyed: Str) {
       if end is some(further) { linked_folders.push((inner, further)) }
     }
   }
+
+  @name_needed_runs()
+}
+
+// Finds the names of runs that were reached by another real path, as through a bind mount.
+fn Protection.name_needed_runs(edit self) {
+  if @needed.is_empty() { return }
+
+  // It's for the scan to report a run that can't be examined. The others' inodes still count.
+  entries = io.list(system.any_path(@surveyed)) catch _ { return }
+  for entry in entries {
+    id = FolderId { device: entry.stat.device, inode: entry.stat.inode }
+    if @needed.get(id) is some(hold) { _ = @needed_names.get_or_insert(entry.name, hold) }
+  }
 }
 
 // A folder that has changed since it was walked, or can't be seen any more.

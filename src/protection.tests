@@ -42,6 +42,16 @@ test "a run stays by its name once it's replaced, and by its folder once it's re
     == [("a", linked), ("b", protected), ("old-a", linked), ("old-b", protected)]
 }
 
+test "a replaced run stays though it was reached by another real path" {
+  Fs.ignores_case = true  // This stands in for a bind mount, which the fake disk doesn't have.
+  make_runs()
+  symlink("case/link", to: each("../RUNS/b/winds", "../runs/B/winds"))
+  protection = protect(["case"])
+  io.rename("runs/b", "old")
+  io.make_folders("runs/b")
+  expect holds_of(protection) == [("b", Hold.linked("/here/case/link"))]
+}
+
 test "a run stays if a link leads to its name while it's being replaced" {
   make_runs()
   symlink("case/link", to: "../runs/b/winds")
