@@ -828,3 +828,58 @@ test "a run is still struck out in a topped-up list that has its name with a min
     expect run_command("runs -t 24K --check list").stdout.contains("No top-up reaches the target.")
   })
 }
+
+// What --list gives for a list with a mistyped strike-out, whose report is this.
+fn no_list(report: Str) -> CommandResult {
+  message = "no list was printed, since a line with a minus sign strikes out no run"
+  CommandResult { exit_code: 1, stderr: "{report}make-room: {message}\n" }
+}
+
+test "a list with a mistyped strike-out isn't topped up, and its report is as usual"
+    with scenarios {
+  expected = """
+    Found 5 runs, holding 44.0 KiB. At most 36.0 KiB can be freed, and the target is 20.0 KiB.
+
+    These can't be removed:
+      -old run  it isn't a run
+
+    Your list: remove 1 run at a cost of 3, to free 12.0 KiB (12,288 bytes)
+      Run  Cost     Holds  Frees alone
+      b       3  12.0 KiB     12.0 KiB
+
+    Top-up 1: remove 1 run at a cost of 1, to free 8.0 KiB (8,192 bytes)
+      Run        Cost    Holds  Frees alone
+      'old run'     1  8.0 KiB      8.0 KiB
+
+    The list fails. It's 8.0 KiB (8,192 bytes) short. No top-up costs less than top-up 1. Nothing was deleted.
+
+    """
+  with_archive(() => {
+    expect check_list("b\n-old run\n", "-t 20K --plans 1")
+      == CommandResult { exit_code: 1, stdout: expected }
+    expect check_list("b\n-old run\n", "-t 20K --plans 1 --list 1") == no_list(expected)
+  })
+}
+
+test "that's said whatever the mistake, and whether or not there's such a top-up" with scenarios {
+  with_archive(() => {
+    list =
+      each("b\n-old run\n", "b\n-c\n\t-a # still needed\n", "\u{feff}-zz\nb\n", "b\nzz\n -\r\n")
+    (target, number) = each(("20K", 1), ("20K", 2), ("20K", 9), ("12K", 1), ("1G", 1))
+    report = check_list(list, "-t {target}").stdout
+    expect check_list(list, "-t {target} --list {number}") == no_list(report)
+  })
+}
+
+test "a run's own name with a minus sign only stops a top-up if that run stays" with scenarios {
+  with_files(["runs/-a/winds", "runs/a/winds", "runs/b/tides"], () => {
+    write_file("list", "-a\n- a\n")
+    result = run_command("runs -t 16K --check list --list 1")
+    expect result.exit_code == 0 and result.stdout == "-a\nb\n- a\n"
+
+    write_file("list", "-a\nb\n")
+    command = "runs -t 16K -p runs/-a --check list"
+    report = run_command(command).stdout
+    expect run_command("{command} --list 1") == no_list(report)
+  })
+}
