@@ -110,6 +110,19 @@ claim before report.report_on_list(_, _, check, top_ups, _) {
   }
 }
 
+// No line that begins with a minus sign is left out of a topped-up list.
+claim before run_list.write(runs, listed, struck_out) {
+  every run_list.read(_, _) returned lines {
+    every line in lines {
+      match line {
+        :run(run) => listed.has(run) or not words.name(runs[run].name).starts_with("-")
+        :struck_out(run) => struck_out.has(run)
+        :other(text) => not text.starts_with("-")
+      }
+    }
+  }
+}
+
 // No path is made for a run that's struck out.
 claim before run_list.paths(_, runs) {
   last run_list.read(_, _) returned lines and every run in runs { not lines.has(:struck_out(run)) }

@@ -45,6 +45,17 @@ pub fn read(runs: [Run], text: Str) -> List<Line> {
     }
   }
 
+  // Nor is one that begins with a minus sign and means nothing.
+  claim every padded in text.lines() {
+    line = padded.trim_chars(padding)
+    if line.starts_with("-")
+        and (every run in runs {
+          line != words.name(run.name) and not strikes(line, words.name(run.name))
+        }) {
+      result.has(:other(line))
+    }
+  }
+
   var positions = Map<Text, Size>()
   for at, run in runs {
     invariant every earlier in runs[..at] { positions.has(words.name(earlier.name)) }
