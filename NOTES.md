@@ -1,7 +1,7 @@
 # Notes
 
 ## Open questions
-- **If there are runs named both `a` and `-a`, what should the line `-a` mean?** Here it lists the run `-a`, as it always has, since rule 12 outranks the new syntax. Only `- a`, with a space or a tab, strikes out `a`, and `--list` writes it that way. So someone who types `-a` to keep `a` puts `-a` up for removal, and only "Your list" shows it. The same goes for an older list if a run named `-a` has been made since.
+None.
 
 ## Rules that must always hold
 1. Space is only promised if the plan removes every hard link to it.
@@ -20,6 +20,7 @@
 14. No top-up has a run that I struck out, and `--paths` never prints one.
 15. A run that I struck out is still struck out in the topped-up list.
 16. No plan, top-up or path has a run that protection needs at the survey's start or at its end.
+17. A mistyped name after a minus sign is never silently dropped.
 
 ## Other rules
 - A run is a folder directly inside the surveyed one, even a hidden one or lost+found, and a plan removes whole runs.
@@ -53,6 +54,7 @@
 - Names are quoted as bash would read them.
 - A line of a list names a run only if it's spelled just as the report spells it. So `old run`, `'a'` and `a/` aren't the runs `'old run'` and `a`. A `#` begins a comment only at the start of a line, after any spaces. A byte order mark at the start of the file is ignored.
 - A minus sign before a run's name, with any spaces or tabs between them, strikes that run out, unless the whole line is a run's name. Before anything else it makes a bad line.
+- Any line under "These can't be removed" is a bad line. So `-a` stops `--list` if it names a run `-a` that stays. That's said whenever there's such a line, even if there's no such top-up. Only the ASCII `-` is a minus sign.
 - For that check, a struck-out run stays, as one with no cost does, but it isn't protected. Striking it out, even twice, doesn't fail the list or add a section to the report.
 - A line that lists a struck-out run, before or after it's struck out, can't be removed because "it's struck out". A run that stays anyway keeps its usual reason.
 - With `--check`, `--list N` ends with a line for each struck-out run, even one that stays anyway, in table order. It's written as `-a`, or as `- a` if `-a` is a run.

@@ -55,7 +55,7 @@ Each folder directly inside the one that you name is a run.
 | `--check FILE` | Judge this list, in place of offering plans. |
 | `--paths` | With `--check`, and without `--list`, print each run's real path, ended by a zero byte, but only if the list passes. |
 
-It exits with 0 if there's a plan, 1 if the target is out of reach, and 2 for an error. With `--check`, 0 means that the list passes and 1 that it fails. With `--list`, they mean that a list was printed, or that there's no such plan or top-up. With `--list` or `--paths`, the report goes to standard error.
+It exits with 0 if there's a plan, 1 if the target is out of reach, and 2 for an error. With `--check`, 0 means that the list passes and 1 that it fails. With `--list`, they mean that a list was printed, or that none was. With `--list` or `--paths`, the report goes to standard error.
 
 A million links in 2,000 runs took from 4 to 9 seconds and from 65 to 100 MB, on two made-up trees with a warm cache.
 
@@ -105,7 +105,7 @@ It prints:
 
 The top-ups are the plans for the missing bytes, as if the listed runs were gone already. The report also names any lines that can't be removed, and any runs that you could spare.
 
-**4. Top it up** if it falls short. This drops the comments and the bad lines, and ends with the struck-out runs, so that the next check knows of them too. Write to a new file, or the shell will empty the list before it's read.
+**4. Top it up** if it falls short. This drops the comments and the bad lines, and ends with the struck-out runs, so that the next check knows of them too. But if a bad line begins with a minus sign, it prints no list, says so and exits with 1, since the top-up could have the run that you meant to keep. Write to a new file, or the shell will empty the list before it's read.
 
     room --check list --list 1 > agreed
 

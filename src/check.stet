@@ -25,6 +25,13 @@ pub fn Check.of(survey: Survey, lines: [Line], target: Int) -> Check {
     result.runs.has(run) == (lines.has(:run(run)) and may_all_go(survey, [run]))
   }
 
+  // Each other line is refused, unless it strikes out a run.
+  claim every line in lines {
+    result.refused.has(line)
+      or line is :struck_out(_)
+      or (line is :run(run) and result.runs.has(run))
+  }
+
   // It passes exactly when every line is one of those runs or strikes one out, and they're enough.
   claim result.passes()
     == ((every line in lines {

@@ -281,6 +281,14 @@ fn survey_and_check(options: Options, file: cli.File) -> u8 {
 
   print_report(options, report.report_on_list(survey, target, check, top_ups, options.all))
   if options.list is some(number) {
+    // Bad lines are dropped, so the top-up could take the very run that such a line was to keep.
+    if check.refused.any(line => line.has_minus_sign(survey.runs)) {
+      return io.report(
+        1,
+        "make-room: no list was printed, since a line with a minus sign strikes out no run",
+      )
+    }
+
     some(TopUps { offer, .. }) = top_ups else return 1
     return print_list(survey, offer.plans, number, check.runs, run_list.struck_out(lines))
   }

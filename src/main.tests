@@ -806,7 +806,7 @@ test "a struck-out run is reported just as one with no cost is, and its links ke
 
 test "a topped-up list ends with the runs that were struck out, in table order" with scenarios {
   with_archive(() => {
-    list = "  - 'old run'\r\nb\n-case\n-c\n-\tc\n-zz\n" + each("", "c\n")
+    list = "  - 'old run'\r\nb\n-case\n-c\n-\tc\nzz-1\n# -zz\n" + each("", "c\n")
     report = check_list(list, "-t 20K").stdout
     expect report.contains("\nTop-up 1:")
     expect check_list(list, "-t 20K --list 1")
@@ -863,8 +863,13 @@ test "a list with a mistyped strike-out isn't topped up, and its report is as us
 
 test "that's said whatever the mistake, and whether or not there's such a top-up" with scenarios {
   with_archive(() => {
-    list =
-      each("b\n-old run\n", "b\n-c\n\t-a # still needed\n", "\u{feff}-zz\nb\n", "b\nzz\n -\r\n")
+    list = each(
+      "  - 'old run'\r\nb\n-case\n-c\n-\tc\n-zz\n",
+      "b\n-old run\n",
+      "b\n-c\n\t-a # still needed\n",
+      "\u{feff}-zz\nb\n",
+      "b\nzz\n -\r\n",
+    )
     (target, number) = each(("20K", 1), ("20K", 2), ("20K", 9), ("12K", 1), ("1G", 1))
     report = check_list(list, "-t {target}").stdout
     expect check_list(list, "-t {target} --list {number}") == no_list(report)

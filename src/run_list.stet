@@ -100,6 +100,15 @@ fn read_line(positions: Map<Text, Size>, line: Str) -> Line {
 
 fn struck_name(line: Str) -> Str? { (try line.strip_prefix("-")).trim_start_chars(after_sign) }
 
+// Whether the line that this was read from begins with a minus sign.
+pub fn Line.has_minus_sign(self, runs: [Run]) -> Bool {
+  match self {
+    :run(run) => words.name(runs[run].name).starts_with("-")
+    :struck_out(_) => true
+    :other(text) => text.starts_with("-")
+  }
+}
+
 // The runs that these lines strike out, once each and in table order.
 pub fn struck_out(lines: [Line]) -> List<Size> {
   Set.of(lines.filter_map(line => if line is :struck_out(run) { run } else { none }))
