@@ -888,3 +888,48 @@ test "a run's own name with a minus sign only stops a top-up if that run stays" 
     expect run_command("{command} --list 1") == no_list(report)
   })
 }
+
+test "a read-only run stays, so its partner isn't removed for nothing" with scenarios {
+  expected = """
+    Found 2 runs, holding 1.0 MiB. At most 4.0 KiB can be freed, and the target is 1.0 MiB.
+
+    These can't be removed:
+      b  b is read-only
+
+    Your list: remove 1 run at a cost of 1, to free 4.0 KiB (4,096 bytes)
+      Run  Cost    Holds  Frees alone
+      a       1  1.0 MiB      4.0 KiB
+      1.0 MiB of what these runs hold stays on the disk:
+        1.0 MiB  also held by b (stays): a/winds
+
+    The list fails. It's 1020.0 KiB (1,044,480 bytes) short. No top-up reaches the target. The closest is 1020.0 KiB (1,044,480 bytes) short. Nothing was deleted.
+
+    """
+  with_files([], () => {
+    store(1024 * kib, ["runs/a/winds", "runs/b/winds"])
+    file_details.chmod("runs/b", 0o555)
+    write_file("list", "a\nb\n")
+    expect run_command("runs -t 1M --check list --paths")
+      == CommandResult { exit_code: 1, stderr: expected }
+  })
+}
+
+test "the first read-only folder is named, unless protection keeps the run too" with scenarios {
+  with_files(["runs/b/out/log", "runs/b/out/deep/log", "runs/b/z/log", "case/notes"], () => {
+    for folder in ["z", "out/deep", "out"] {
+      file_details.chmod(system.any_path("runs/b/{folder}"), 0o555)
+    }
+
+    symlink("case/in", to: "../runs/b/z/log")
+    write_file("costs.csv", "run,cost\n")
+    (options, reason) = each(
+      ("", "b/out is read-only"),
+      ("--costs costs.csv", "b/out is read-only"),
+      ("-p runs/b/z", "runs/b/z is protected"),
+      ("-p case", "the symbolic link /here/case/in needs it"),
+    )
+    report = run_command("runs -t 1 {options}").stdout
+    expect report.starts_with("Found 1 run, holding 28.0 KiB. At most 0 B can be freed")
+    expect report.contains("Runs that stay:\n  b  {reason}\n")
+  })
+}
