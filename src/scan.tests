@@ -68,3 +68,44 @@ test "whichever call on the disk fails, shared data is never promised without on
     expect freed_by(survey.groups, others) < 400 * kib
   }
 }
+
+type Content = nothing | file | read_only_file | link | empty_folder
+type Levels = Int where 0 <= it <= 3
+type Mode = Int where 0 <= it <= 0o377
+
+// A folder that's this many levels up from the one before it, or else inside that one.
+data Drawn { up: Levels, mode: Mode, content: Content }
+
+test "a run stays just when its owner couldn't remove it, whoever surveys it" (
+  drawn: List<Drawn>,
+  is_root: Bool,
+) {
+  io.make_folders("runs")
+  var above = List<Text>(), folders = List<(Text, Mode)>()
+  for at, folder in drawn {
+    above.truncate(max(above.size - folder.up, 0))
+    above.push("d".repeat(at + 1))  // Each name begins with the one before.
+    path: Text = "runs/{above.join("/")}"
+    io.make_folders(system.any_path(path))
+    folders.push((path, folder.mode))
+    match folder.content {
+      :nothing => {}
+      :file | :read_only_file => store(1, ["{path}/x"])
+      :link => symlink("{path}/x", to: "missing")
+      :empty_folder => io.make_folders(system.any_path("{path}/x"))
+    }
+
+    if folder.content is :read_only_file { file_details.chmod(system.any_path("{path}/x"), 0o444) }
+  }
+
+  // The owner may always read and enter them, so that only the right to write is in question.
+  for (path, mode) in folders { file_details.chmod(system.any_path(path), mode | 0o500) }
+
+  Fs.ignores_modes = is_root
+  runs = scan_runs().runs
+  Fs.ignores_modes = false
+  for run in runs {
+    io.remove_tree("runs/{run.name}") catch io.Error { reason: :denied, .. } {}
+    expect io.exists("runs/{run.name}") == (run.hold is not none)
+  }
+}
