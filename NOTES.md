@@ -21,6 +21,7 @@ None.
 15. A run that I struck out is still struck out in the topped-up list.
 16. No plan, top-up or path has a run that protection needs at the survey's start or at its end.
 17. A mistyped name after a minus sign is never silently dropped.
+18. I'm never promised space that a run's read-only folder holds back.
 
 ## Other rules
 - A run is a folder directly inside the surveyed one, even a hidden one or lost+found, and a plan removes whole runs.
@@ -45,6 +46,7 @@ None.
 - A link to a folder that holds all the runs is named as it was last found, even if it has gone by the survey's end. If the folders never stopped changing, it may be named by each path that it was found at.
 - A plan may break a symbolic link that isn't protected.
 - A run stays if part of it can't be read, or if it is or contains a mount point.
+- Of a run's read-only folders, and the other reasons that the scan finds in it, the first is given. The scan goes through each folder in the byte order of its names. Having no cost or being struck out comes after those.
 - A run with no cost stays, unless there's a default cost. With no costs at all, every run costs 1.
 - A cost for a name that isn't a run gets a warning. Two costs for one run are an error.
 - Plans are listed cheapest first, and the same survey always gets the same plans.

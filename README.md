@@ -61,6 +61,8 @@ A million links in 2,000 runs took from 4 to 9 seconds and from 65 to 100 MB, on
 
 A run stays if protection needs it either when the survey begins or once all the runs have been read, however often it's replaced between. Protection's errors and warnings cover both moments. **Later changes aren't seen,** so survey again if the runs or the protected folders have changed.
 
+A run also stays if it is, or has, a read-only folder: one that isn't empty and lacks its owner's write permission, whoever runs the survey. Read-only files and empty read-only folders keep no run, since `rm` removes those. **Nothing else about your right to remove a run is checked,** such as owners, `chattr +i` or the surveyed folder's own permissions.
+
 Space stays in use while a program has the file open, or a snapshot or a reflink copy shares its blocks. The survey can't see those.
 
 ## From survey to removal

@@ -110,6 +110,7 @@ fn reason(hold: Hold) -> Text {
     :unreadable(path, why) => "{name(path)} can't be read: {why}"
     :mounted(path) => "{name(path)} is a mount point, or on another disk"
     :changed(path) => "{name(path)} was moved or made during the survey (survey again)"
+    :read_only(path) => "{name(path)} is read-only"
     :no_cost => "it has no cost (list it, or give --default-cost)"
     :struck_out => "it's struck out"
   }

@@ -10,6 +10,7 @@ import ./route { FolderId }
 import ./survey { Hold, Run, RunFolder, Survey, keeps_marks }
 
 const bytes_per_block = 512  // The unit of st_blocks, whatever the disk's own block size.
+const owner_may_write = 0o200
 
 type Scan {
   runs: List<Run> = [],
@@ -18,6 +19,7 @@ type Scan {
   mount_points: Set<Text>,
   seen_singly: InodeSet = InodeSet.new(),  // the folders, and the files that had just one link
   folders: List<RunFolder> = [],
+  read_only: Text? = none,  // the folder that was just entered, if it's read-only
 }
   claim every method { keeps_marks(old @runs, @runs) }
   claim every method { (old @folders).is_prefix_of(@folders) }
@@ -51,6 +53,11 @@ fn Scan.visit(edit self, entry: WalkEntry) -> WalkAction {
     if @runs.last()?.name != path { @runs.push(Run { name: path }) }
   }
 
+  // A read-only folder only stops a removal if there's something in it.
+  if @read_only.take() is some(folder) and path.starts_with("{folder}/") {
+    @runs[@runs.size - 1].keep(:read_only(folder))
+  }
+
   if entry.event is :failed(reason) { return @hold_run(:unreadable(path, reason)) }
   @measure(entry, path) catch e { @hold_run(:unreadable(path, e.reason)) }
 }
@@ -70,6 +77,7 @@ fn Scan.measure(edit self, entry: WalkEntry, path: Str) -> WalkAction {
   if metadata.kind is :folder {
     @ledger.add_own(run, bytes)
     @folders.push(RunFolder { run, id: FolderId.of(metadata) })
+    if (metadata.mode & owner_may_write) == 0 { @read_only = path }
   } else {
     sighting = Sighting {
       inode: metadata.inode,

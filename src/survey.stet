@@ -8,8 +8,9 @@ pub type Hold =
   | protected(folder: Text)  // the run is that folder, is in it, or is on the way to it
   | linked(link: Text)       // that symbolic link leads into the run, or through it
   | unreadable(path: Text, reason: FsError)
-  | mounted(path: Text)  // removing the run would reach into another file system
-  | changed(path: Text)  // it turned up there during the survey, after being counted elsewhere
+  | mounted(path: Text)    // removing the run would reach into another file system
+  | changed(path: Text)    // it turned up there during the survey, after being counted elsewhere
+  | read_only(path: Text)  // what's in that folder can't be removed
   | no_cost
   | struck_out  // by the list that's being checked
 

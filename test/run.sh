@@ -25,6 +25,15 @@ survey 0 runs --target 4M
 says 'Found 3 runs, holding 4.0 MiB.'
 says 'Plan 1: remove 2 runs at a cost of 2, to free 4.0 MiB'
 
+# A read-only folder keeps its run, even for root, unless it's empty. A read-only file keeps none.
+mkdir -p runs/b/empty runs/b/out
+touch runs/b/out/log
+chmod a-w runs/b/empty runs/b/out runs/b/winds
+survey 1 runs --target 4M
+says '  b  b/out is read-only'
+chmod u+w runs/b/out
+survey 0 runs --target 4M
+
 # The folder may be named by a link, and the costs may come from a pipe.
 ln -s runs shortcut
 survey 0 shortcut --target 4M --costs <(printf 'run,cost\na,5\nb,6\n')
