@@ -933,3 +933,28 @@ test "the first read-only folder is named, unless protection keeps the run too" 
     expect report.contains("Runs that stay:\n  b  {reason}\n")
   })
 }
+
+test "only --protect may be given twice" with scenarios {
+  with_archive(() => {
+    for (file, text) in [("keep", "-a\n"), ("list", "a\n"), ("cheap.csv", "run,cost\nb,5\n")] {
+      write_file(file, text)
+    }
+
+    (options, repeated) = each(
+      ("--check keep --check list --paths", "--check"),
+      ("--costs costs.csv --costs cheap.csv --default-cost 1", "--costs"),
+      ("--costs=costs.csv --costs costs.csv", "--costs"),
+      ("--target 4K", "--target"),
+      ("-t 8K", "--target"),
+      ("--default-cost 1 --default-cost 2", "--default-cost"),
+      ("--plans 3 --plans 1", "--plans"),
+      ("--list 1 --list 2", "--list"),
+      ("--all --all", "--all"),
+      ("--paths --check list --paths", "--paths"),
+    )
+    expect run_command("runs -t 8K {options}") == refusal("{repeated} was given twice (see --help)")
+
+    result = survey_archive(`-t 8K --protect "runs/old run" --list 1`)
+    expect result.exit_code == 0 and result.stdout == "a\n"
+  })
+}
