@@ -55,6 +55,8 @@ Each folder directly inside the one that you name is a run.
 | `--check FILE` | Judge this list, in place of offering plans. |
 | `--paths` | With `--check`, and without `--list`, print each run's real path, ended by a zero byte, but only if the list passes. |
 
+Giving any option but `--protect` twice is an error.
+
 It exits with 0 if there's a plan, 1 if the target is out of reach, and 2 for an error. With `--check`, 0 means that the list passes and 1 that it fails. With `--list`, they mean that a list was printed, or that none was. With `--list` or `--paths`, the report goes to standard error.
 
 A million links in 2,000 runs took from 4 to 9 seconds and from 65 to 100 MB, on two made-up trees with a warm cache.

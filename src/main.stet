@@ -298,8 +298,24 @@ fn survey_and_check(options: Options, file: cli.File) -> u8 {
   0
 }
 
+fn read_options() -> Options {
+  options = cli.read<Options>("make-room", reject_repeats: true)
+
+  // That only rejects options that take a value. No value can be mistaken for a flag here, since
+  // one that starts with a dash has to be joined to its option, or to come after `--`.
+  typed = Env.args().map(word => "{word}")
+  before_operands = typed[..(typed.find("--") else typed.size)]
+  for flag in ["--all", "--paths"] {
+    if before_operands.count(word => word == flag) > 1 {
+      fail cli.invalid("make-room", "{system.unquoted_line(flag)} was given twice")
+    }
+  }
+
+  options
+}
+
 fn main() -> u8 {
-  options = cli.read<Options>("make-room") catch e { return cli.report(e) }
+  options = read_options() catch e { return cli.report(e) }
   {
     if options.check is some(file) {
       survey_and_check(options, file)

@@ -958,3 +958,7 @@ test "only --protect may be given twice" with scenarios {
     expect result.exit_code == 0 and result.stdout == "a\n"
   })
 }
+
+test "a folder that's named like a flag isn't a repeat of it" with scenarios {
+  with_files(["--all/a/winds"], () => { expect run_command("-t 8K --all -- --all").exit_code == 0 })
+}
