@@ -17,10 +17,10 @@ pub type Protection {
   needed: Map<FolderId, Need> = Map(),
   // A run is removed by its name, so that's needed too, whichever folder has it by then.
   needed_names: Map<Text, Need> = Map(),
-  walked: Map<Text, FileTime> = Map(),     // when each folder had last changed
+  walked: Map<Text, FileTime> = Map(),     // when each folder in this pass had last changed
   links: Deque<Text> = Deque(),            // those that are still to be followed
   pub readonly gaps: List<io.Error> = [],  // what couldn't be checked in folders that links lead to
-  // for each reading, a folder that changed in its last pass
+  // A folder that changed even during the last pass, for each reading that had one.
   pub readonly changing: List<Text> = [],
   // The links that lead to a folder with all the runs in it, where protection stops.
   pub readonly broad_links: Set<Text> = Set(),
@@ -52,6 +52,7 @@ pub fn Protection.of(folders: [Text], surveyed: Str) -> Protection {
 
     protection.make_pass(folders, surveyed)
     protection.changing = if protection.changed_folder() is some(folder) { [folder] } else { [] }
+    protection.walked.clear()
     if protection.changing.is_empty() { return protection }
     ever_broad.add_all(protection.broad_links)
   }
@@ -136,7 +137,6 @@ fn Protection.make_pass(edit self, folders: [Text], surveyed: Str) {
   // Each link that was followed to a folder with all the runs in it is noted.
   claim if succeeds { @has_noted_broad_links(surveyed, pending: []) }
 
-  @walked.clear()
   @gaps.clear()
   @broad_links.clear()
   for folder in folders { @protect(folder) }

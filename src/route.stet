@@ -22,9 +22,9 @@ pub data LinkId { device: Int, inode: Int, made: FileTime }
 pub data Route {
   folders: List<FolderId> = [],  // each folder that's entered by its name
   steps: List<Text> = [],        // the real path of each name on the way, even a missing one
-  first_link: LinkId? = none,
-  end: Text? = none,          // the real path that it leads to, if that's a folder
-  failure: io.Error? = none,  // a step couldn't be examined, so the rest of it is unknown
+  first_link: LinkId? = none,    // the first that's followed
+  end: Text? = none,             // the real path that it leads to, if that's a folder
+  failure: io.Error? = none,     // a step couldn't be examined, so the rest of it is unknown
 }
 
 // Follows `path` from the folder `start`, which is absolute and has no links in it.
