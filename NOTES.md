@@ -32,7 +32,7 @@ None.
 - Nothing counts twice. If a folder, or a file that had one link, turns up again during the survey, the run where it turns up stays. So does a run where a new file has taken over the inode of one that was counted.
 - A run stays if it's in a protected folder, has one in it, or is on the path that `--protect` was given.
 - A run stays if a protected link passes through it, even on the way to somewhere else, and even if the link dangles.
-- Protection keeps a run by its name, even if nothing had that name just then. It also keeps any run in which the survey finds a needed folder's inode, so one may stay because an inode was reused during the survey.
+- Protection keeps a run by its name, even if nothing had that name just then. It also keeps any run in which the scan finds a needed folder's inode, so one may stay because an inode was reused during the survey.
 - A run that protection needs is given the first reason that protection found, and no other, unless the run is itself a mount point.
 - Protection is read before the runs and again after them, and an error at either time stops the survey. The warnings are printed after the second reading, and one that both readings have is given once.
 - Links in a folder that a protected link leads to are kept working too. What can't be read or checked there gets a warning and doesn't stop the survey, so a plan may break it. A link there that can't be examined to its end keeps the runs that it passes through up to that point.

@@ -138,13 +138,13 @@ The proofs cover what the survey decides from what it has read. Reading the disk
 A run "stays" if the survey has ruled out removing it, as for one that's protected or has no cost.
 
 - **Space.** A file with several hard links counts as freed exactly when the survey found them all, the file didn't change meanwhile, and the plan removes every run that they're in. A file that had one link when it was first seen counts as freed with its run.
-- **Protection.** A run stays if it is, or contains, a folder that the survey saw in a protected folder or on the way along a protected link. That holds even if the link can't be followed to its end. No plan has a run that stays.
-- **Warnings.** If the survey finds that a protected link leads to a folder that holds all the runs, there's a warning. One case is only tested: a survey during which the protected folders changed and then settled. If there's any warning about protection, a report with a plan or on a list has the heading "A plan may break something that a protected folder uses".
+- **Protection.** A run stays if it is, or contains, a folder that the survey saw in a protected folder or on the way along a protected link. That holds even if the link can't be followed to its end. Protection is read both before and after the runs, and what either reading needs stays, including any run with a name that it noted. That it notes the right names, which is what keeps a replaced run, is only tested. No plan has a run that stays.
+- **Warnings.** If either reading finds that a protected link leads to a folder that holds all the runs, there's a warning. One case is only tested: a reading during which the protected folders changed and then settled. If there's any warning about protection, a report with a plan or on a list has the heading "A plan may break something that a protected folder uses".
 - **There's a plan** whenever the runs that don't stay could reach the target, however early the search stops.
 - **Costs.** A plan's cost is the sum of its runs' costs, and the plans are in order, cheapest first.
 - **"No plan costs less than plan 1"** is only said when no set of runs that don't stay reaches the target for less.
 - **A list passes** exactly when each line that was read either strikes out a run or names one that doesn't stay, and the named runs free the target. Without `--list`, the exit code is 0 only for a list that passes. A run only counts as listed if a line has its name as the report spells it. The list's cost, the space that it frees, its shortfall and which runs it could spare are right.
-- **Striking out.** A line that's a minus sign and a run's name strikes that run out, unless the whole line is another run's name. A struck-out run stays, so it's in no top-up and doesn't count as listed. If it stayed anyway it keeps its reason, and the other runs are unchanged. That it's still struck out in the topped-up list is only tested.
+- **Striking out.** A line that's a minus sign and a run's name strikes that run out, unless the whole line is another run's name. A struck-out run stays, so it's in no top-up and doesn't count as listed. If it stayed anyway it keeps its reason, and the other runs are unchanged. A topped-up list is only made if each line that begins with a minus sign strikes out a run or lists one that doesn't stay, and those runs are all chosen for it. That they read back the same from its text is only tested.
 - **`--paths`** prints paths only for a list that passes, and the runs chosen for printing are just the listed ones. That each printed path is the right one for its run is only tested.
 - **There's a top-up** whenever further runs that don't stay could make up the shortfall. The space that it frees is just what it adds to the list. The rules above on protection, costs and "No plan costs less" hold for top-ups too.
 - **The program changes no file.** It can only read them.
@@ -155,13 +155,14 @@ Every plan frees at least the target, has no run that it doesn't need, and has t
 
 ## What's only tested
 
-- **Looking at the disk:** that every protected folder is read and every link in it is followed, that everything in a run is counted just once and for the right run, that a link is followed as the kernel follows it, and that no run stays without need. test/carry_out.py makes hundreds of random trees on a real disk, with links that go through /proc too. It asks the kernel which runs are needed, compares the plans with every set of the rest, carries one out, and checks the space freed to the byte and that every protected link still works. Mount points, unreadable folders and things that move during the survey are tested only on a simulated disk.
-- **The rest of the warnings:** telling which folders hold all the runs, that no other link gets that warning, the words and their order, that they reach standard error, and the lines under the report's heading. test/carry_out.py checks those for such links on a real disk.
-- **Reading the options and the costs,** giving each run its cost, and keeping a run that has none.
+- **Looking at the disk:** that every protected folder is read and every link in it is followed, that everything in a run is counted just once and for the right run, that a link is followed as the kernel follows it, and that no run stays without need. test/carry_out.py makes hundreds of random trees on a real disk, with links that go through /proc too. It asks the kernel which runs are needed, compares the plans with every set of the rest, carries one out, and checks the space freed to the byte and that every protected link still works. It also replaces runs and changes links during surveys, and asks the kernel what was needed at each end, and test/changes.py tries particular changes. Mount points, unreadable folders and things that are renamed during the survey are tested only on a simulated disk.
+- **That a read-only folder keeps its run.** Random trees are surveyed on a simulated disk, and each run has to stay just when its owner then fails to remove it.
+- **The rest of the warnings:** telling which folders hold all the runs, that no other link gets that warning, that none is doubled, the words and their order, that they reach standard error, and the lines under the report's heading. test/carry_out.py checks those for such links on a real disk.
+- **Reading the options and the costs,** rejecting a repeated option, giving each run its cost, and keeping a run that has none.
 - **Writing and reading lists:** that every line of your file is read, that no run is struck out by mistake, and that no two runs are spelled alike. Also that `--list` prints the right runs and strike-outs, that they read back the same whatever their names, and that `--paths` prints the right paths. test/lists.py tries odd names on a real disk. test/carry_out.py checks random lists against every set of runs, tops them up, removes the paths that are printed, and checks the space and the protected links.
 - **That plans and top-ups differ, and are cheap** where the report's last line doesn't promise it, that none is missing unless the report says so, and that the search ends. Small surveys are compared with trying every set of runs, and some of hundreds of runs with an exact method. On a large survey the search may stop early, and the report then says that a cheaper plan may exist.
 - **The printed report** and its explanations.
 
 ## The code
 
-In src/, `protection` and `route` find the folders that have to stay, `scan` walks the runs and remembers what it has seen in an `inode_set`, and `ledger` groups their data. `search` proposes sets of runs, by way of `peel`, `improve` and `branch`, whose bound is in `shares`. `plan` checks them, and `report` words them. `run_list` writes and reads lists and marks the runs that they strike out, and `check` judges one and finds its top-ups.
+In src/, `protection` and `route` find the folders and runs that have to stay, `scan` walks the runs and remembers what it has seen in an `inode_set`, and `ledger` groups their data. `search` proposes sets of runs, by way of `peel`, `improve` and `branch`, whose bound is in `shares`. `plan` checks them, and `report` words them. `run_list` writes and reads lists and marks the runs that they strike out, and `check` judges one and finds its top-ups.
