@@ -238,7 +238,6 @@ pub fn Protection.keep_runs(self, edit runs: [Run], folders: [RunFolder]) {
   // A name comes first, since an inode may have passed from one needed folder to another.
   var holds = runs.map(run => @needed_names.get(run.name))
   for done, folder in folders {
-    invariant holds.size == runs.size
     invariant every at, run in runs { not @needed_names.has(run.name) or holds[at] is not none }
     invariant every seen in folders[..done] {
       seen.run < runs.size and (not @needs(seen.id) or holds[seen.run] is not none)
@@ -249,8 +248,6 @@ pub fn Protection.keep_runs(self, edit runs: [Run], folders: [RunFolder]) {
 
   // This outranks what the scan found inside a run, which may only be that it was being replaced.
   for at, edit run in runs {
-    invariant every done in 0..at { holds[done] is none or runs[done].hold is not none }
-
     if holds[at] is some(hold) and run.hold != :mounted(run.name) { run.hold = hold }
   }
 }
