@@ -144,7 +144,7 @@ A run "stays" if the survey has ruled out removing it, as for one that's protect
 - **Costs.** A plan's cost is the sum of its runs' costs, and the plans are in order, cheapest first.
 - **"No plan costs less than plan 1"** is only said when no set of runs that don't stay reaches the target for less.
 - **A list passes** exactly when each line that was read either strikes out a run or names one that doesn't stay, and the named runs free the target. Without `--list`, the exit code is 0 only for a list that passes. A run only counts as listed if a line has its name as the report spells it. The list's cost, the space that it frees, its shortfall and which runs it could spare are right.
-- **Striking out.** A line that's a minus sign and a run's name strikes that run out, unless the whole line is another run's name. A struck-out run stays, so it's in no top-up and doesn't count as listed. If it stayed anyway it keeps its reason, and the other runs are unchanged. A topped-up list is only made if each line that begins with a minus sign strikes out a run or lists one that doesn't stay, and those runs are all chosen for it. That they read back the same from its text is only tested.
+- **Striking out.** A line that's a minus sign and a run's name strikes that run out, unless the whole line is another run's name. A struck-out run stays, so it's in no top-up and doesn't count as listed. If it stayed anyway it keeps its reason, and the other runs are unchanged. A topped-up list is only made if each line that begins with a minus sign strikes out a run or lists one, and those runs are all chosen for it. That they read back the same from its text is only tested.
 - **`--paths`** prints paths only for a list that passes, and the runs chosen for printing are just the listed ones. That each printed path is the right one for its run is only tested.
 - **There's a top-up** whenever further runs that don't stay could make up the shortfall. The space that it frees is just what it adds to the list. The rules above on protection, costs and "No plan costs less" hold for top-ups too.
 - **The program changes no file.** It can only read them.
