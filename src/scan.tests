@@ -76,8 +76,11 @@ type Mode = Int where 0 <= it <= 0o377
 // A folder that's this many levels up from the one before it, or else inside that one.
 data Drawn { up: Levels, mode: Mode, content: Content }
 
+// The test makes folders by their paths, which have to fit the kernel. test/run.sh goes deeper.
+type Tree = List<Drawn> where it.size <= 40
+
 test "a run stays just when its owner couldn't remove it, whoever surveys it" (
-  drawn: List<Drawn>,
+  drawn: Tree,
   is_root: Bool,
 ) {
   io.make_folders("runs")

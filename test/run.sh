@@ -104,6 +104,13 @@ says "[2J'  . is protected"
 survey 0 runs --target 4M
 says 'Plan 1: remove 3 runs'
 
+# So is a read-only folder.
+chmod_deepest() { (cd runs/c; for _ in {1..80}; do cd d*; done; chmod "$1" .); }
+chmod_deepest a-w
+survey 1 runs --target 4M
+says 'ddd is read-only'
+chmod_deepest u+w
+
 # A protected folder may be that deep too, and gets no warning.
 deep=$(for _ in {1..80}; do printf 'd%.0s' {1..100}; printf /; done)
 mkdir -p "deep-case/$deep"
