@@ -93,7 +93,7 @@ test "a misspelled run gets a warning, and the real one stays" with scenarios {
 
 test "a mistake in the costs is an error" with scenarios {
   with_runs(() => {
-    write_file("costs.csv", "run,cost\na,9\na,4\n")
+    write_file("costs.csv", "run,cost\na,9\n{each("a", "a/")},4\n")
     expect run_command("runs -t 1 --costs costs.csv")
       == refusal("costs.csv: \"a\" has more than one cost")
   })
@@ -961,4 +961,93 @@ test "only --protect may be given twice" with scenarios {
 
 test "a folder that's named like a flag isn't a repeat of it" with scenarios {
   with_files(["--all/a/winds"], () => { expect run_command("-t 8K --all -- --all").exit_code == 0 })
+}
+
+test "a target that's 1 KiB out of reach is said to be that much short" with scenarios {
+  expected = """
+    Found 2 runs, holding 20.0 KiB. At most 20.0 KiB can be freed, and the target is 21.0 KiB.
+
+    No plan reaches the target. The closest is 1.0 KiB (1,024 bytes) short. Nothing was deleted.
+
+    """
+  with_runs(() => {
+    expect run_command("runs -t 21K") == CommandResult { exit_code: 1, stdout: expected }
+  })
+}
+
+test "protection, listed costs and a default cost all shape the same plans" with scenarios {
+  expected = """
+    Found 4 runs, holding 40.0 KiB. At most 28.0 KiB can be freed, and the target is 8.0 KiB.
+
+    Runs that stay:
+      d  runs/d/in is protected
+
+    Plan 1: remove 1 run at a cost of 1, to free 8.0 KiB (8,192 bytes)
+      Run  Cost    Holds  Frees alone
+      a       1  8.0 KiB      8.0 KiB
+
+    Plan 2: remove 1 run at a cost of 2, to free 12.0 KiB (12,288 bytes)
+      Run  Cost     Holds  Frees alone
+      b       2  12.0 KiB     12.0 KiB
+
+    No plan costs less than plan 1. Nothing was deleted.
+
+    """
+  with_runs(() => {
+    for path in ["runs/c/winds", "runs/d/in/coast"] { store(4 * kib, [path]) }
+    write_file("costs.csv", "run,cost\na/,1\nc,4\n")
+    expect run_command("runs -t 8K -p runs/d/in --costs costs.csv --default-cost 2 --plans 2")
+      == CommandResult { stdout: expected }
+  })
+}
+
+test "a list's runs are all shown, but only five to spare unless all are asked for" with scenarios {
+  start = """
+    Found 7 runs, holding 56.0 KiB. At most 56.0 KiB can be freed, and the target is 48.0 KiB.
+
+    Your list: remove 7 runs at a cost of 25, to free 56.0 KiB (57,344 bytes)
+      Run  Cost    Holds  Frees alone
+      r1      1  8.0 KiB      8.0 KiB
+      r2      5  8.0 KiB      8.0 KiB
+      r3      5  8.0 KiB      8.0 KiB
+      r4      2  8.0 KiB      8.0 KiB
+      r5      9  8.0 KiB      8.0 KiB
+      r6      0  8.0 KiB      8.0 KiB
+      r7      3  8.0 KiB      8.0 KiB
+
+    You could spare any one of these:
+      r5  saves 9
+      r2  saves 5
+      r3  saves 5
+      r7  saves 3
+      r4  saves 2
+
+    """
+  with_files([], () => {
+    for number in 1..=7 { store(4 * kib, ["runs/r{number}/log"]) }
+    write_file("costs.csv", "run,cost\nr1,1\nr2,5\nr3,5\nr4,2\nr5,9\nr6,0\nr7,3\n")
+    write_file("list", "r7\nr6\nr5\nr4\nr3\nr2\nr1\n")
+    (options, rest) =
+      each(("", "  and 2 more (--all lists them)\n"), ("--all", "  r1  saves 1\n  r6  saves 0\n"))
+    expect run_command("runs -t 48K --costs costs.csv --check list {options}")
+      == CommandResult { stdout: "{start}{rest}\nThe list passes. Nothing was deleted.\n" }
+  })
+}
+
+test "the report on a list with no runs has only its top-ups" with scenarios {
+  expected = """
+    Found 2 runs, holding 20.0 KiB. At most 20.0 KiB can be freed, and the target is 12.0 KiB.
+
+    Top-up 1: remove 1 run at a cost of 1, to free 12.0 KiB (12,288 bytes)
+      Run  Cost     Holds  Frees alone
+      b       1  12.0 KiB     12.0 KiB
+
+    The list fails. It's 12.0 KiB (12,288 bytes) short. No top-up costs less than top-up 1. Nothing was deleted.
+
+    """
+  with_runs(() => {
+    write_file("list", "# nothing yet\n")
+    expect run_command("runs -t 12K --check list")
+      == CommandResult { exit_code: 1, stdout: expected }
+  })
 }
