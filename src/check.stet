@@ -18,7 +18,7 @@ pub type Check {
 // The plans for a list's shortfall. In `rest`, the listed runs keep their places but hold nothing.
 pub data TopUps { rest: Survey, offer: Offer }
 
-// The runs that the lines strike out have to be marked in `survey` already.
+// The runs that the lines strike out have to stay in `survey` already.
 pub fn Check.of(survey: Survey, lines: [Line], target: Int) -> Check {
   claim result.is_true_of(survey, target)
   claim every run: Size {
@@ -90,7 +90,7 @@ pub fn Check.top_ups(self, survey: Survey, count: Int, steps: Int) -> TopUps? {
 }
 
 fn removable_run(survey: Survey, line: Line) -> Size? {
-  if line is :run(run) and survey.runs[run].hold is none { run } else { none }
+  if line is :run(run) and survey.runs[run].stay_reason is none { run } else { none }
 }
 
 // Its runs may all go, and what it says they cost, free and leave to be freed is right.

@@ -6,7 +6,7 @@ fn sample() -> Survey {
     runs: [
       Run { name: "a", cost: 2 },
       Run { name: "b", cost: 3 },
-      Run { name: "c", hold: :no_cost },
+      Run { name: "c", stay_reason: :no_cost },
       Run { name: "d", cost: 2 },
     ],
     groups: [

@@ -1,6 +1,6 @@
 // Reads what the analysts say it would cost to lose each run.
 import csv
-import ./survey { Run, keeps_marks }
+import ./survey { Run, preserves_reasons }
 
 pub type Cost = Size
 
@@ -33,7 +33,7 @@ pub fn parse(text: Str) -> Map<Text, Cost> {
 
 // Gives each run its cost. One that has none stays, since nobody has said that it can be spared.
 pub fn assign(edit runs: [Run], costs: Map<Text, Cost>, default: Cost?) {
-  claim keeps_marks(old runs, runs)
+  claim preserves_reasons(old runs, runs)
 
   var total = 0
   for edit run in runs {
@@ -41,7 +41,7 @@ pub fn assign(edit runs: [Run], costs: Map<Text, Cost>, default: Cost?) {
       run.cost = cost
       total = total.checked_add(cost) else fail CostError.total_too_large
     } else {
-      run.keep(:no_cost)
+      run.make_stay(:no_cost)
     }
   }
 }

@@ -18,7 +18,7 @@ test "a cost has to be one whole number, and not negative" {
 test "a run with no cost stays, unless there's a default" {
   var runs = runs_named(["a", "b"])
   assign(edit runs, parse("run,cost\na,7\n"), none)
-  expect runs == [Run { name: "a", cost: 7 }, Run { name: "b", hold: :no_cost }]
+  expect runs == [Run { name: "a", cost: 7 }, Run { name: "b", stay_reason: :no_cost }]
 
   runs = runs_named(["a", "b"])
   assign(edit runs, parse("run,cost\na,7\n"), 3)

@@ -13,7 +13,7 @@ import ./report
 import ./run_list
 import ./scan
 import ./search
-import ./survey { Survey, keeps_marks_or_protects }
+import ./survey { Survey, preserves_reasons_or_protects }
 import ./words
 
 // The survey changes nothing on any disk.
@@ -34,13 +34,13 @@ spec fn is_protected_throughout(survey: Survey) -> Bool {
 }
 
 // The plans in a report are for the target that was asked for, and for the disk as it was scanned.
-// None has a run that the scan marked to stay, or one with a folder that the protection needs.
+// None has a run that the scan made stay, or one with a folder that the protection needs.
 claim before report.report(survey, target, offer, _) {
   (any cli.read<Options>(_, _, _, _, _) returned options { target == options.target.bytes })
     and any Protection.join(_, _) returned protection {
       any scan.scan(_, _) returned scanned {
         survey.groups == scanned.groups
-          and keeps_marks_or_protects(scanned.runs, survey.runs)
+          and preserves_reasons_or_protects(scanned.runs, survey.runs)
           and every plan in offer.plans {
             is_sound(plan, survey, target) and every folder in scanned.folders {
               if protection.needs(folder.id) { not plan.runs.has(folder.run) }
@@ -66,14 +66,14 @@ claim before report.report(survey, _, _, _) {
 }
 
 // A list is judged by the target that was asked for, and by the disk as it was scanned. The runs
-// that count have no mark from the scan, and no folder that the protection needs.
+// that count have no reason to stay from the scan, and no folder that the protection needs.
 claim before report.report_on_list(survey, target, check, _, _) {
   check.is_true_of(survey, target)
     and (any cli.read<Options>(_, _, _, _, _) returned options { target == options.target.bytes })
     and any Protection.join(_, _) returned protection {
       any scan.scan(_, _) returned scanned {
         survey.groups == scanned.groups
-          and keeps_marks_or_protects(scanned.runs, survey.runs)
+          and preserves_reasons_or_protects(scanned.runs, survey.runs)
           and survey.protection_warnings == protection.warnings()
           and every folder in scanned.folders {
             if protection.needs(folder.id) { not check.runs.has(folder.run) }
@@ -206,7 +206,7 @@ fn take_survey(options: Options) -> Survey {
   at_start = read_protection(options.protect, surveyed)
   var survey = scan.scan(top, mounts.below(mounted, surveyed))
   protection = Protection.join(at_start, read_protection(options.protect, surveyed))
-  protection.keep_runs(edit survey.runs, survey.folders)
+  protection.make_runs_stay(edit survey.runs, survey.folders)
   warnings = protection.warnings()
   for warning in warnings { warn(warning) }
 

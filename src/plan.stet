@@ -12,7 +12,7 @@ pub fn Plan.of(survey: Survey, runs: RunSet, target: Int) -> Plan? {
     == (is_enough(survey, runs, target) and has_none_to_spare(survey, runs, target))
   claim if result is some(plan) { plan.runs == runs and is_sound(plan, survey, target) }
 
-  if not runs.all(run => survey.runs[run].hold is none) { return none }
+  if not runs.all(run => survey.runs[run].stay_reason is none) { return none }
   freed = freed_by(survey.groups, runs)
   if freed < target { return none }
   losses = losses_if_spared(survey, runs)
@@ -77,7 +77,9 @@ pub spec fn is_enough(survey: Survey, runs: [Size], target: Int) -> Bool {
 }
 
 pub spec fn may_all_go(survey: Survey, runs: [Size]) -> Bool {
-  every run in runs { run < survey.runs.size and survey.runs[run].hold is none }
+  every run in runs {
+    run < survey.runs.size and survey.runs[run].stay_reason is none
+  }
 }
 
 pub spec fn has_none_to_spare(survey: Survey, runs: [Size], target: Int) -> Bool {

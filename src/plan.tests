@@ -5,7 +5,7 @@ fn sample() -> Survey {
     runs: [
       Run { name: "a", cost: 2 },
       Run { name: "b", cost: 3 },
-      Run { name: "c", hold: :unreadable("c", :denied) },
+      Run { name: "c", stay_reason: :unreadable("c", :denied) },
     ],
     groups: [
       Group { holders: [0, 1], bytes: 100 },

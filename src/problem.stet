@@ -67,7 +67,11 @@ pub fn Problem.of(survey: Survey, target: Int) -> Problem {
     only_repeats_cost_more(whole.costs, runs)
   }
 
-  whole.narrow(survey.runs.map(run => if run.hold is none { Choice.undecided } else { :spared }))
+  whole.narrow(survey.runs.map(run => if run.stay_reason is none {
+    Choice.undecided
+  } else {
+    :spared
+  }))
 }
 
 // Returns what's left to decide after these choices, which has one for each run.

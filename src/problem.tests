@@ -14,7 +14,7 @@ fn sample(target: Int) -> Problem {
 
 test "a problem leaves out the runs that stay, and the space that can't come back" {
   survey = Survey {
-    runs: [Run { name: "a", hold: :unreadable("a", :denied) }, Run { name: "b", cost: 4 }],
+    runs: [Run { name: "a", stay_reason: :unreadable("a", :denied) }, Run { name: "b", cost: 4 }],
     groups: [
       Group { holders: [0, 1], bytes: 100 },
       Group { holders: [1], bytes: 50, is_linked_elsewhere: true },

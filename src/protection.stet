@@ -4,13 +4,13 @@ import file_trees
 import io
 import system { FileTime }
 import ./route { FolderId, LinkId, Route }
-import ./survey { Hold, Run, RunFolder, keeps_marks_or_protects }
+import ./survey { StayReason, Run, RunFolder, preserves_reasons_or_protects }
 import ./words
 
 // How often to look through folders that keep changing, as one does while a simulation fills it.
 const max_passes = 3
 
-type Need = Hold where it is :protected(_) | :linked(_)
+type Need = StayReason where it is :protected(_) | :linked(_)
 
 pub type Protection {
   surveyed: Text = "",  // the real path of the folder of runs
@@ -188,7 +188,7 @@ fn Protection.name_needed_runs(edit self) {
   entries = io.list(system.any_path(@surveyed)) catch _ { return }
   for entry in entries {
     id = FolderId { device: entry.stat.device, inode: entry.stat.inode }
-    if @needed.get(id) is some(hold) { _ = @needed_names.get_or_insert(entry.name, hold) }
+    if @needed.get(id) is some(reason) { _ = @needed_names.get_or_insert(entry.name, reason) }
   }
 }
 
@@ -231,32 +231,36 @@ fn broad_link_warning(link: Str) -> Text {
   "{words.name(link)} leads to a folder that holds all the runs, so protect what you use through it"
 }
 
-// Marks the runs that are needed to stay. `folders` are those that the scan found in them.
-pub fn Protection.keep_runs(self, edit runs: [Run], folders: [RunFolder]) {
-  claim @is_respected_by(runs, folders) and keeps_marks_or_protects(old runs, runs)
+// Makes the runs that are needed stay. `folders` are those that the scan found in them.
+pub fn Protection.make_runs_stay(self, edit runs: [Run], folders: [RunFolder]) {
+  claim @is_respected_by(runs, folders) and preserves_reasons_or_protects(old runs, runs)
 
   // A name comes first, since an inode may have passed from one needed folder to another.
-  var holds = runs.map(run => @needed_names.get(run.name))
+  var reasons = runs.map(run => @needed_names.get(run.name))
   for done, folder in folders {
-    invariant every at, run in runs { not @needed_names.has(run.name) or holds[at] is not none }
+    invariant every at, run in runs { not @needed_names.has(run.name) or reasons[at] is not none }
     invariant every seen in folders[..done] {
-      seen.run < runs.size and (not @needs(seen.id) or holds[seen.run] is not none)
+      seen.run < runs.size and (not @needs(seen.id) or reasons[seen.run] is not none)
     }
 
-    if holds[folder.run] is none { holds[folder.run] = @needed.get(folder.id) }
+    if reasons[folder.run] is none { reasons[folder.run] = @needed.get(folder.id) }
   }
 
   // This outranks what the scan found inside a run, which may only be that it was being replaced.
   for at, edit run in runs {
-    if holds[at] is some(hold) and run.hold != :mounted(run.name) { run.hold = hold }
+    if reasons[at] is some(reason) and run.stay_reason != :mounted(run.name) {
+      run.stay_reason = reason
+    }
   }
 }
 
-// Each run that has a needed name, or a needed folder in it, is marked to stay.
+// Each run that has a needed name, or a needed folder in it, stays.
 pub spec fn Protection.is_respected_by(self, runs: [Run], folders: [RunFolder]) -> Bool {
-  (every run in runs { not @needed_names.has(run.name) or run.hold is not none })
+  (every run in runs {
+    not @needed_names.has(run.name) or run.stay_reason is not none
+  })
     and every folder in folders {
-      folder.run < runs.size and (not @needs(folder.id) or runs[folder.run].hold is not none)
+      folder.run < runs.size and (not @needs(folder.id) or runs[folder.run].stay_reason is not none)
     }
 }
 
@@ -305,19 +309,19 @@ fn Protection.follow(edit self, link: Str) -> Text? {
 }
 
 // Fails if a step can't be examined, but the folders before that step are still needed.
-fn Protection.need_route(edit self, start: Str, path: Str, hold: Need) -> Route {
+fn Protection.need_route(edit self, start: Str, path: Str, reason: Need) -> Route {
   claim @needs_all_found()
   claim every route.follow(_, _) returned found { found.failure is none or fails }
 
   found = route.follow(start, path)
-  @need(found.folders, found.steps, hold)
+  @need(found.folders, found.steps, reason)
   if found.failure is some(failure) { fail failure }
   found
 }
 
 // Notes every folder and link at or below `top`, which is a real path. Returns what it couldn't
 // read.
-fn Protection.walk(edit self, top: Str, hold: Need) -> List<io.Error> {
+fn Protection.walk(edit self, top: Str, reason: Need) -> List<io.Error> {
   claim @needs_all_found()
 
   var failures = List<io.Error>()
@@ -325,12 +329,12 @@ fn Protection.walk(edit self, top: Str, hold: Need) -> List<io.Error> {
     below = system.decode_file_name(entry.relative_path)
     path: Text = if below.is_empty() { top } else { route.join(top, below) }
     match entry.event {
-      :failed(reason) => failures.push(io.Error { path, reason })
+      :failed(why) => failures.push(io.Error { path, reason: why })
       :found(:folder) => {
         if @walked.has(path) { return :skip }
         found = file_trees.metadata_of(entry) else return :skip
         @walked[path] = found.changed
-        @need([FolderId.of(found)], [path], hold)
+        @need([FolderId.of(found)], [path], reason)
       }
       :found(:link | :unknown) => @links.push_back(path)
       :found(_) | :leaving(_) => {}
@@ -346,18 +350,18 @@ fn Protection.walk(edit self, top: Str, hold: Need) -> List<io.Error> {
 
 // Needs these folders, and any runs that these real paths are in. The first reason for each is the
 // one that's kept.
-fn Protection.need(edit self, folders: [FolderId], paths: [Text], hold: Need) {
+fn Protection.need(edit self, folders: [FolderId], paths: [Text], reason: Need) {
   claim every folder: FolderId {
     @needs(folder) == ((old self).needs(folder) or folders.has(folder))
   }
 
   for folder in folders {
-    if not @needed.has(folder) { @needed[folder] = hold }
+    if not @needed.has(folder) { @needed[folder] = reason }
   }
 
   for path in paths {
     if route.name_in(@surveyed, path) is some(name) and not @needed_names.has(name) {
-      @needed_names[name] = hold
+      @needed_names[name] = reason
     }
   }
 }

@@ -11,21 +11,23 @@ fn make_runs() {
 
 fn protect(folders: [Text]) -> Protection { Protection.of(folders, surveyed: "/here/runs") }
 
-fn holds(protected: [Text]) -> List<(Text, Hold)> { holds_of(protect(protected)) }
-
-fn holds_of(protection: Protection, mount_points: [Text] = []) -> List<(Text, Hold)> {
-  var survey = scan.scan(io.Folder.open_to_read("runs"), Set.of(mount_points))
-  protection.keep_runs(edit survey.runs, survey.folders)
-  survey.runs.filter_map(run => (run.name, try run.hold))
+fn stay_reasons(protected: [Text]) -> List<(Text, StayReason)> {
+  stay_reasons_of(protect(protected))
 }
 
-fn held_names(protected: [Text]) -> List<Text> { holds(protected).map(((name, _)) => name) }
+fn stay_reasons_of(protection: Protection, mount_points: [Text] = []) -> List<(Text, StayReason)> {
+  var survey = scan.scan(io.Folder.open_to_read("runs"), Set.of(mount_points))
+  protection.make_runs_stay(edit survey.runs, survey.folders)
+  survey.runs.filter_map(run => (run.name, try run.stay_reason))
+}
+
+fn staying(protected: [Text]) -> List<Text> { stay_reasons(protected).map(((name, _)) => name) }
 
 test "a run stays if it's protected, or has a protected folder in it, however that's spelled" {
   make_runs()
   symlink("shortcut", to: "runs/a")
   folder = each("runs/a", "/here/runs/a/", "./runs//a/in", "case/../runs/a", "shortcut")
-  expect holds([folder]) == [("a", Hold.protected(folder))]
+  expect stay_reasons([folder]) == [("a", StayReason.protected(folder))]
 }
 
 test "a run stays by its name once it's replaced, and by its folder once it's renamed" {
@@ -37,8 +39,8 @@ test "a run stays by its name once it's replaced, and by its folder once it's re
     io.make_folders("runs/{run}")
   }
 
-  (linked, protected) = (Hold.linked("/here/case/link"), Hold.protected("runs/b"))
-  expect holds_of(protection)
+  (linked, protected) = (StayReason.linked("/here/case/link"), StayReason.protected("runs/b"))
+  expect stay_reasons_of(protection)
     == [("a", linked), ("b", protected), ("old-a", linked), ("old-b", protected)]
 }
 
@@ -49,7 +51,7 @@ test "a replaced run stays though it was reached by another real path" {
   protection = protect(["case"])
   io.rename("runs/b", "old")
   io.make_folders("runs/b")
-  expect holds_of(protection) == [("b", Hold.linked("/here/case/link"))]
+  expect stay_reasons_of(protection) == [("b", StayReason.linked("/here/case/link"))]
 }
 
 test "a run stays if a link leads to its name while it's being replaced" {
@@ -58,25 +60,33 @@ test "a run stays if a link leads to its name while it's being replaced" {
   io.rename("runs/b", "copy")
   protection = protect(["case"])
   io.rename("copy", "runs/b")
-  expect holds_of(protection) == [("b", Hold.linked("/here/case/link"))]
+  expect stay_reasons_of(protection) == [("b", StayReason.linked("/here/case/link"))]
 }
 
 test "protection is the reason that's given, unless the run itself is a mount point" {
   make_runs()
   symlink("case/link", to: "../runs/a")
   mount_point = each("a", "a/in")
-  expect holds_of(protect(["case"]), [mount_point])
-    == [("a", if mount_point == "a" { Hold.mounted("a") } else { Hold.linked("/here/case/link") })]
+  expect stay_reasons_of(protect(["case"]), [mount_point]) == [
+    (
+      "a",
+      if mount_point == "a" {
+        StayReason.mounted("a")
+      } else {
+        StayReason.linked("/here/case/link")
+      },
+    ),
+  ]
 }
 
 test "every run stays if they're inside a protected folder" {
   make_runs()
-  expect held_names([each("runs", ".")]) == ["a", "ab", "b", "c"]
+  expect staying([each("runs", ".")]) == ["a", "ab", "b", "c"]
 }
 
 test "a hard link from a protected folder keeps no run" {
   make_runs()
-  expect held_names(["case"]) == []
+  expect staying(["case"]) == []
 }
 
 test "a run stays if a protected link leads into it, or to it" {
@@ -85,7 +95,7 @@ test "a run stays if a protected link leads into it, or to it" {
     "case/deep/link",
     to: each("../../runs/a", "/here/runs/a/in/winds", "../../runs/a/not-yet"),
   )
-  expect holds(["case"]) == [("a", Hold.linked("/here/case/deep/link"))]
+  expect stay_reasons(["case"]) == [("a", StayReason.linked("/here/case/deep/link"))]
 }
 
 test "a run stays if a protected link only passes through it" {
@@ -93,14 +103,14 @@ test "a run stays if a protected link only passes through it" {
   symlink("case/link", to: "../runs/latest/hop")
   symlink("runs/latest", to: "a")
   symlink("runs/a/hop", to: "../b/../c/winds")
-  expect held_names(["case"]) == ["a", "b", "c"]
+  expect staying(["case"]) == ["a", "b", "c"]
 }
 
 test "links from other places keep no run" {
   make_runs()
   symlink("runs/a/link", to: "../b/winds")
   symlink("runs/latest", to: "c")
-  expect held_names(["case"]) == []
+  expect staying(["case"]) == []
 }
 
 test "a protected folder has to exist, and be readable in full" {
@@ -120,14 +130,16 @@ test "the links in a linked folder count too, even if they go round in a circle"
   symlink("runs/a/in/tides", to: "../../b/winds")
   symlink("runs/a/in/back", to: "/here/current")
   symlink("runs/a/unrelated", to: "../c/winds")
-  expect holds(["case"])
-    == [("a", Hold.linked("/here/current/set")), ("b", Hold.linked("/here/runs/a/in/tides"))]
+  expect stay_reasons(["case"]) == [
+    ("a", StayReason.linked("/here/current/set")),
+    ("b", StayReason.linked("/here/runs/a/in/tides")),
+  ]
 }
 
 test "a link to a folder above the runs keeps none of them, and is noted" {
   make_runs()
   symlink("case/everything", to: each("../runs", "/here", "/"))
-  expect held_names(["case"]) == []
+  expect staying(["case"]) == []
   expect protect(["case"]).broad_links == Set.of(["/here/case/everything"])
 }
 
@@ -160,7 +172,7 @@ test "what can't be read in a linked folder is noted, and the rest still counts"
   symlink("current/winds", to: "../runs/b/winds")
   Fs.denied = ["current/private"]
   expect protect(["case"]).gaps == [io.Error { path: "/here/current/private", reason: :denied }]
-  expect held_names(["case"]) == ["b"]
+  expect staying(["case"]) == ["b"]
 }
 
 test "a link in a linked folder that can't be followed is noted, and the rest still count" {
@@ -171,7 +183,7 @@ test "a link in a linked folder that can't be followed is noted, and the rest st
   symlink("current/winds", to: "../runs/b/winds")
   Fs.denied = ["private"]
   expect protect(["case"]).gaps == [io.Error { path: "/here/private", reason: :denied }]
-  expect held_names(["case"]) == ["b"]
+  expect staying(["case"]) == ["b"]
 }
 
 test "such a link still keeps the runs that it passes through before that" {
@@ -182,7 +194,7 @@ test "such a link still keeps the runs that it passes through before that" {
   symlink("runs/a/coast", to: "/here/private/coast")
   Fs.denied = ["private"]
   expect protect(["case"]).gaps == [io.Error { path: "/here/private", reason: :denied }]
-  expect holds(["case"]) == [("a", Hold.linked("/here/current/coast"))]
+  expect stay_reasons(["case"]) == [("a", StayReason.linked("/here/current/coast"))]
 }
 
 test "whichever call on the disk fails, the survey stops or the needed runs still stay" {
@@ -190,8 +202,8 @@ test "whichever call on the disk fails, the survey stops or the needed runs stil
   symlink("case/deep/link", to: "../../runs/a/hop")
   symlink("runs/a/hop", to: "../c/winds")
   Fs.failing_calls = [each(0..120)]
-  held = held_names(["case", "runs/b"]) catch io.Error(_) { return }
-  expect held.has("a") and held.has("b") and held.has("c")
+  names = staying(["case", "runs/b"]) catch io.Error(_) { return }
+  expect names.has("a") and names.has("b") and names.has("c")
 }
 
 // A disk on which everything has changed again whenever it's looked at.
@@ -227,7 +239,7 @@ test "a protected folder that never stops changing is noted, and its links still
   expect protect(["case"]).changing.is_empty()
   with FileInfo = Restless {} {
     expect protect(["case"]).changing == ["/here/case"]
-    expect held_names(["case"]) == ["a"]
+    expect staying(["case"]) == ["a"]
   }
 }
 

@@ -5,7 +5,7 @@ import ./ledger { Group }
 import ./plan { Plan, freed_by, is_freed }
 import ./run_list { Line }
 import ./search { Offer }
-import ./survey { Hold, Survey }
+import ./survey { StayReason, Survey }
 import ./words { exact_size, name, size }
 
 // How long a list of reasons or of partners may be, unless the analyst asks for all of it. The runs
@@ -97,14 +97,14 @@ fn overview(survey: Survey, target: Int) -> Text {
 }
 
 fn runs_that_stay(survey: Survey) -> Text {
-  held = survey.runs.filter_map(run => [name(run.name), reason(try run.hold)].list())
-  section("Runs that stay:", columns(held, []))
+  rows = survey.runs.filter_map(run => [name(run.name), explain_stay(try run.stay_reason)].list())
+  section("Runs that stay:", columns(rows, []))
 }
 
 fn most_freed(survey: Survey) -> Int { freed_by(survey.groups, survey.candidates()) }
 
-fn reason(hold: Hold) -> Text {
-  match hold {
+fn explain_stay(reason: StayReason) -> Text {
+  match reason {
     :protected(folder) => "{name(folder)} is protected"
     :linked(link) => "the symbolic link {name(link)} needs it"
     :unreadable(path, why) => "{name(path)} can't be read: {why}"
@@ -142,8 +142,8 @@ fn Report.futile_runs(self, plans: [Plan]) -> Text {
 fn Report.refused_lines(self, lines: [Line]) -> Text {
   rows = lines.map(line => match line {
     :run(run) => {
-      hold = @survey.runs[run].hold else panic("a run is only refused if it stays")
-      [@run_name(run), reason(hold)].list()
+      reason = @survey.runs[run].stay_reason else panic("a run is only refused if it stays")
+      [@run_name(run), explain_stay(reason)].list()
     }
     :struck_out(_) => panic("striking a run out is never refused")
     :other(text) => [words.line(text), "it isn't a run"].list()
@@ -241,9 +241,9 @@ fn Report.keepers(self, group: Group, others: [Size]) -> Text {
 
 // Those that have to stay come first, since they rule out any combination.
 fn Report.run_names(self, runs: [Size]) -> Text {
-  ordered = runs.sorted_by(run => @survey.runs[run].hold is none)
+  ordered = runs.sorted_by(run => @survey.runs[run].stay_reason is none)
   names = @first(ordered).map(run => {
-    if @survey.runs[run].hold is none { @run_name(run) } else { "{@run_name(run)} (stays)" }
+    if @survey.runs[run].stay_reason is none { @run_name(run) } else { "{@run_name(run)} (stays)" }
   })
 
   names.join(", ") + if names.size < runs.size { " and {runs.size - names.size} more" } else { "" }

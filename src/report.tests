@@ -10,7 +10,7 @@ fn report_on(survey: Survey, target: Int, shows_all: Bool = false) -> Text {
 test "each plan says what it frees, and why its runs free nothing alone" {
   survey = Survey {
     runs: [
-      Run { name: "case-41", hold: :protected("runs/case-41") },
+      Run { name: "case-41", stay_reason: :protected("runs/case-41") },
       Run { name: "gale a", cost: 2 },
       Run { name: "gale-b", cost: 3 },
       Run { name: "spill", cost: 9 },
@@ -139,7 +139,7 @@ test "a top-up is explained as if the listed runs were gone" {
       Run { name: "a", cost: 1 },
       Run { name: "b", cost: 2 },
       Run { name: "c", cost: 4 },
-      Run { name: "case", hold: :protected("runs/case") },
+      Run { name: "case", stay_reason: :protected("runs/case") },
     ],
     groups: [
       Group { holders: [1, 2], bytes: 30 * gib, example: "b/winds" },

@@ -121,7 +121,7 @@ pub fn strike_out(edit runs: [Run], lines: [Line]) {
   claim is_struck_out_by(lines, old runs, runs)
 
   for line in lines {
-    if line is :struck_out(run) { runs[run].keep(:struck_out) }
+    if line is :struck_out(run) { runs[run].make_stay(:struck_out) }
   }
 }
 
@@ -130,8 +130,8 @@ pub fn strike_out(edit runs: [Run], lines: [Line]) {
 pub spec fn is_struck_out_by(lines: [Line], before: [Run], after: [Run]) -> Bool {
   after.size == before.size and every at, run in before {
     after[at]
-      == if lines.has(:struck_out(at)) and run.hold is none {
-        Run { ..run, hold: :struck_out }
+      == if lines.has(:struck_out(at)) and run.stay_reason is none {
+        Run { ..run, stay_reason: :struck_out }
       } else {
         run
       }

@@ -7,7 +7,7 @@ import unix { Metadata }
 import ./inode_set { InodeSet }
 import ./ledger { Ledger, Link, OwnSpace, Sighting, has_added_link }
 import ./route { FolderId }
-import ./survey { Hold, Run, RunFolder, Survey, keeps_marks }
+import ./survey { StayReason, Run, RunFolder, Survey, preserves_reasons }
 
 const bytes_per_block = 512  // The unit of st_blocks, whatever the disk's own block size.
 const owner_may_write = 0o200
@@ -21,7 +21,7 @@ type Scan {
   folders: List<RunFolder> = [],
   read_only: Text? = none,  // the folder that was just entered, if it's read-only
 }
-  claim every method { keeps_marks(old @runs, @runs) }
+  claim every method { preserves_reasons(old @runs, @runs) }
   claim every method { (old @folders).is_prefix_of(@folders) }
 
 // Each folder directly inside `top` is a run. `mount_points` are relative to `top`.
@@ -41,7 +41,9 @@ fn Scan.visit(edit self, entry: WalkEntry) -> WalkAction {
   claim every file_trees.metadata_of(_) returned found {
     if found is some(metadata) {
       @has_recorded(metadata, old @ledger)
-        or (@runs.last() is some(run) and run.hold is not none and identical(@ledger, old @ledger))
+        or (@runs.last() is some(run)
+          and run.stay_reason is not none
+          and identical(@ledger, old @ledger))
     }
   }
 
@@ -55,20 +57,20 @@ fn Scan.visit(edit self, entry: WalkEntry) -> WalkAction {
 
   // A read-only folder only stops a removal if there's something in it.
   if @read_only.take() is some(folder) and path.starts_with("{folder}/") {
-    @runs[@runs.size - 1].keep(:read_only(folder))
+    @runs[@runs.size - 1].make_stay(:read_only(folder))
   }
 
-  if entry.event is :failed(reason) { return @hold_run(:unreadable(path, reason)) }
-  @measure(entry, path) catch e { @hold_run(:unreadable(path, e.reason)) }
+  if entry.event is :failed(reason) { return @make_run_stay(:unreadable(path, reason)) }
+  @measure(entry, path) catch e { @make_run_stay(:unreadable(path, e.reason)) }
 }
 
 fn Scan.measure(edit self, entry: WalkEntry, path: Str) -> WalkAction {
   metadata = file_trees.metadata_of(entry) else return :skip
-  if metadata.device != @device or @mount_points.has(path) { return @hold_run(:mounted(path)) }
+  if metadata.device != @device or @mount_points.has(path) { return @make_run_stay(:mounted(path)) }
 
   // What had just one name can only turn up again if it has moved, or its inode has been reused.
   // The ledger would count it twice, and it can't tell that a link has moved along with its folder.
-  if @seen_singly.has(metadata.inode) { return @hold_run(:changed(path)) }
+  if @seen_singly.has(metadata.inode) { return @make_run_stay(:changed(path)) }
   if metadata.kind is :folder or metadata.links == 1 { @seen_singly.add(metadata.inode) }
   run = @runs.size - 1
 
@@ -92,9 +94,9 @@ fn Scan.measure(edit self, entry: WalkEntry, path: Str) -> WalkAction {
   :enter
 }
 
-// Keeps the run that's being walked out of every plan.
-fn Scan.hold_run(edit self, take hold: Hold) -> WalkAction {
-  @runs[@runs.size - 1].keep(hold)
+// This is for the run that's being walked.
+fn Scan.make_run_stay(edit self, take reason: StayReason) -> WalkAction {
+  @runs[@runs.size - 1].make_stay(reason)
   :skip
 }
 

@@ -40,7 +40,7 @@ test "a run that can't be read in full stays, and so does its data" {
   locked = each("a", "a/in")
   Fs.denied = ["runs/{locked}"]
   expect scan_runs().runs
-    == [Run { name: "a", hold: :unreadable(locked, :denied) }, Run { name: "b" }]
+    == [Run { name: "a", stay_reason: :unreadable(locked, :denied) }, Run { name: "b" }]
   expect linked_groups().map(group => group.is_linked_elsewhere) == [true]
 }
 
@@ -48,14 +48,14 @@ test "a run with another disk in it stays, and that disk's space isn't counted" 
   store(400 * kib, ["runs/a/nfs/winds"])
   mount_point = each("a", "a/nfs")
   Fs.mount("runs/{mount_point}")
-  expect scan_runs().runs == [Run { name: "a", hold: :mounted(mount_point) }]
+  expect scan_runs().runs == [Run { name: "a", stay_reason: :mounted(mount_point) }]
   expect scan_runs().groups.sum(group => group.bytes) <= 4 * kib
 }
 
 test "so does a run with a folder or a file of the same disk mounted in it" {
   store(400 * kib, ["runs/a/in/winds"])
   mount_point = each("a/in", "a/in/winds")
-  expect scan_runs([mount_point]).runs == [Run { name: "a", hold: :mounted(mount_point) }]
+  expect scan_runs([mount_point]).runs == [Run { name: "a", stay_reason: :mounted(mount_point) }]
   expect scan_runs([mount_point]).groups.sum(group => group.bytes) <= 8 * kib
 }
 
@@ -109,6 +109,6 @@ test "a run stays just when its owner couldn't remove it, whoever surveys it" (
   Fs.ignores_modes = false
   for run in runs {
     io.remove_tree("runs/{run.name}") catch io.Error { reason: :denied, .. } {}
-    expect io.exists("runs/{run.name}") == (run.hold is not none)
+    expect io.exists("runs/{run.name}") == (run.stay_reason is not none)
   }
 }

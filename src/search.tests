@@ -37,7 +37,7 @@ fn small_survey(edit rng: random.Rng) -> Survey {
   max_cost = 1 << rng.below(8)
   for _ in 0..rng.between(1, 9) {
     var run = Run { name: "run", cost: rng.below(max_cost + 1) }
-    if rng.chance(0.1) { run.hold = :unreadable("run", :denied) }
+    if rng.chance(0.1) { run.stay_reason = :unreadable("run", :denied) }
     survey.runs.push(run)
   }
 
@@ -62,7 +62,7 @@ fn reaches(survey: Survey, runs: [Size], target: Int) -> Bool {
     }
   }
 
-  freed >= target and runs.all(run => survey.runs[run].hold is none)
+  freed >= target and runs.all(run => survey.runs[run].stay_reason is none)
 }
 
 // `gone` has the runs that are removed in any case.
@@ -193,7 +193,7 @@ test "a list is judged as the model judges it, and its top-ups are the cheapest 
     check = Check.of(survey, listed.map(run => Line.run(run)), target)
     expect check.passes() == reaches(survey, listed, target)
 
-    gone = Set.of(listed).keys().filter(run => survey.runs[run].hold is none).sorted()
+    gone = Set.of(listed).keys().filter(run => survey.runs[run].stay_reason is none).sorted()
     expect check.runs == gone
       and check.spare.sorted()
         == gone.filter(spared => reaches(survey, gone.filter(run => run != spared), target))

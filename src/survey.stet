@@ -3,8 +3,8 @@ import system { FsError }
 import ./ledger { Group }
 import ./route { FolderId }
 
-// Why no plan may remove a run.
-pub type Hold =
+// Why a run stays, which means that no plan may remove it.
+pub type StayReason =
   | protected(folder: Text)  // the run is that folder, is in it, or is on the way to it
   | linked(link: Text)       // that symbolic link leads into the run, or through it
   | unreadable(path: Text, reason: FsError)
@@ -14,31 +14,32 @@ pub type Hold =
   | no_cost
   | struck_out  // by the list that's being checked
 
-pub data Run { name: Text, cost: Size = 1, hold: Hold? = none }
+pub data Run { name: Text, cost: Size = 1, stay_reason: StayReason? = none }
 
 // A folder that the scan found in a run, or that is the run.
 pub data RunFolder { run: Size, id: FolderId }
 
-// Keeps the run out of every plan. The first reason is the one that's reported.
-pub fn Run.keep(edit self, take hold: Hold) {
-  if @hold is none { @hold = hold }
+// A run that stays already is left with the reason that it has.
+pub fn Run.make_stay(edit self, take reason: StayReason) {
+  if @stay_reason is none { @stay_reason = reason }
 }
 
 // No run has lost its place, its name or its reason to stay.
-pub spec fn keeps_marks(before: [Run], after: [Run]) -> Bool {
+pub spec fn preserves_reasons(before: [Run], after: [Run]) -> Bool {
   before.size <= after.size and every at, run in before {
-    after[at].name == run.name and (run.hold is none or after[at].hold == run.hold)
+    after[at].name == run.name
+      and (run.stay_reason is none or after[at].stay_reason == run.stay_reason)
   }
 }
 
 // No run has lost its place or its name, and each that stayed still does. Only protection has
 // taken the place of a reason.
-pub spec fn keeps_marks_or_protects(before: [Run], after: [Run]) -> Bool {
+pub spec fn preserves_reasons_or_protects(before: [Run], after: [Run]) -> Bool {
   before.size == after.size and every at, run in before {
     after[at].name == run.name
-      and (run.hold is none
-        or after[at].hold == run.hold
-        or after[at].hold is some(:protected(_) | :linked(_)))
+      and (run.stay_reason is none
+        or after[at].stay_reason == run.stay_reason
+        or after[at].stay_reason is some(:protected(_) | :linked(_)))
   }
 }
 
@@ -55,7 +56,7 @@ pub data Survey {
 pub fn Survey.candidates(self) -> List<Size> {
   var runs = List<Size>()
   for at, run in @runs {
-    if run.hold is none { runs.push(at) }
+    if run.stay_reason is none { runs.push(at) }
   }
 
   runs
