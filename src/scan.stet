@@ -19,7 +19,8 @@ type Scan {
   mount_points: Set<Text>,
   seen_singly: InodeSet = InodeSet.new(),  // the folders, and the files that had just one link
   folders: List<RunFolder> = [],
-  read_only: Text? = none,  // the folder that was just entered, if it's read-only
+  // One is enough, since the walk goes straight from a folder to the first thing in it.
+  latest_read_only: Text? = none,
 }
   claim every method { preserves_reasons(old @runs, @runs) }
   claim every method { (old @folders).is_prefix_of(@folders) }
@@ -49,28 +50,41 @@ fn Scan.visit(edit self, entry: WalkEntry) -> WalkAction {
 
   if entry.event is :leaving(_) { return :skip }
   path = system.decode_file_name(entry.relative_path)
-  if not path.has('/') {
+  (parent, name) = path.cut_last('/')
+  if name is none {
     // A link that lies beside the runs is never counted, so its file counts as linked elsewhere.
     if entry.event is :found(kind) and kind is not :folder { return :skip }
     if @runs.last()?.name != path { @runs.push(Run { name: path }) }
+  } else if @latest_read_only == parent {
+    // A read-only folder only stops a removal if there's something in it.
+    @make_run_stay(:read_only(parent))
   }
 
-  // A read-only folder only stops a removal if there's something in it.
-  if @read_only.take() is some(folder) and path.starts_with("{folder}/") {
-    @runs[@runs.size - 1].make_stay(:read_only(folder))
-  }
+  if entry.event is :failed(reason) { return @pass_over(:unreadable(path, reason)) }
+  found = file_trees.metadata_of(entry) catch e { return @pass_over(:unreadable(path, e.reason)) }
+  metadata = found else return :skip
+  if @reason_not_to_count(path, metadata) is some(reason) { return @pass_over(reason) }
 
-  if entry.event is :failed(reason) { return @make_run_stay(:unreadable(path, reason)) }
-  @measure(entry, path) catch e { @make_run_stay(:unreadable(path, e.reason)) }
+  if is_read_only_folder(metadata) { @latest_read_only = path }
+  @count(path, metadata)
+  :enter
 }
 
-fn Scan.measure(edit self, entry: WalkEntry, path: Str) -> WalkAction {
-  metadata = file_trees.metadata_of(entry) else return :skip
-  if metadata.device != @device or @mount_points.has(path) { return @make_run_stay(:mounted(path)) }
+fn is_read_only_folder(metadata: Metadata) -> Bool {
+  metadata.kind is :folder and (metadata.mode & owner_may_write) == 0
+}
+
+fn Scan.reason_not_to_count(self, path: Str, metadata: Metadata) -> StayReason? {
+  if metadata.device != @device or @mount_points.has(path) { return :mounted(path) }
 
   // What had just one name can only turn up again if it has moved, or its inode has been reused.
   // The ledger would count it twice, and it can't tell that a link has moved along with its folder.
-  if @seen_singly.has(metadata.inode) { return @make_run_stay(:changed(path)) }
+  if @seen_singly.has(metadata.inode) { return :changed(path) }
+  none
+}
+
+// Puts a folder or a link down to the run that's being walked.
+fn Scan.count(edit self, path: Str, metadata: Metadata) {
   if metadata.kind is :folder or metadata.links == 1 { @seen_singly.add(metadata.inode) }
   run = @runs.size - 1
 
@@ -79,7 +93,6 @@ fn Scan.measure(edit self, entry: WalkEntry, path: Str) -> WalkAction {
   if metadata.kind is :folder {
     @ledger.add_own(run, bytes)
     @folders.push(RunFolder { run, id: FolderId.of(metadata) })
-    if (metadata.mode & owner_may_write) == 0 { @read_only = path }
   } else {
     sighting = Sighting {
       inode: metadata.inode,
@@ -90,14 +103,17 @@ fn Scan.measure(edit self, entry: WalkEntry, path: Str) -> WalkAction {
 
     @ledger.add_link(run, path, sighting)
   }
+}
 
-  :enter
+// Leaves an entry uncounted, so its run has to stay.
+fn Scan.pass_over(edit self, take reason: StayReason) -> WalkAction {
+  @make_run_stay(reason)
+  :skip
 }
 
 // This is for the run that's being walked.
-fn Scan.make_run_stay(edit self, take reason: StayReason) -> WalkAction {
+fn Scan.make_run_stay(edit self, take reason: StayReason) {
   @runs[@runs.size - 1].make_stay(reason)
-  :skip
 }
 
 // What the disk said of a folder or a link has been put down to the last run, and just once.
