@@ -108,16 +108,36 @@ pub fn Ledger.into_groups(take self) -> List<Group> {
     files_match_history(self, runs)
   }
 
+  // The largest come first, so that each group gets its largest file as its example.
   var files = @linked.values()
   files.sort_by_int(file => -file.first.bytes)
-  for run, bytes in @own_bytes {
-    first = Sighting { inode: 0, links: 1, changed: FileTime.from_seconds(0), bytes }
-    files.push(File { first, path: "", seen_in: [run] })
+
+  var grouping = Grouping {}
+  for done, file in files {
+    invariant every runs: List<Size> {
+      space_freed(grouping.groups, runs) == space_unlinked(files[..done], runs)
+    }
+
+    grouping.add(file.as_group())
   }
 
-  var groups = group(files)
-  groups.sort_by_int(each => -each.bytes)
-  groups
+  own = own_groups(@own_bytes)
+  for done, group in own {
+    invariant every runs: List<Size> {
+      space_freed(grouping.groups, runs)
+        == space_unlinked(files, runs) + space_freed(own[..done], runs)
+    }
+
+    grouping.add(group)
+  }
+
+  grouping.largest_first()
+}
+
+fn own_groups(own_bytes: Map<Size, Size>) -> List<Group> {
+  claim every runs: List<Size> { space_freed(result, runs) == own_total(own_bytes, runs) }
+
+  own_bytes.entry_list().map(own => Group { holders: [own.key], bytes: own.value })
 }
 
 // What removing these runs frees, going by the history. `linked` only lists each inode in it once.
@@ -142,35 +162,7 @@ proof fn files_match_history(ledger: Ledger, runs: [Size]) {
   })
 }
 
-fn group(files: [File]) -> List<Group> {
-  // Whichever runs are removed, the groups give back just the files that lose all their links.
-  claim every runs: List<Size> { space_freed(result, runs) == space_unlinked(files, runs) }
-
-  var groups = List<Group>(), positions = Map<(List<Size>, Bool), Size>()
-  for done, file in files {
-    invariant every key, at in positions {
-      at < groups.size and key == (groups[at].holders, groups[at].is_linked_elsewhere)
-    }
-
-    invariant every runs: List<Size> {
-      space_freed(groups, runs) == space_unlinked(files[..done], runs)
-    }
-
-    single = file.as_group()
-    at = positions.get_or_insert((single.holders, single.is_linked_elsewhere), groups.size)
-    if at == groups.size {
-      groups.push(single)
-    } else {
-      groups[at].bytes += single.bytes
-      groups[at].files += 1
-    }
-  }
-
-  groups
-}
-
-// Returns the groups that would be left once these runs had gone, largest first. Those that end up
-// with the same holders are joined, and keep the first one's example.
+// Returns the groups that would be left once these runs had gone, largest first.
 pub fn left_after(groups: [Group], gone: [Size]) -> List<Group> {
   // Any further runs free just what they would add to those that have gone.
   claim every runs: List<Size> {
@@ -178,14 +170,10 @@ pub fn left_after(groups: [Group], gone: [Size]) -> List<Group> {
   }
 
   removed = Set.of(gone)
-  var left = List<Group>(), positions = Map<(List<Size>, Bool), Size>()
+  var left = Grouping {}
   for done, group in groups {
-    invariant every key, at in positions {
-      at < left.size and key == (left[at].holders, left[at].is_linked_elsewhere)
-    }
-
     invariant every runs: List<Size> {
-      space_freed(left, runs)
+      space_freed(left.groups, runs)
         == space_freed(groups[..done], gone + runs) - space_freed(groups[..done], gone)
     }
 
@@ -196,18 +184,40 @@ pub fn left_after(groups: [Group], gone: [Size]) -> List<Group> {
     }
 
     prove is_released(group, gone) == (not group.is_linked_elsewhere and holders.is_empty())
-    if holders.is_empty() { continue }
-    at = positions.get_or_insert((holders, group.is_linked_elsewhere), left.size)
-    if at == left.size {
-      left.push(Group { ..group, holders })
-    } else {
-      left[at].bytes += group.bytes
-      left[at].files += group.files
-    }
+    if not holders.is_empty() { left.add(Group { ..group, holders }) }
   }
 
-  left.sort_by_int(group => -group.bytes)
-  left
+  left.largest_first()
+}
+
+// Joins the groups that have the same holders, and are alike in being linked elsewhere or not.
+type Grouping { groups: List<Group> = [], positions: Map<(List<Size>, Bool), Size> = Map() }
+  claim every key, at in @positions {
+    at < @groups.size and key == (@groups[at].holders, @groups[at].is_linked_elsewhere)
+  }
+
+// Groups that are joined keep the first one's example.
+fn Grouping.add(edit self, take group: Group) {
+  // Whichever runs are removed, joining makes no difference to what's freed.
+  claim every runs: List<Size> {
+    space_freed(@groups, runs) == space_freed(old @groups + [old group], runs)
+  }
+
+  at = @positions.get_or_insert((group.holders, group.is_linked_elsewhere), @groups.size)
+  if at == @groups.size {
+    @groups.push(group)
+  } else {
+    @groups[at].bytes += group.bytes
+    @groups[at].files += group.files
+  }
+}
+
+fn Grouping.largest_first(take self) -> List<Group> {
+  claim every runs: List<Size> { space_freed(result, runs) == space_freed(old @groups, runs) }
+
+  var groups = take @groups
+  groups.sort_by_int(group => -group.bytes)
+  groups
 }
 
 fn File.as_group(self) -> Group {
