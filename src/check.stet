@@ -1,14 +1,19 @@
 // Judges a list of runs that the analyst has edited, and finds what to add if it falls short.
 import ./ledger { space_freed }
 import ./plan { Plan, freed_by, is_enough, losses_if_spared, may_all_go, sparing, total_cost }
-import ./run_list { Line }
+import ./run_list { Line, is_listed }
 import ./run_set { RunSet }
 import ./search { Offer }
-import ./survey { Survey }
+import ./survey { StayReason, Survey }
+
+// A line that fails the list. `text` is as it was typed.
+pub data BadLine { text: Text, fault: Fault }
+
+pub type Fault = not_a_run | run_stays(StayReason)
 
 pub type Check {
-  pub readonly refused: List<Line>,  // the lines that name no run, or list one that stays
-  pub readonly runs: RunSet,         // the other listed runs, which all the rest is about
+  pub readonly bad_lines: List<BadLine>,
+  pub readonly runs: RunSet,  // those on the other lines, which all the rest is about
   pub readonly cost: Int,
   pub readonly freed: Int,
   pub readonly shortfall: Int,     // 0 if they reach the target
@@ -22,21 +27,17 @@ pub data TopUps { rest: Survey, offer: Offer }
 pub fn Check.of(survey: Survey, lines: [Line], target: Int) -> Check {
   claim result.is_true_of(survey, target)
   claim every run: Size {
-    result.runs.has(run) == (lines.has(:run(run)) and may_all_go(survey, [run]))
+    result.runs.has(run) == (is_listed(lines, run) and may_all_go(survey, [run]))
   }
 
-  // Each other line is refused, unless it strikes out a run.
+  // Each other line is a bad one, unless it strikes out a run.
   claim every line in lines {
-    result.refused.has(line)
-      or line is :struck_out(_)
-      or (line is :run(run) and result.runs.has(run))
+    result.accepts(line) or any bad in result.bad_lines { bad.text == line.text }
   }
 
   // It passes exactly when every line is one of those runs or strikes one out, and they're enough.
   claim result.passes()
-    == ((every line in lines {
-      line is :struck_out(_) or (line is :run(run) and result.runs.has(run))
-    }) and is_enough(survey, result.runs, target))
+    == ((every line in lines { result.accepts(line) }) and is_enough(survey, result.runs, target))
 
   claim every run: Size {
     result.spare.has(run)
@@ -50,9 +51,10 @@ pub fn Check.of(survey: Survey, lines: [Line], target: Int) -> Check {
   freed = freed_by(survey.groups, runs)
   losses = losses_if_spared(survey, runs)
   Check {
-    refused: lines.filter(
-      line => line is not :struck_out(_) and removable_run(survey, line) is none
-    ),
+    bad_lines: lines.filter_map(line => BadLine {
+      fault: try fault_in(survey, line),
+      text: line.text,
+    }),
     cost: runs.sum(run => survey.runs[run].cost),
     shortfall: max(target - freed, 0),
     spare: runs
@@ -63,7 +65,7 @@ pub fn Check.of(survey: Survey, lines: [Line], target: Int) -> Check {
   }
 }
 
-pub fn Check.passes(self) -> Bool { @refused.is_empty() and @shortfall == 0 }
+pub fn Check.passes(self) -> Bool { @bad_lines.is_empty() and @shortfall == 0 }
 
 // Returns none if the list reaches the target. `count` and `steps` are as for plans.
 pub fn Check.top_ups(self, survey: Survey, count: Int, steps: Int) -> TopUps? {
@@ -90,7 +92,20 @@ pub fn Check.top_ups(self, survey: Survey, count: Int, steps: Int) -> TopUps? {
 }
 
 fn removable_run(survey: Survey, line: Line) -> Size? {
-  if line is :run(run) and survey.runs[run].stay_reason is none { run } else { none }
+  if line.meaning is :lists(run) and survey.runs[run].stay_reason is none { run } else { none }
+}
+
+fn fault_in(survey: Survey, line: Line) -> Fault? {
+  match line.meaning {
+    :lists(run) => :run_stays(try survey.runs[run].stay_reason)
+    :strikes_out(_) => none
+    :nothing => :not_a_run
+  }
+}
+
+// The line strikes out a run, or lists one that counts.
+spec fn Check.accepts(self, line: Line) -> Bool {
+  line.meaning is :strikes_out(_) or (line.meaning is :lists(run) and @runs.has(run))
 }
 
 // Its runs may all go, and what it says they cost, free and leave to be freed is right.

@@ -20,7 +20,7 @@ fn sample() -> Survey {
 }
 
 fn check_runs(runs: [Size], target: Int) -> Check {
-  Check.of(sample(), runs.map(run => Line.run(run)), target)
+  Check.of(sample(), run_list.listing(sample(), runs), target)
 }
 
 test "a list passes if it just reaches the target, and fails if it's a byte short" {
@@ -31,7 +31,8 @@ test "a list passes if it just reaches the target, and fails if it's a byte shor
 
 test "a run that stays fails the list, and what it shares isn't freed" {
   check = check_runs([2, 0], target: 1)
-  expect not check.passes() and check.refused == [:run(2)]
+  expect not check.passes()
+    and check.bad_lines == [BadLine { text: "c", fault: :run_stays(:no_cost) }]
   expect check.runs == [0] and check.cost == 2 and check.freed == 1 and check.shortfall == 0
 }
 

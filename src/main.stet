@@ -101,7 +101,7 @@ claim before report.report_on_list(survey, _, check, top_ups, _) {
 // A run that the list strikes out is in no top-up, and doesn't count as one of the list's runs.
 claim before report.report_on_list(_, _, check, top_ups, _) {
   last run_list.read(_, _) returned lines and every line in lines {
-    if line is :struck_out(run) {
+    if line.meaning is :strikes_out(run) {
       not check.runs.has(run)
         and if top_ups is some(found) {
           every plan in found.offer.plans { not plan.runs.has(run) }
@@ -111,13 +111,13 @@ claim before report.report_on_list(_, _, check, top_ups, _) {
 }
 
 // No line that begins with a minus sign is left out of a topped-up list.
-claim before run_list.write(runs, listed, struck_out) {
+claim before run_list.write(_, listed, struck_out) {
   every run_list.read(_, _) returned lines {
     every line in lines {
-      match line {
-        :run(run) => listed.has(run) or not words.name(runs[run].name).starts_with("-")
-        :struck_out(run) => struck_out.has(run)
-        :other(text) => not text.starts_with("-")
+      match line.meaning {
+        :lists(run) => listed.has(run) or not line.text.starts_with("-")
+        :strikes_out(run) => struck_out.has(run)
+        :nothing => not line.text.starts_with("-")
       }
     }
   }
@@ -125,7 +125,8 @@ claim before run_list.write(runs, listed, struck_out) {
 
 // No path is made for a run that's struck out.
 claim before run_list.paths(_, runs) {
-  last run_list.read(_, _) returned lines and every run in runs { not lines.has(:struck_out(run)) }
+  last run_list.read(_, _) returned lines
+    and every run in runs { not run_list.is_struck_out(lines, run) }
 }
 
 // Paths are only made for a list that was reported to pass, and just for its runs.
@@ -275,14 +276,14 @@ fn survey_and_check(options: Options, file: cli.File) -> u8 {
   top_ups = check.top_ups(survey, options.plans, search.usual_steps)
   prove if top_ups is some(found) {
     every plan in found.offer.plans {
-      every run in plan.runs { not lines.has(:struck_out(run)) }
+      every run in plan.runs { not run_list.is_struck_out(lines, run) }
     }
   }
 
   print_report(options, report.report_on_list(survey, target, check, top_ups, options.all))
   if options.list is some(number) {
     // Bad lines are dropped, so the top-up could take the very run that such a line was to keep.
-    if check.refused.any(line => line.has_minus_sign(survey.runs)) {
+    if check.bad_lines.any(line => line.text.starts_with("-")) {
       return io.report(
         1,
         "make-room: no list was printed, since a line with a minus sign strikes out no run",

@@ -1,9 +1,8 @@
 // Words the survey for the analyst, with its plans or with what it makes of their list.
 import unicode
-import ./check { Check, TopUps }
+import ./check { BadLine, Check, Fault, TopUps }
 import ./ledger { Group }
 import ./plan { Plan, freed_by, is_freed }
-import ./run_list { Line }
 import ./search { Offer }
 import ./survey { StayReason, Survey }
 import ./words { exact_size, name, size }
@@ -51,7 +50,7 @@ pub fn report_on_list(
   }
 
   writer = Report.new(survey, shows_all)
-  var text = overview(survey, target) + writer.refused_lines(check.refused)
+  var text = overview(survey, target) + bad_lines(check.bad_lines)
   if not check.runs.is_empty() {
     text.add(writer.removal("Your list", check.runs, check.cost, check.freed))
   }
@@ -139,15 +138,15 @@ fn Report.futile_runs(self, plans: [Plan]) -> Text {
   )
 }
 
-fn Report.refused_lines(self, lines: [Line]) -> Text {
-  rows = lines.map(line => match line {
-    :run(run) => {
-      reason = @survey.runs[run].stay_reason else panic("a run is only refused if it stays")
-      [@run_name(run), explain_stay(reason)].list()
-    }
-    :struck_out(_) => panic("striking a run out is never refused")
-    :other(text) => [words.line(text), "it isn't a run"].list()
-  })
+fn explain_fault(fault: Fault) -> Text {
+  match fault {
+    :not_a_run => "it isn't a run"
+    :run_stays(reason) => explain_stay(reason)
+  }
+}
+
+fn bad_lines(lines: [BadLine]) -> Text {
+  rows = lines.map(line => [words.line(line.text), explain_fault(line.fault)].list())
 
   // If a data file is checked by mistake, padding each line to its longest could take gigabytes.
   is_aligned = rows.all(row => row[0].size <= longest_name)

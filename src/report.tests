@@ -1,3 +1,4 @@
+import ./run_list { listing }
 import ./search
 import ./survey { Run }
 
@@ -98,7 +99,7 @@ test "the warnings about protection come after every other caution" {
 
 // The report on a list of these runs.
 fn check_of(survey: Survey, runs: [Size], target: Int, shows_all: Bool = false) -> Text {
-  check = Check.of(survey, runs.map(run => Line.run(run)), target)
+  check = Check.of(survey, listing(survey, runs), target)
   report_on_list(
     survey,
     target,
@@ -183,7 +184,7 @@ test "a search for top-ups that was cut short says so" {
     groups: [Group { holders: [0, 1], bytes: 2 }, Group { holders: [2], bytes: 1 }],
   }
 
-  check = Check.of(survey, [:run(0)], target: 2)
+  check = Check.of(survey, listing(survey, [0]), target: 2)
   top_ups = check.top_ups(survey, count: 1, steps: 0) else panic("the list is short")
   gave_up = TopUps { ..top_ups, offer: Offer { ..top_ups.offer, has_given_up: true } }
   expect report_on_list(survey, 2, check, gave_up, shows_all: false).ends_with("""
@@ -198,7 +199,7 @@ test "a line that's too long to be a name doesn't pad all the others" {
   survey = Survey { runs: [], groups: [] }
   (width, padding) = each((1023, 1021), (1024, 0))
   long = "x".repeat(width)
-  check = Check.of(survey, [:other("zz"), :other(long)], target: 1)
+  check = Check.of(survey, run_list.read(survey.runs, "zz\n{long}"), target: 1)
   top_ups = check.top_ups(survey, count: 1, steps: 0)
   expect report_on_list(survey, 1, check, top_ups, shows_all: false)
     .contains("\n  zz{" ".repeat(padding)}  it isn't a run\n  {long}  it isn't a run\n")

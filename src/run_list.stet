@@ -8,7 +8,10 @@ import ./words
 const padding = ascii_set(" \t\r")
 const after_sign = ascii_set(" \t")
 
-pub type Line = run(Size) | struck_out(Size) | other(Text)
+// `text` is the line as it was typed, without its padding.
+pub data Line { text: Text, meaning: Meaning }
+
+pub type Meaning = lists(Size) | strikes_out(Size) | nothing
 
 pub fn write(runs: [Run], listed: [Size], struck_out: [Size]) -> Text {
   names = runs.map(run => words.name(run.name))
@@ -28,9 +31,10 @@ pub fn write(runs: [Run], listed: [Size], struck_out: [Size]) -> Text {
 pub fn read(runs: [Run], text: Str) -> List<Line> {
   // A run is only taken to be listed if a line has its name, spelled just as the report spells it.
   claim every line in result {
-    if line is :run(run) {
+    if line.meaning is :lists(run) {
       run < runs.size
-        and any padded in text.lines() { padded.trim_chars(padding) == words.name(runs[run].name) }
+        and line.text == words.name(runs[run].name)
+        and any padded in text.lines() { padded.trim_chars(padding) == line.text }
     }
   }
 
@@ -40,7 +44,7 @@ pub fn read(runs: [Run], text: Str) -> List<Line> {
     if (any run in runs { strikes(line, words.name(run.name)) })
         and (every run in runs { line != words.name(run.name) }) {
       any at, run in runs {
-        result.has(:struck_out(at)) and strikes(line, words.name(run.name))
+        is_struck_out(result, at) and strikes(line, words.name(run.name))
       }
     }
   }
@@ -52,7 +56,7 @@ pub fn read(runs: [Run], text: Str) -> List<Line> {
         and (every run in runs {
           line != words.name(run.name) and not strikes(line, words.name(run.name))
         }) {
-      result.has(:other(line))
+      result.has(Line { text: line, meaning: :nothing })
     }
   }
 
@@ -83,35 +87,38 @@ pub fn read(runs: [Run], text: Str) -> List<Line> {
   lines
 }
 
+pub spec fn is_listed(lines: [Line], run: Size) -> Bool {
+  any line in lines { line.meaning == :lists(run) }
+}
+
+pub spec fn is_struck_out(lines: [Line], run: Size) -> Bool {
+  any line in lines { line.meaning == :strikes_out(run) }
+}
+
 // The line is a minus sign, then any spaces or tabs, and then this name.
 spec fn strikes(line: Str, name: Str) -> Bool {
   line.strip_prefix("-") is some(rest) and rest.trim_start_chars(after_sign) == name
 }
 
+fn read_line(positions: Map<Text, Size>, text: Str) -> Line {
+  Line { text, meaning: meaning_of(positions, text) }
+}
+
 // A run's own name comes first, or a list with the run `-a` would read back as striking out `a`.
-fn read_line(positions: Map<Text, Size>, line: Str) -> Line {
-  if positions.get(line) is some(run) { return :run(run) }
+fn meaning_of(positions: Map<Text, Size>, line: Str) -> Meaning {
+  if positions.get(line) is some(run) { return :lists(run) }
   if struck_name(line) is some(name) and positions.get(name) is some(run) {
-    return :struck_out(run)
+    return :strikes_out(run)
   }
 
-  :other(line)
+  :nothing
 }
 
 fn struck_name(line: Str) -> Str? { (try line.strip_prefix("-")).trim_start_chars(after_sign) }
 
-// Whether the line that this was read from begins with a minus sign.
-pub fn Line.has_minus_sign(self, runs: [Run]) -> Bool {
-  match self {
-    :run(run) => words.name(runs[run].name).starts_with("-")
-    :struck_out(_) => true
-    :other(text) => text.starts_with("-")
-  }
-}
-
 // The runs that these lines strike out, once each and in table order.
 pub fn struck_out(lines: [Line]) -> List<Size> {
-  Set.of(lines.filter_map(line => if line is :struck_out(run) { run } else { none }))
+  Set.of(lines.filter_map(line => if line.meaning is :strikes_out(run) { run } else { none }))
     .keys()
     .sorted()
 }
@@ -121,7 +128,7 @@ pub fn strike_out(edit runs: [Run], lines: [Line]) {
   claim is_struck_out_by(lines, old runs, runs)
 
   for line in lines {
-    if line is :struck_out(run) { runs[run].make_stay(:struck_out) }
+    if line.meaning is :strikes_out(run) { runs[run].make_stay(:struck_out) }
   }
 }
 
@@ -130,7 +137,7 @@ pub fn strike_out(edit runs: [Run], lines: [Line]) {
 pub spec fn is_struck_out_by(lines: [Line], before: [Run], after: [Run]) -> Bool {
   after.size == before.size and every at, run in before {
     after[at]
-      == if lines.has(:struck_out(at)) and run.stay_reason is none {
+      == if is_struck_out(lines, at) and run.stay_reason is none {
         Run { ..run, stay_reason: :struck_out }
       } else {
         run

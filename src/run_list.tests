@@ -2,12 +2,23 @@ import system
 
 fn runs_named(names: [Str]) -> List<Run> { names.map(name => Run { name }) }
 
+fn meanings(runs: [Run], text: Str) -> List<Meaning> { read(runs, text).map(line => line.meaning) }
+
+// The lines that list these runs.
+pub fn listing(survey: Survey, runs: [Size]) -> List<Line> {
+  runs.map(run => Line { text: words.name(survey.runs[run].name), meaning: :lists(run) })
+}
+
 test "padding, blank lines, comments and repeats are ignored" {
   runs = runs_named(["a", "b", "old run"])
-  expect read(runs, "# agreed on Monday\n'old run'\r\n\n \t\r\n\r\t b \t\n  #a\nzz\na\n zz\nb")
-    == [:run(2), :run(1), :other("zz"), :run(0)]
-  expect read(runs, "\u{feff}b\r\n") == [:run(1)]
-  expect read(runs, "").is_empty()
+  expect read(runs, "# agreed on Monday\n'old run'\r\n\n \t\r\n\r\t b \t\n  #a\nzz\na\n zz\nb") == [
+    Line { text: "'old run'", meaning: :lists(2) },
+    Line { text: "b", meaning: :lists(1) },
+    Line { text: "zz", meaning: :nothing },
+    Line { text: "a", meaning: :lists(0) },
+  ]
+  expect meanings(runs, "\u{feff}b\r\n") == [:lists(1)]
+  expect meanings(runs, "").is_empty()
 }
 
 test "a line that's spelled any other way than in the report isn't a run" {
@@ -32,13 +43,13 @@ test "a line that's spelled any other way than in the report isn't a run" {
     "..",
     "''",
   )
-  expect read(runs_named(["a", "b", "old run"]), line) == [:other(line)]
+  expect read(runs_named(["a", "b", "old run"]), line) == [Line { text: line, meaning: :nothing }]
 }
 
 test "a minus sign strikes a run out, even with spaces or tabs after it" {
   sign = each("-", "- ", "-\t", " \t- \t ", "\u{feff}-")
-  expect read(runs_named(["a", "b", "old run"]), "{sign}'old run' \r\n# -a\n#-a\nb\n-b")
-    == [:struck_out(2), :run(1), :struck_out(1)]
+  expect meanings(runs_named(["a", "b", "old run"]), "{sign}'old run' \r\n# -a\n#-a\nb\n-b")
+    == [:strikes_out(2), :lists(1), :strikes_out(1)]
 }
 
 test "a minus sign before anything but a run's name is a bad line" {
@@ -57,12 +68,12 @@ test "a minus sign before anything but a run's name is a bad line" {
     "a-",
     "\u{2212}a",
   )
-  expect read(runs_named(["a", "b", "old run"]), line) == [:other(line)]
+  expect read(runs_named(["a", "b", "old run"]), line) == [Line { text: line, meaning: :nothing }]
 }
 
 test "a run's own name lists it, even if it begins with a minus sign" {
-  expect read(runs_named(["a", "-a", "-"]), "-a\n- a\n--a\n- -a\n-\n--")
-    == [:run(1), :struck_out(0), :struck_out(1), :struck_out(1), :run(2), :struck_out(2)]
+  expect meanings(runs_named(["a", "-a", "-"]), "-a\n- a\n--a\n- -a\n-\n--")
+    == [:lists(1), :strikes_out(0), :strikes_out(1), :strikes_out(1), :lists(2), :strikes_out(2)]
 }
 
 test "a space only follows the sign where the line would otherwise be a run's name" {
@@ -79,8 +90,11 @@ fn expect_round_trip(names: [List<u8>]) {
     (listed, struck) = (all[..count], all[count..])
     list = write(runs, listed, struck)
     expect list.count("\n") == runs.size
-    expect read(runs, system.decode_file_name(list))
-      == listed.map(run => Line.run(run)) + struck.map(run => Line.struck_out(run))
+
+    // So if one is a bad line, the report shows it as it shows that run's name elsewhere.
+    expect list.lines().all(line => words.line(line) == line)
+    expect meanings(runs, system.decode_file_name(list))
+      == listed.map(run => Meaning.lists(run)) + struck.map(run => Meaning.strikes_out(run))
   }
 }
 

@@ -2,7 +2,7 @@ import random
 import ./check { Check }
 import ./ledger { Group }
 import ./report
-import ./run_list { Line }
+import ./run_list { listing }
 import ./survey { Run }
 
 const plenty = 100_000_000
@@ -190,7 +190,7 @@ test "a list is judged as the model judges it, and its top-ups are the cheapest 
     survey = small_survey(edit rng)
     target = 1 + rng.below(1 + survey.groups.sum(group => group.bytes))
     listed: List<Size> = List.filled_by(rng.below(6), _ => rng.below(survey.runs.size))
-    check = Check.of(survey, listed.map(run => Line.run(run)), target)
+    check = Check.of(survey, listing(survey, listed), target)
     expect check.passes() == reaches(survey, listed, target)
 
     gone = Set.of(listed).keys().filter(run => survey.runs[run].stay_reason is none).sorted()
