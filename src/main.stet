@@ -205,24 +205,23 @@ fn take_survey(options: Options) -> Survey {
 
   // The scan may take long enough for what's protected to change.
   at_start = read_protection(options.protect, surveyed)
-  var survey = scan.scan(top, mounts.below(mounted, surveyed))
+  scanned = scan.scan(top, mounts.below(mounted, surveyed))
   protection = Protection.join(at_start, read_protection(options.protect, surveyed))
-  protection.make_runs_stay(edit survey.runs, survey.folders)
-  warnings = protection.warnings()
-  for warning in warnings { warn(warning) }
 
-  survey.path = surveyed
-  survey.protection_warnings = warnings
-  survey.block_sharing = mounts.block_sharing_kind(mounted, surveyed)
+  var runs = take scanned.runs
+  protection.make_runs_stay(edit runs, scanned.folders)
+  protection_warnings = protection.warnings()
+  for warning in protection_warnings { warn(warning) }
 
   var default_cost = options.default_cost
   if default_cost is none and options.costs is none { default_cost = 1 }
-  costs.assign(edit survey.runs, listed, default_cost)
-  for name in costs.unknown_names(survey.runs, listed) {
+  costs.assign(edit runs, listed, default_cost)
+  for name in costs.unknown_names(runs, listed) {
     warn("{words.name(name)} has a cost, but isn't a run")
   }
 
-  survey
+  block_sharing = mounts.block_sharing_kind(mounted, surveyed)
+  Survey { runs, groups: take scanned.groups, path: surveyed, block_sharing, protection_warnings }
 }
 
 fn warn(message: Str) { io.print_error("make-room: warning: {message}") }

@@ -4,7 +4,8 @@ import file_trees
 import io
 import system { FileTime }
 import ./route { FolderId, LinkId, Route }
-import ./survey { StayReason, Run, RunFolder, preserves_reasons_or_protects }
+import ./scan { RunFolder }
+import ./survey { StayReason, Run, preserves_reasons_or_protects }
 import ./words
 
 // How often to look through folders that keep changing, as one does while a simulation fills it.

@@ -1,7 +1,6 @@
 import system { FakeDisk }
 import unix
 import ./disks { store, symlink }
-import ./scan
 
 with Fs, Disk, FileInfo, FileControl = FakeDisk.new()
 
@@ -16,9 +15,9 @@ fn stay_reasons(protected: [Text]) -> List<(Text, StayReason)> {
 }
 
 fn stay_reasons_of(protection: Protection, mount_points: [Text] = []) -> List<(Text, StayReason)> {
-  var survey = scan.scan(io.Folder.open_to_read("runs"), Set.of(mount_points))
-  protection.make_runs_stay(edit survey.runs, survey.folders)
-  survey.runs.filter_map(run => (run.name, try run.stay_reason))
+  var scanned = scan.scan(io.Folder.open_to_read("runs"), Set.of(mount_points))
+  protection.make_runs_stay(edit scanned.runs, scanned.folders)
+  scanned.runs.filter_map(run => (run.name, try run.stay_reason))
 }
 
 fn staying(protected: [Text]) -> List<Text> { stay_reasons(protected).map(((name, _)) => name) }

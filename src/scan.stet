@@ -5,12 +5,18 @@ import io
 import system
 import unix { Metadata }
 import ./inode_set { InodeSet }
-import ./ledger { Ledger, Link, OwnSpace, Sighting, has_added_link }
+import ./ledger { Group, Ledger, Link, OwnSpace, Sighting, has_added_link }
 import ./route { FolderId }
-import ./survey { StayReason, Run, RunFolder, Survey, preserves_reasons }
+import ./survey { StayReason, Run, preserves_reasons }
 
 const bytes_per_block = 512  // The unit of st_blocks, whatever the disk's own block size.
 const owner_may_write = 0o200
+
+// A folder that's in a run, or that is the run.
+pub data RunFolder { run: Size, id: FolderId }
+
+// `groups` are largest first.
+pub data Scanned { runs: List<Run>, groups: List<Group>, folders: List<RunFolder> }
 
 type Scan {
   runs: List<Run> = [],
@@ -26,7 +32,7 @@ type Scan {
   claim every method { (old @folders).is_prefix_of(@folders) }
 
 // Each folder directly inside `top` is a run. `mount_points` are relative to `top`.
-pub fn scan(top: io.Folder, take mount_points: Set<Text>) -> Survey {
+pub fn scan(top: io.Folder, take mount_points: Set<Text>) -> Scanned {
   claim if succeeds {
     last Ledger.into_groups(_) returned groups and result.groups == groups
   }
@@ -34,7 +40,7 @@ pub fn scan(top: io.Folder, take mount_points: Set<Text>) -> Survey {
   device = file_details.metadata_of(top).device
   var found = Scan { ledger: Ledger.new(), device, mount_points }
   file_trees.walk_in(top, entry => found.visit(entry))
-  Survey { runs: take found.runs, folders: take found.folders, groups: found.ledger.into_groups() }
+  Scanned { runs: take found.runs, folders: take found.folders, groups: found.ledger.into_groups() }
 }
 
 fn Scan.visit(edit self, entry: WalkEntry) -> WalkAction {

@@ -1,11 +1,11 @@
 import system { FakeDisk }
 import ./disks { kib, store, symlink }
-import ./ledger { Group }
 import ./plan { freed_by }
+import ./survey { Survey }
 
 with Fs, Disk, FileInfo, FileControl = FakeDisk.new()
 
-fn scan_runs(mount_points: [Text] = []) -> Survey {
+fn scan_runs(mount_points: [Text] = []) -> Scanned {
   scan(io.Folder.open_to_read("runs"), Set.of(mount_points))
 }
 
@@ -62,7 +62,8 @@ test "so does a run with a folder or a file of the same disk mounted in it" {
 test "whichever call on the disk fails, shared data is never promised without one of its holders" {
   store(400 * kib, ["runs/a/winds", "runs/b/in/winds", "runs/c/winds"])
   Fs.failing_calls = [each(0..60)]
-  survey = scan_runs() catch io.Error(_) { return }
+  Scanned { runs, groups, .. } = scan_runs() catch io.Error(_) { return }
+  survey = Survey { runs, groups }
   for spared in ["a", "b", "c"] {
     others = survey.candidates().filter(run => survey.runs[run].name != spared)
     expect freed_by(survey.groups, others) < 400 * kib

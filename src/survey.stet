@@ -1,7 +1,6 @@
 // What was found in the surveyed folder. A run is known by its position in `runs`.
 import system { FsError }
 import ./ledger { Group }
-import ./route { FolderId }
 
 // Why a run stays, which means that no plan may remove it.
 pub type StayReason =
@@ -15,9 +14,6 @@ pub type StayReason =
   | struck_out  // by the list that's being checked
 
 pub data Run { name: Text, cost: Size = 1, stay_reason: StayReason? = none }
-
-// A folder that the scan found in a run, or that is the run.
-pub data RunFolder { run: Size, id: FolderId }
 
 // A run that stays already is left with the reason that it has.
 pub fn Run.make_stay(edit self, take reason: StayReason) {
@@ -49,7 +45,6 @@ pub data Survey {
   path: Text = "",              // the real path of the surveyed folder
   block_sharing: Text? = none,  // the kind of file system, if it has snapshots or reflinks
   protection_warnings: List<Text> = [],
-  folders: List<RunFolder> = [],
 }
 
 // The runs that a plan may remove.
