@@ -5,13 +5,11 @@ import io
 import system { FileTime }
 import ./route { FolderId, LinkId, Route }
 import ./scan { RunFolder }
-import ./survey { StayReason, Run, preserves_reasons_or_protects }
+import ./survey { Need, Run, preserves_reasons_or_protects }
 import ./words
 
 // How often to look through folders that keep changing, as one does while a simulation fills it.
 const max_passes = 3
-
-type Need = StayReason where it is :protected(_) | :linked(_)
 
 pub type Protection {
   surveyed: Text = "",  // the real path of the folder of runs
@@ -247,11 +245,8 @@ pub fn Protection.make_runs_stay(self, edit runs: [Run], folders: [RunFolder]) {
     if reasons[folder.run] is none { reasons[folder.run] = @needed.get(folder.id) }
   }
 
-  // This outranks what the scan found inside a run, which may only be that it was being replaced.
   for at, edit run in runs {
-    if reasons[at] is some(reason) and run.stay_reason != :mounted(run.name) {
-      run.stay_reason = reason
-    }
+    if reasons[at] is some(need) { run.protect(need) }
   }
 }
 

@@ -10,11 +10,14 @@ fn make_runs() {
 
 fn protect(folders: [Text]) -> Protection { Protection.of(folders, surveyed: "/here/runs") }
 
-fn stay_reasons(protected: [Text]) -> List<(Text, StayReason)> {
+fn stay_reasons(protected: [Text]) -> List<(Text, survey.StayReason)> {
   stay_reasons_of(protect(protected))
 }
 
-fn stay_reasons_of(protection: Protection, mount_points: [Text] = []) -> List<(Text, StayReason)> {
+fn stay_reasons_of(
+  protection: Protection,
+  mount_points: [Text] = [],
+) -> List<(Text, survey.StayReason)> {
   var scanned = scan.scan(io.Folder.open_to_read("runs"), Set.of(mount_points))
   protection.make_runs_stay(edit scanned.runs, scanned.folders)
   scanned.runs.filter_map(run => (run.name, try run.stay_reason))
@@ -26,7 +29,7 @@ test "a run stays if it's protected, or has a protected folder in it, however th
   make_runs()
   symlink("shortcut", to: "runs/a")
   folder = each("runs/a", "/here/runs/a/", "./runs//a/in", "case/../runs/a", "shortcut")
-  expect stay_reasons([folder]) == [("a", StayReason.protected(folder))]
+  expect stay_reasons([folder]) == [("a", survey.StayReason.protected(folder))]
 }
 
 test "a run stays by its name once it's replaced, and by its folder once it's renamed" {
@@ -38,7 +41,8 @@ test "a run stays by its name once it's replaced, and by its folder once it's re
     io.make_folders("runs/{run}")
   }
 
-  (linked, protected) = (StayReason.linked("/here/case/link"), StayReason.protected("runs/b"))
+  (linked, protected) =
+    (survey.StayReason.linked("/here/case/link"), survey.StayReason.protected("runs/b"))
   expect stay_reasons_of(protection)
     == [("a", linked), ("b", protected), ("old-a", linked), ("old-b", protected)]
 }
@@ -50,7 +54,7 @@ test "a replaced run stays though it was reached by another real path" {
   protection = protect(["case"])
   io.rename("runs/b", "old")
   io.make_folders("runs/b")
-  expect stay_reasons_of(protection) == [("b", StayReason.linked("/here/case/link"))]
+  expect stay_reasons_of(protection) == [("b", survey.StayReason.linked("/here/case/link"))]
 }
 
 test "a run stays if a link leads to its name while it's being replaced" {
@@ -59,7 +63,7 @@ test "a run stays if a link leads to its name while it's being replaced" {
   io.rename("runs/b", "copy")
   protection = protect(["case"])
   io.rename("copy", "runs/b")
-  expect stay_reasons_of(protection) == [("b", StayReason.linked("/here/case/link"))]
+  expect stay_reasons_of(protection) == [("b", survey.StayReason.linked("/here/case/link"))]
 }
 
 test "protection is the reason that's given, unless the run itself is a mount point" {
@@ -70,9 +74,9 @@ test "protection is the reason that's given, unless the run itself is a mount po
     (
       "a",
       if mount_point == "a" {
-        StayReason.mounted("a")
+        survey.StayReason.mounted("a")
       } else {
-        StayReason.linked("/here/case/link")
+        survey.StayReason.linked("/here/case/link")
       },
     ),
   ]
@@ -94,7 +98,7 @@ test "a run stays if a protected link leads into it, or to it" {
     "case/deep/link",
     to: each("../../runs/a", "/here/runs/a/in/winds", "../../runs/a/not-yet"),
   )
-  expect stay_reasons(["case"]) == [("a", StayReason.linked("/here/case/deep/link"))]
+  expect stay_reasons(["case"]) == [("a", survey.StayReason.linked("/here/case/deep/link"))]
 }
 
 test "a run stays if a protected link only passes through it" {
@@ -130,8 +134,8 @@ test "the links in a linked folder count too, even if they go round in a circle"
   symlink("runs/a/in/back", to: "/here/current")
   symlink("runs/a/unrelated", to: "../c/winds")
   expect stay_reasons(["case"]) == [
-    ("a", StayReason.linked("/here/current/set")),
-    ("b", StayReason.linked("/here/runs/a/in/tides")),
+    ("a", survey.StayReason.linked("/here/current/set")),
+    ("b", survey.StayReason.linked("/here/runs/a/in/tides")),
   ]
 }
 
@@ -193,7 +197,7 @@ test "such a link still keeps the runs that it passes through before that" {
   symlink("runs/a/coast", to: "/here/private/coast")
   Fs.denied = ["private"]
   expect protect(["case"]).gaps == [io.Error { path: "/here/private", reason: :denied }]
-  expect stay_reasons(["case"]) == [("a", StayReason.linked("/here/current/coast"))]
+  expect stay_reasons(["case"]) == [("a", survey.StayReason.linked("/here/current/coast"))]
 }
 
 test "whichever call on the disk fails, the survey stops or the needed runs still stay" {

@@ -13,11 +13,20 @@ pub type StayReason =
   | no_cost
   | struck_out  // by the list that's being checked
 
+// The reasons that protection gives.
+pub type Need = StayReason where it is :protected(_) | :linked(_)
+
 pub data Run { name: Text, cost: Size = 1, stay_reason: StayReason? = none }
 
 // A run that stays already is left with the reason that it has.
 pub fn Run.make_stay(edit self, take reason: StayReason) {
   if @stay_reason is none { @stay_reason = reason }
+}
+
+// Protection's reason replaces what the scan found inside the run, which may only be that the run
+// was being replaced. Being a mount point itself is no such accident, so that's still reported.
+pub fn Run.protect(edit self, take need: Need) {
+  if @stay_reason != :mounted(@name) { @stay_reason = need }
 }
 
 // No run has lost its place, its name or its reason to stay.
