@@ -165,4 +165,4 @@ Every plan frees at least the target, has no run that it doesn't need, and has t
 
 ## The code
 
-In src/, `protection` and `route` find the folders and runs that have to stay, `scan` walks the runs and remembers what it has seen in an `inode_set`, and `ledger` groups their data. `search` proposes sets of runs, by way of `peel`, `improve` and `branch`, whose bound is in `shares`. `plan` checks them, and `report` words them. `run_list` writes and reads lists and makes the runs that they strike out stay, and `check` judges one and finds its top-ups.
+In src/, `reading` and `route` find what the protected folders need, `protection` makes those runs stay, `scan` walks the runs and remembers what it has seen in an `inode_set`, and `ledger` groups their data. `search` proposes sets of runs, by way of `peel`, `improve` and `branch`, whose bound is in `shares`. `plan` checks them, and `report` words them. `run_list` writes and reads lists and makes the runs that they strike out stay, and `check` judges one and finds its top-ups.

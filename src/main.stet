@@ -8,7 +8,8 @@ import ./check { Check, TopUps }
 import ./costs { Cost }
 import ./mounts
 import ./plan { Plan, is_enough, is_sound }
-import ./protection { Protection }
+import ./protection { Protection, is_respected }
+import ./reading { Reading }
 import ./report
 import ./run_list
 import ./scan
@@ -21,15 +22,17 @@ claim never uses files except [files.read]
 
 // What protection needs is read both before the runs are and after, for any report. The protection
 // that the claims below speak of covers every reading, and each run whose name it needs stays.
-claim before scan.scan(_, _) { Protection.of returned _ }
+claim before scan.scan(_, _) { Reading.of returned _ }
 claim before report.report(survey, _, _, _) { is_protected_throughout(survey) }
 claim before report.report_on_list(survey, _, _, _, _) { is_protected_throughout(survey) }
 
 spec fn is_protected_throughout(survey: Survey) -> Bool {
-  (after scan.scan(_, _) returned _ { Protection.of returned _ })
-    and every Protection.join(_, _) returned protection {
-      protection.is_respected_by(survey.runs, folders: [])
-        and every Protection.of(_, _) returned reading { protection.covers(reading) }
+  (after scan.scan(_, _) returned _ { Reading.of returned _ })
+    and every Protection.warnings(protection) returned _ {
+      every Reading.of(_, _) returned reading {
+        is_respected(reading, survey.runs, folders: [])
+          and (identical(reading, protection.at_start) or identical(reading, protection.at_end))
+      }
     }
 }
 
@@ -37,13 +40,16 @@ spec fn is_protected_throughout(survey: Survey) -> Bool {
 // None has a run that the scan made stay, or one with a folder that the protection needs.
 claim before report.report(survey, target, offer, _) {
   (any cli.read<Options>(_, _, _, _, _) returned options { target == options.target.bytes })
-    and any Protection.join(_, _) returned protection {
+    and any Protection.warnings(protection) returned _ {
       any scan.scan(_, _) returned scanned {
         survey.groups == scanned.groups
           and preserves_reasons_or_protects(scanned.runs, survey.runs)
           and every plan in offer.plans {
             is_sound(plan, survey, target) and every folder in scanned.folders {
-              if protection.needs(folder.id) { not plan.runs.has(folder.run) }
+              if protection.at_start.needs.folders.has(folder.id)
+                  or protection.at_end.needs.folders.has(folder.id) {
+                not plan.runs.has(folder.run)
+              }
             }
           }
       }
@@ -60,9 +66,8 @@ claim before report.report(survey, target, offer, _) {
 
 // The report is given every warning about protection, in order, and each has been printed by then.
 claim before report.report(survey, _, _, _) {
-  any Protection.join(_, _) returned protection {
-    survey.protection_warnings == protection.warnings()
-  } and every warning in survey.protection_warnings { warn(warning) called }
+  any Protection.warnings(_) returned warnings { survey.protection_warnings == warnings }
+    and every warning in survey.protection_warnings { warn(warning) called }
 }
 
 // A list is judged by the target that was asked for, and by the disk as it was scanned. The runs
@@ -70,13 +75,16 @@ claim before report.report(survey, _, _, _) {
 claim before report.report_on_list(survey, target, check, _, _) {
   check.is_true_of(survey, target)
     and (any cli.read<Options>(_, _, _, _, _) returned options { target == options.target.bytes })
-    and any Protection.join(_, _) returned protection {
+    and any Protection.warnings(protection) returned warnings {
       any scan.scan(_, _) returned scanned {
         survey.groups == scanned.groups
           and preserves_reasons_or_protects(scanned.runs, survey.runs)
-          and survey.protection_warnings == protection.warnings()
+          and survey.protection_warnings == warnings
           and every folder in scanned.folders {
-            if protection.needs(folder.id) { not check.runs.has(folder.run) }
+            if protection.at_start.needs.folders.has(folder.id)
+                or protection.at_end.needs.folders.has(folder.id) {
+              not check.runs.has(folder.run)
+            }
           }
       }
     }
@@ -191,8 +199,8 @@ fn read_costs(file: cli.File) -> Map<Text, Cost> {
   costs.parse(text) catch e { fail error.other("{file}: {system.unquoted_line("{e}")}") }
 }
 
-fn read_protection(folders: [cli.File], surveyed: Str) -> Protection {
-  Protection.of(folders.map(folder => folder.text()), surveyed) catch e {
+fn read_protection(folders: [cli.File], surveyed: Str) -> Reading {
+  Reading.of(folders.map(folder => folder.text()), surveyed) catch e {
     fail error.other("can't tell what the protected folders need: {e}")
   }
 }
@@ -203,10 +211,9 @@ fn take_survey(options: Options) -> Survey {
   surveyed = io.real_path(options.folder.path())
   mounted = mounts.list()
 
-  // The scan may take long enough for what's protected to change.
   at_start = read_protection(options.protect, surveyed)
   scanned = scan.scan(top, mounts.below(mounted, surveyed))
-  protection = Protection.join(at_start, read_protection(options.protect, surveyed))
+  protection = Protection { at_start, at_end: read_protection(options.protect, surveyed) }
 
   var runs = take scanned.runs
   protection.make_runs_stay(edit runs, scanned.folders)

@@ -1,4 +1,4 @@
-import system { FakeDisk }
+import system { FakeDisk, FileTime }
 import unix
 import ./disks { store, symlink }
 
@@ -8,7 +8,13 @@ fn make_runs() {
   store(1, ["runs/a/in/winds", "runs/ab/winds", "runs/b/winds", "runs/c/winds", "case/notes"])
 }
 
-fn protect(folders: [Text]) -> Protection { Protection.of(folders, surveyed: "/here/runs") }
+fn read(folders: [Text]) -> Reading { Reading.of(folders, surveyed: "/here/runs") }
+
+// The protection for a survey whose two readings are alike.
+fn protect(folders: [Text]) -> Protection {
+  reading = read(folders)
+  Protection { at_start: reading, at_end: reading }
+}
 
 fn stay_reasons(protected: [Text]) -> List<(Text, survey.StayReason)> {
   stay_reasons_of(protect(protected))
@@ -143,7 +149,7 @@ test "a link to a folder above the runs keeps none of them, and is noted" {
   make_runs()
   symlink("case/everything", to: each("../runs", "/here", "/"))
   expect staying(["case"]) == []
-  expect protect(["case"]).broad_links == Set.of(["/here/case/everything"])
+  expect protect(["case"]).broad_links() == Set.of(["/here/case/everything"])
 }
 
 test "each such link is noted, even in a linked folder or by way of another link" {
@@ -152,20 +158,20 @@ test "each such link is noted, even in a linked folder or by way of another link
   symlink("case/deep/hop", to: "../../current/up")
   symlink("current/up", to: "..")
   symlink("unread/up", to: "..")
-  expect protect(["case"]).broad_links == Set.of(["/here/case/deep/hop", "/here/current/up"])
+  expect protect(["case"]).broad_links() == Set.of(["/here/case/deep/hop", "/here/current/up"])
 }
 
 test "such a link is noted even if the folder that it leads to is protected" {
   make_runs()
   symlink("case/up", to: "..")
-  expect protect(["."]).broad_links == Set.of(["/here/case/up"])
+  expect protect(["."]).broad_links() == Set.of(["/here/case/up"])
 }
 
 test "a link that leads anywhere else isn't noted" {
   make_runs()
   store(1, ["run/notes", "runs-old/notes"])
   symlink("case/link", to: each("../runs/a", "../run", "../runs-old", "../runs/none", ".", "notes"))
-  expect protect(["case"]).broad_links.is_empty()
+  expect protect(["case"]).broad_links().is_empty()
 }
 
 test "what can't be read in a linked folder is noted, and the rest still counts" {
@@ -174,7 +180,7 @@ test "what can't be read in a linked folder is noted, and the rest still counts"
   symlink("case/inputs", to: "../current")
   symlink("current/winds", to: "../runs/b/winds")
   Fs.denied = ["current/private"]
-  expect protect(["case"]).gaps == [io.Error { path: "/here/current/private", reason: :denied }]
+  expect protect(["case"]).gaps() == [io.Error { path: "/here/current/private", reason: :denied }]
   expect staying(["case"]) == ["b"]
 }
 
@@ -185,7 +191,7 @@ test "a link in a linked folder that can't be followed is noted, and the rest st
   symlink("current/notes", to: "../private/notes")
   symlink("current/winds", to: "../runs/b/winds")
   Fs.denied = ["private"]
-  expect protect(["case"]).gaps == [io.Error { path: "/here/private", reason: :denied }]
+  expect protect(["case"]).gaps() == [io.Error { path: "/here/private", reason: :denied }]
   expect staying(["case"]) == ["b"]
 }
 
@@ -196,7 +202,7 @@ test "such a link still keeps the runs that it passes through before that" {
   symlink("current/coast", to: "../runs/a/coast")
   symlink("runs/a/coast", to: "/here/private/coast")
   Fs.denied = ["private"]
-  expect protect(["case"]).gaps == [io.Error { path: "/here/private", reason: :denied }]
+  expect protect(["case"]).gaps() == [io.Error { path: "/here/private", reason: :denied }]
   expect stay_reasons(["case"]) == [("a", survey.StayReason.linked("/here/current/coast"))]
 }
 
@@ -239,9 +245,9 @@ Restless is FileInfo {
 test "a protected folder that never stops changing is noted, and its links still count" {
   make_runs()
   symlink("case/link", to: "../runs/a/in/winds")
-  expect protect(["case"]).changing.is_empty()
+  expect protect(["case"]).changing().is_empty()
   with FileInfo = Restless {} {
-    expect protect(["case"]).changing == ["/here/case"]
+    expect protect(["case"]).changing() == ["/here/case"]
     expect staying(["case"]) == ["a"]
   }
 }
@@ -250,7 +256,7 @@ test "a link there to a folder above the runs is noted, even if the last pass mi
   make_runs()
   symlink("case/up", to: "..")
   with FileInfo = Restless { link_sightings: each(1, 2, 1000) } {
-    expect protect(["case"]).broad_links == Set.of(["/here/case/up"])
+    expect protect(["case"]).broad_links() == Set.of(["/here/case/up"])
   }
 }
 
@@ -263,7 +269,7 @@ test "two readings of the same disk give the warnings of one" {
   with FileInfo = Restless {} {
     warnings = protect(["case"]).warnings()
     expect warnings.size == 3
-    expect Protection.join(protect(["case"]), protect(["case"])).warnings() == warnings
+    expect Protection { at_start: read(["case"]), at_end: read(["case"]) }.warnings() == warnings
   }
 }
 
@@ -280,13 +286,14 @@ test "a warning from just one reading is kept, in the usual order" {
   make_runs()
   (y, x) = (protect_troubled("y"), protect_troubled("x"))
   (of_y, of_x) = (y.warnings(), x.warnings())
-  expect Protection.join(y, x).warnings() == [of_y[0], of_x[0], of_y[1], of_x[1], of_x[2], of_y[2]]
+  expect Protection { at_start: y.at_start, at_end: x.at_end }.warnings()
+    == [of_y[0], of_x[0], of_y[1], of_x[1], of_x[2], of_y[2]]
 }
 
 test "a link above the runs is noted once if it's renamed or made again, and not lost to another" {
   make_runs()
   symlink("case/up", to: "..")
-  first = protect(["case"])
+  at_start = read(["case"])
   Fs.time += 1_000_000  // This disk reuses inodes, and its clock doesn't move by itself.
   (is_renamed, name) = each((true, "case/top"), (false, "case/up"), (false, "case/top"))
   if is_renamed {
@@ -296,7 +303,7 @@ test "a link above the runs is noted once if it's renamed or made again, and not
     symlink(name, to: "..")
   }
 
-  expect Protection.join(first, protect(["case"])).broad_links
+  expect Protection { at_start, at_end: read(["case"]) }.broad_links()
     == Set.of(["/here/{name}", if is_renamed { "/here/{name}" } else { "/here/case/up" }])
 }
 
