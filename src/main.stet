@@ -243,42 +243,39 @@ fn print_report(options: Options, text: Str) {
 }
 
 // Prints the plan with this number as one list with the runs that are `listed` already, and
-// then those that are `struck_out`. Returns the exit code, which is 1 if there's no such plan.
+// then those that are `struck_out`. Returns false if there's no such plan.
 fn print_list(
   survey: Survey,
   plans: [Plan],
   number: Int,
   listed: [Size] = [],
   struck_out: [Size] = [],
-) -> u8 {
-  if not (1 <= number <= plans.size) { return 1 }
+) -> Bool {
+  if not (1 <= number <= plans.size) { return false }
   removed = (plans[number - 1].runs + listed).sorted()
   io.write_stdout(run_list.write(survey.runs, removed, struck_out))
-  0
+  true
 }
 
-// Returns the exit code, which is 1 if the target is out of reach.
-fn survey_and_report(options: Options) -> u8 {
+// Returns whether there's a plan, or with --list, whether a list was printed.
+fn offer_plans(options: Options) -> Bool {
   target = options.target.bytes
   survey = take_survey(options)
   offer = search.offer(survey, target, options.plans, search.usual_steps)
   print_report(options, report.report(survey, target, offer, options.all))
   if options.list is some(number) { return print_list(survey, offer.plans, number) }
-  if offer.plans.is_empty() { 1 } else { 0 }
+  not offer.plans.is_empty()
 }
 
-// Returns the exit code, which is 1 if the list fails.
-fn survey_and_check(options: Options, file: cli.File) -> u8 {
-  claim if succeeds and options.list is none {
-    last report.report_on_list(_, _, judged, _, _) returned _ and (result == 0) == judged.passes()
-  }
+// What's made of a list. In `survey`, the runs that it strikes out stay.
+data Judgment { survey: Survey, struck_out: List<Size>, check: Check, top_ups: TopUps? }
 
+fn judge_list(options: Options, file: cli.File) -> Judgment {
   text = read_names(file)  // This comes first, so that a mistyped name doesn't cost a survey.
-  target = options.target.bytes
   var survey = take_survey(options)
   lines = run_list.read(survey.runs, text)
   run_list.strike_out(edit survey.runs, lines)
-  check = Check.of(survey, lines, target)
+  check = Check.of(survey, lines, options.target.bytes)
   top_ups = check.top_ups(survey, options.plans, search.usual_steps)
   prove if top_ups is some(found) {
     every plan in found.offer.plans {
@@ -286,23 +283,45 @@ fn survey_and_check(options: Options, file: cli.File) -> u8 {
     }
   }
 
-  print_report(options, report.report_on_list(survey, target, check, top_ups, options.all))
-  if options.list is some(number) {
-    // Bad lines are dropped, so the top-up could take the very run that such a line was to keep.
-    if check.bad_lines.any(line => line.text.starts_with("-")) {
-      return io.report(
-        1,
-        "make-room: no list was printed, since a line with a minus sign strikes out no run",
-      )
-    }
+  Judgment { survey, struck_out: run_list.struck_out(lines), check, top_ups }
+}
 
-    some(TopUps { offer, .. }) = top_ups else return 1
-    return print_list(survey, offer.plans, number, check.runs, run_list.struck_out(lines))
+// Returns whether a list was printed.
+fn print_topped_up_list(judged: Judgment, number: Int) -> Bool {
+  // Bad lines are dropped, so the top-up could take the very run that such a line was to keep.
+  if judged.check.bad_lines.any(line => line.text.starts_with("-")) {
+    Log.line("make-room: no list was printed, since a line with a minus sign strikes out no run")
+    return false
   }
 
-  if not check.passes() { return 1 }
-  if options.paths { io.write_stdout(run_list.paths(survey, check.runs)) }
-  0
+  some(TopUps { offer, .. }) = judged.top_ups else return false
+  print_list(judged.survey, offer.plans, number, judged.check.runs, judged.struck_out)
+}
+
+// Returns whether the list passes, or with --list, whether a topped-up one was printed.
+fn review_list(options: Options, file: cli.File) -> Bool {
+  judged = judge_list(options, file)
+  Judgment { survey, check, top_ups, .. } = judged
+  target = options.target.bytes
+  print_report(options, report.report_on_list(survey, target, check, top_ups, options.all))
+  if options.list is some(number) { return print_topped_up_list(judged, number) }
+  if options.paths and check.passes() { io.write_stdout(run_list.paths(survey, check.runs)) }
+  check.passes()
+}
+
+// Returns the exit code.
+fn answer(options: Options) -> u8 {
+  claim if succeeds and options.check is not none and options.list is none {
+    last report.report_on_list(_, _, judged, _, _) returned _ and (result == 0) == judged.passes()
+  }
+
+  is_success = if options.check is some(file) {
+    review_list(options, file)
+  } else {
+    offer_plans(options)
+  }
+
+  if is_success { 0 } else { 1 }
 }
 
 fn read_options() -> Options {
@@ -323,13 +342,5 @@ fn read_options() -> Options {
 
 fn main() -> u8 {
   options = read_options() catch e { return cli.report(e) }
-  {
-    if options.check is some(file) {
-      survey_and_check(options, file)
-    } else {
-      survey_and_report(options)
-    }
-  } catch e {
-    io.report(2, "make-room: {e}")
-  }
+  answer(options) catch e { io.report(2, "make-room: {e}") }
 }
