@@ -62,11 +62,14 @@ pub fn Protection.warnings(self) -> List<Text> {
     warnings.push("{words.name(folder)} kept changing, so a protected link may have been missed")
   }
 
-  for link in @broad_links().keys().sorted_by(link => system.raw_name_bytes(link)) {
-    warnings.push(broad_link_warning(link))
-  }
+  warnings + broad_link_warnings(@broad_links())
+}
 
-  warnings
+fn broad_link_warnings(links: Set<Text>) -> List<Text> {
+  claim result.size == links.size
+  claim every link in links { result.has(broad_link_warning(link)) }
+
+  links.keys().sorted_by(link => system.raw_name_bytes(link)).map(link => broad_link_warning(link))
 }
 
 fn broad_link_warning(link: Str) -> Text {
