@@ -1,4 +1,5 @@
-// make-room: reads the command line, surveys the folder and prints the report.
+// make-room: reads the command line, surveys the folder and prints the report. The claims about the
+// whole program are at the end.
 import cli
 import error
 import io
@@ -16,142 +17,6 @@ import ./scan
 import ./search
 import ./survey { Survey, preserves_reasons_or_protects }
 import ./words
-
-// The survey changes nothing on any disk.
-claim never uses files except [files.read]
-
-// What protection needs is read both before the runs are and after, for any report. The protection
-// that the claims below speak of covers every reading, and each run whose name it needs stays.
-claim before scan.scan(_, _) { Reading.of returned _ }
-claim before report.report(survey, _, _, _) { is_protected_throughout(survey) }
-claim before report.report_on_list(survey, _, _, _, _) { is_protected_throughout(survey) }
-
-spec fn is_protected_throughout(survey: Survey) -> Bool {
-  (after scan.scan(_, _) returned _ { Reading.of returned _ })
-    and every Protection.warnings(protection) returned _ {
-      every Reading.of(_, _) returned reading {
-        is_respected(reading, survey.runs, folders: [])
-          and (identical(reading, protection.at_start) or identical(reading, protection.at_end))
-      }
-    }
-}
-
-// The plans in a report are for the target that was asked for, and for the disk as it was scanned.
-// None has a run that the scan made stay, or one with a folder that the protection needs.
-claim before report.report(survey, target, offer, _) {
-  (any cli.read<Options>(_, _, _, _, _) returned options { target == options.target.bytes })
-    and any Protection.warnings(protection) returned _ {
-      any scan.scan(_, _) returned scanned {
-        survey.groups == scanned.groups
-          and preserves_reasons_or_protects(scanned.runs, survey.runs)
-          and every plan in offer.plans {
-            is_sound(plan, survey, target) and every folder in scanned.folders {
-              if protection.at_start.needs.folders.has(folder.id)
-                  or protection.at_end.needs.folders.has(folder.id) {
-                not plan.runs.has(folder.run)
-              }
-            }
-          }
-      }
-    }
-}
-
-// The report gets just what the search found for that survey, so the search's claims hold of it.
-claim before report.report(survey, target, offer, _) {
-  last search.offer(searched, sought, _, _) returned found
-    and identical(searched, survey)
-    and sought == target
-    and identical(found, offer)
-}
-
-// The report is given every warning about protection, in order, and each has been printed by then.
-claim before report.report(survey, _, _, _) {
-  any Protection.warnings(_) returned warnings { survey.protection_warnings == warnings }
-    and every warning in survey.protection_warnings { warn(warning) called }
-}
-
-// A list is judged by the target that was asked for, and by the disk as it was scanned. The runs
-// that count have no reason to stay from the scan, and no folder that the protection needs.
-claim before report.report_on_list(survey, target, check, _, _) {
-  check.is_true_of(survey, target)
-    and (any cli.read<Options>(_, _, _, _, _) returned options { target == options.target.bytes })
-    and any Protection.warnings(protection) returned warnings {
-      any scan.scan(_, _) returned scanned {
-        survey.groups == scanned.groups
-          and preserves_reasons_or_protects(scanned.runs, survey.runs)
-          and survey.protection_warnings == warnings
-          and every folder in scanned.folders {
-            if protection.at_start.needs.folders.has(folder.id)
-                or protection.at_end.needs.folders.has(folder.id) {
-              not check.runs.has(folder.run)
-            }
-          }
-      }
-    }
-}
-
-// It's the list that was read, against the runs of that same survey, less those that it strikes
-// out.
-claim before report.report_on_list(survey, target, check, _, _) {
-  last run_list.read(runs, _) returned lines
-    and run_list.is_struck_out_by(lines, runs, survey.runs)
-    and check == Check.of(survey, lines, target)
-}
-
-// The report gets just the top-ups that were found for that list, so their claims hold of it.
-claim before report.report_on_list(survey, _, check, top_ups, _) {
-  last Check.top_ups(judged, searched, _, _) returned found
-    and identical(judged, check)
-    and identical(searched, survey)
-    and identical(found, top_ups)
-}
-
-// A run that the list strikes out is in no top-up, and doesn't count as one of the list's runs.
-claim before report.report_on_list(_, _, check, top_ups, _) {
-  last run_list.read(_, _) returned lines and every line in lines {
-    if line.meaning is :strikes_out(run) {
-      not check.runs.has(run)
-        and if top_ups is some(found) {
-          every plan in found.offer.plans { not plan.runs.has(run) }
-        }
-    }
-  }
-}
-
-// No line that begins with a minus sign is left out of a topped-up list.
-claim before run_list.write(_, listed, struck_out) {
-  every run_list.read(_, _) returned lines {
-    every line in lines {
-      match line.meaning {
-        :lists(run) => listed.has(run) or not line.text.starts_with("-")
-        :strikes_out(run) => struck_out.has(run)
-        :nothing => not line.text.starts_with("-")
-      }
-    }
-  }
-}
-
-// No path is made for a run that's struck out.
-claim before run_list.paths(_, runs) {
-  last run_list.read(_, _) returned lines
-    and every run in runs { not run_list.is_struck_out(lines, run) }
-}
-
-// Paths are only made for a list that was reported to pass, and just for its runs.
-claim before run_list.paths(survey, runs) {
-  last report.report_on_list(reported, target, judged, _, _) returned _
-    and identical(reported, survey)
-    and judged.passes()
-    and runs == judged.runs
-    and is_enough(survey, runs, target)
-}
-
-// With --paths, nothing else is written to standard output.
-claim before io.write_stdout(bytes) {
-  any cli.read<Options>(_, _, _, _, _) returned options {
-    if options.paths { last run_list.paths(_, _) returned paths and bytes == paths }
-  }
-}
 
 // Offers cheap sets of runs whose removal would free the target. It deletes nothing.
 data Options {
@@ -206,6 +71,10 @@ fn read_protection(folders: [cli.File], surveyed: Str) -> Reading {
 }
 
 fn take_survey(options: Options) -> Survey {
+  claim if succeeds {
+    is_as_scanned(result) and is_protected(result) and has_warned(result)
+  }
+
   listed = if options.costs is some(file) { read_costs(file) } else { Map() }
   top = io.Folder.open_to_read(options.folder.path())
   surveyed = io.real_path(options.folder.path())
@@ -343,4 +212,148 @@ fn read_options() -> Options {
 fn main() -> u8 {
   options = read_options() catch e { return cli.report(e) }
   answer(options) catch e { io.report(2, "make-room: {e}") }
+}
+
+// The survey changes nothing on any disk.
+claim never uses files except [files.read]
+
+// ---- Any report
+
+claim before scan.scan(_, _) { Reading.of returned _ }
+claim before report.report(survey, target, _, _) { is_fit_to_report(survey, target) }
+claim before report.report_on_list(survey, target, _, _, _) { is_fit_to_report(survey, target) }
+
+spec fn is_fit_to_report(survey: Survey, target: Int) -> Bool {
+  is_asked_for(target) and is_as_scanned(survey) and is_protected(survey) and has_warned(survey)
+}
+
+spec fn is_asked_for(target: Int) -> Bool {
+  any cli.read<Options>(_, _, _, _, _) returned options { target == options.target.bytes }
+}
+
+// It has the data and the runs that the scan found, and each run that stayed then still does.
+spec fn is_as_scanned(survey: Survey) -> Bool {
+  (scan.scan returned _) and every scan.scan(_, _) returned scanned {
+    survey.groups == scanned.groups and preserves_reasons_or_protects(scanned.runs, survey.runs)
+  }
+}
+
+// Protection has been read again since the scan, and each run that any reading needs stays.
+spec fn is_protected(survey: Survey) -> Bool {
+  (after scan.scan(_, _) returned _ { Reading.of returned _ })
+    and every scan.scan(_, _) returned scanned {
+      every Reading.of(_, _) returned reading {
+        is_respected(reading, survey.runs, scanned.folders)
+      }
+    }
+}
+
+// It has the warnings from every reading, in order, and each has been printed.
+spec fn has_warned(survey: Survey) -> Bool {
+  (any Protection.warnings(protection) returned warnings {
+    survey.protection_warnings == warnings
+      and every Reading.of(_, _) returned reading {
+        identical(reading, protection.at_start) or identical(reading, protection.at_end)
+      }
+  }) and every warning in survey.protection_warnings { warn(warning) called }
+}
+
+// None of these runs has a folder that any reading needs.
+spec fn has_none_needed(runs: [Size]) -> Bool {
+  every scan.scan(_, _) returned scanned {
+    every Reading.of(_, _) returned reading {
+      every folder in scanned.folders {
+        not (reading.needs.folders.has(folder.id) and runs.has(folder.run))
+      }
+    }
+  }
+}
+
+// ---- A report with plans
+
+// It gets just what the search found for that survey, so the search's claims hold of it.
+claim before report.report(survey, target, offer, _) {
+  last search.offer(searched, sought, _, _) returned found
+    and identical(searched, survey)
+    and sought == target
+    and identical(found, offer)
+}
+
+// Each plan is sound, and takes no folder that protection needs.
+claim before report.report(survey, target, offer, _) {
+  every plan in offer.plans {
+    is_sound(plan, survey, target) and has_none_needed(plan.runs)
+  }
+}
+
+// ---- A report on a list
+
+// It's the list that was read, against the runs of that same survey, less those that it strikes
+// out.
+claim before report.report_on_list(survey, target, check, _, _) {
+  last run_list.read(runs, _) returned lines
+    and run_list.is_struck_out_by(lines, runs, survey.runs)
+    and check == Check.of(survey, lines, target)
+}
+
+// Its figures are right, and the runs that count take no folder that protection needs.
+claim before report.report_on_list(survey, target, check, _, _) {
+  check.is_true_of(survey, target) and has_none_needed(check.runs)
+}
+
+// It gets just the top-ups that were found for that list, so their claims hold of it.
+claim before report.report_on_list(survey, _, check, top_ups, _) {
+  last Check.top_ups(judged, searched, _, _) returned found
+    and identical(judged, check)
+    and identical(searched, survey)
+    and identical(found, top_ups)
+}
+
+// ---- Runs that are struck out
+
+// None counts as listed, and none is in a top-up.
+claim before report.report_on_list(_, _, check, top_ups, _) {
+  has_none_struck_out(check.runs)
+    and if top_ups is some(found) {
+      every plan in found.offer.plans { has_none_struck_out(plan.runs) }
+    }
+}
+
+// None gets a path. The other claims would allow one if a list were read after the report.
+claim before run_list.paths(_, runs) { has_none_struck_out(runs) }
+
+spec fn has_none_struck_out(runs: [Size]) -> Bool {
+  last run_list.read(_, _) returned lines
+    and every run in runs { not run_list.is_struck_out(lines, run) }
+}
+
+// No line that begins with a minus sign is left out of a topped-up list.
+claim before run_list.write(_, listed, struck_out) {
+  every run_list.read(_, _) returned lines {
+    every line in lines {
+      match line.meaning {
+        :lists(run) => listed.has(run) or not line.text.starts_with("-")
+        :strikes_out(run) => struck_out.has(run)
+        :nothing => not line.text.starts_with("-")
+      }
+    }
+  }
+}
+
+// ---- Paths
+
+// They're only made for a list that was reported to pass, and just for its runs.
+claim before run_list.paths(survey, runs) {
+  last report.report_on_list(reported, target, judged, _, _) returned _
+    and identical(reported, survey)
+    and judged.passes()
+    and runs == judged.runs
+    and is_enough(survey, runs, target)
+}
+
+// With --paths, nothing else is written to standard output.
+claim before io.write_stdout(bytes) {
+  any cli.read<Options>(_, _, _, _, _) returned options {
+    if options.paths { last run_list.paths(_, _) returned paths and bytes == paths }
+  }
 }
