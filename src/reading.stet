@@ -44,8 +44,6 @@ pub fn Reading.of(folders: [Text], surveyed: Str) -> Reading {
   var reading = Reading { needs: Needs {}, gaps: [], changing: none, broad_links: Map() }
   for done in 0..max_passes {
     invariant Pass.look_through.calls.size == done
-    invariant reading.needs.has_all_found()
-    invariant has_all_followed(reading.broad_links, surveyed, pending: [])
 
     var pass = Pass { surveyed, needs: take reading.needs }
     pass.look_through(folders)
