@@ -10,11 +10,10 @@ fn make_runs() {
 
 fn read(folders: [Text]) -> Reading { Reading.of(folders, surveyed: "/here/runs") }
 
-// The protection for a survey whose two readings are alike.
-fn protect(folders: [Text]) -> Protection {
-  reading = read(folders)
-  Protection { at_start: reading, at_end: reading }
-}
+fn twice(reading: Reading) -> Protection { Protection { at_start: reading, at_end: reading } }
+
+// The protection for a survey during which nothing changes.
+fn protect(folders: [Text]) -> Protection { twice(read(folders)) }
 
 fn stay_reasons(protected: [Text]) -> List<(Text, survey.StayReason)> {
   stay_reasons_of(protect(protected))
@@ -152,7 +151,7 @@ test "a link to a folder above the runs keeps none of them, and is noted" {
   expect protect(["case"]).broad_links() == Set.of(["/here/case/everything"])
 }
 
-test "each such link is noted, even in a linked folder or by way of another link" {
+test "a link to a folder above the runs is noted even in a linked folder, or by way of another link" {
   make_runs()
   symlink("case/inputs", to: "../current")
   symlink("case/deep/hop", to: "../../current/up")
@@ -161,13 +160,13 @@ test "each such link is noted, even in a linked folder or by way of another link
   expect protect(["case"]).broad_links() == Set.of(["/here/case/deep/hop", "/here/current/up"])
 }
 
-test "such a link is noted even if the folder that it leads to is protected" {
+test "a link to a folder above the runs is noted even if that folder is protected" {
   make_runs()
   symlink("case/up", to: "..")
   expect protect(["."]).broad_links() == Set.of(["/here/case/up"])
 }
 
-test "a link that leads anywhere else isn't noted" {
+test "a link to anything but a folder above the runs isn't noted" {
   make_runs()
   store(1, ["run/notes", "runs-old/notes"])
   symlink("case/link", to: each("../runs/a", "../run", "../runs-old", "../runs/none", ".", "notes"))
@@ -195,7 +194,7 @@ test "a link in a linked folder that can't be followed is noted, and the rest st
   expect staying(["case"]) == ["b"]
 }
 
-test "such a link still keeps the runs that it passes through before that" {
+test "a link in a linked folder that can't be followed to its end keeps the runs on its way" {
   make_runs()
   store(1, ["private/coast"])
   symlink("case/inputs", to: "../current")
@@ -252,7 +251,7 @@ test "a protected folder that never stops changing is noted, and its links still
   }
 }
 
-test "a link there to a folder above the runs is noted, even if the last pass misses it" {
+test "a link above the runs is noted if its folder keeps changing and the last pass misses it" {
   make_runs()
   symlink("case/up", to: "..")
   with FileInfo = Restless { link_sightings: each(1, 2, 1000) } {
@@ -260,33 +259,43 @@ test "a link there to a folder above the runs is noted, even if the last pass mi
   }
 }
 
-test "two readings of the same disk give the warnings of one" {
-  make_runs()
-  store(1, ["current/private/notes"])
-  symlink("case/all", to: "..")
-  symlink("case/inputs", to: "../current")
-  Fs.denied = ["current/private"]
-  with FileInfo = Restless {} {
-    warnings = protect(["case"]).warnings()
-    expect warnings.size == 3
-    expect Protection { at_start: read(["case"]), at_end: read(["case"]) }.warnings() == warnings
-  }
-}
-
-// Reads a folder that earns a warning of each kind.
-fn protect_troubled(folder: Str) -> Protection {
+// Fills a folder with what earns a warning of each kind, if it's read by `read_troubled`.
+fn make_troubled(folder: Str) {
   store(1, ["{folder}-in/private/notes"])
   symlink("{folder}/all", to: "..")
   symlink("{folder}/inputs", to: "../{folder}-in")
+}
+
+fn read_troubled(folder: Str) -> Reading {
   Fs.denied = ["{folder}-in/private"]
-  with FileInfo = Restless {} { protect([folder]) }
+  with FileInfo = Restless {} { read([folder]) }
+}
+
+test "the warnings are of what wasn't checked, what kept changing and then links above the runs" {
+  make_runs()
+  make_troubled("case")
+  expect twice(read_troubled("case")).warnings() == [
+    "a folder that a protected link leads to wasn't fully checked:"
+      + ` "/here/case-in/private": access is denied`,
+    "/here/case kept changing, so a protected link may have been missed",
+    "/here/case/all leads to a folder that holds all the runs, so protect what you use through it",
+  ]
+}
+
+test "two readings of the same disk give the warnings of one" {
+  make_runs()
+  make_troubled("case")
+  (at_start, at_end) = (read_troubled("case"), read_troubled("case"))
+  warnings = Protection { at_start, at_end }.warnings()
+  expect warnings.size == 3 and warnings == Protection { at_start, at_end: read([]) }.warnings()
 }
 
 test "a warning from just one reading is kept, in the usual order" {
   make_runs()
-  (y, x) = (protect_troubled("y"), protect_troubled("x"))
-  (of_y, of_x) = (y.warnings(), x.warnings())
-  expect Protection { at_start: y.at_start, at_end: x.at_end }.warnings()
+  for folder in ["x", "y"] { make_troubled(folder) }
+  (y, x) = (read_troubled("y"), read_troubled("x"))
+  (of_y, of_x) = (twice(y).warnings(), twice(x).warnings())
+  expect Protection { at_start: y, at_end: x }.warnings()
     == [of_y[0], of_x[0], of_y[1], of_x[1], of_x[2], of_y[2]]
 }
 
@@ -305,20 +314,4 @@ test "a link above the runs is noted once if it's renamed or made again, and not
 
   expect Protection { at_start, at_end: read(["case"]) }.broad_links()
     == Set.of(["/here/{name}", if is_renamed { "/here/{name}" } else { "/here/case/up" }])
-}
-
-test "the warnings are of what wasn't checked, what kept changing and then links above the runs" {
-  make_runs()
-  store(1, ["current/private/notes"])
-  symlink("case/all", to: "..")
-  symlink("case/inputs", to: "../current")
-  Fs.denied = ["current/private"]
-  with FileInfo = Restless {} {
-    expect protect(["case"]).warnings() == [
-      "a folder that a protected link leads to wasn't fully checked:"
-        + ` "/here/current/private": access is denied`,
-      "/here/case kept changing, so a protected link may have been missed",
-      "/here/case/all leads to a folder that holds all the runs, so protect what you use through it",
-    ]
-  }
 }
