@@ -6,15 +6,42 @@ import system
 import server/scenarios { CommandResult, main_host, run_command, write_file }
 import ./disks { kib, store, symlink }
 
-// A folder takes 4 KiB on this machine, so run a holds 8 KiB and run b holds 12 KiB.
-fn with_runs(scene: fn()) {
-  log = "x".repeat(4096)
-  scenarios.run(
-    main,
-    autostart: false,
-    files: [("runs/a/log", log), ("runs/b/log", log + log)],
-    scene,
-  )
+// What's on the machine's disk when a test begins. A folder takes 4 KiB, and so does each file that
+// isn't given a size, as a short one does on a real disk.
+type Layout =
+  | files(List<Text>)
+  | two_runs     // a holds 8 KiB, and b 12 KiB
+  | archive      // b holds 12 KiB, and a, c, 'old run' and case 8 KiB each. All but case have costs
+  | linked_case  // data/runs has a, b and case, and data/current has a link into a
+
+fn with_disk(layout: Layout, scene: fn()) {
+  scenarios.run(main, autostart: false, () => {
+    layout.make()
+    scene()
+  })
+}
+
+fn Layout.make(self) {
+  match self {
+    :files(paths) => for path in paths { store(4 * kib, [path]) }
+    :two_runs => {
+      store(4 * kib, ["runs/a/log"])
+      store(8 * kib, ["runs/b/log"])
+    }
+    :archive => {
+      for file in ["a/winds", "b/tides", "b/tracks", "c/winds", "old run/winds", "case/notes"] {
+        store(4 * kib, ["runs/{file}"])
+      }
+
+      write_file("costs.csv", "run,cost\na,2\nb,3\nc,5\nold run,1\n")
+    }
+    :linked_case => {
+      store(4096 * kib, ["data/runs/a/winds"])
+      store(1024 * kib, ["data/runs/b/tides"])
+      store(4 * kib, ["data/runs/case/notes"])
+      symlink("data/current/winds", to: "../runs/a/winds")
+    }
+  }
 }
 
 fn refusal(message: Str) -> CommandResult {
@@ -33,13 +60,13 @@ test "a target within reach gets a plan" with scenarios {
     No plan costs less than plan 1. Nothing was deleted.
 
     """
-  with_runs(() => {
+  with_disk(:two_runs, () => {
     expect run_command("runs --target 20K") == CommandResult { stdout: expected }
   })
 }
 
 test "several plans are offered, unless one is asked for" with scenarios {
-  with_runs(() => {
+  with_disk(:two_runs, () => {
     expect run_command("runs -t 8K").stdout.count("Plan ") == 2
     expect run_command("runs -t 8K --plans 1").stdout.count("Plan ") == 1
   })
@@ -52,19 +79,19 @@ test "a target out of reach gets no plan" with scenarios {
     No plan reaches the target. The closest is 1 B (1 byte) short. Nothing was deleted.
 
     """
-  with_runs(() => {
+  with_disk(:two_runs, () => {
     expect run_command("runs -t 20481") == CommandResult { exit_code: 1, stdout: expected }
   })
 }
 
 test "a missing folder is an error" with scenarios {
-  with_runs(() => {
+  with_disk(:two_runs, () => {
     expect run_command("x -t 1") == refusal("\"x\": no such file or folder")
   })
 }
 
 test "the target has to be a size above zero" with scenarios {
-  with_runs(() => {
+  with_disk(:two_runs, () => {
     for target in ["0", "-5G", "lots", "99999999P"] {
       expect run_command("runs -t {target}")
         == refusal("--target must be a size above zero, such as 500G (see --help)")
@@ -73,7 +100,7 @@ test "the target has to be a size above zero" with scenarios {
 }
 
 test "the costs decide which run goes" with scenarios {
-  with_runs(() => {
+  with_disk(:two_runs, () => {
     write_file("costs.csv", "run,cost\na,9\nb,4\n")
     expect run_command("runs -t 8K --costs costs.csv").stdout
       .contains("Plan 1: remove 1 run at a cost of 4, to free 12.0 KiB")
@@ -81,7 +108,7 @@ test "the costs decide which run goes" with scenarios {
 }
 
 test "a misspelled run gets a warning, and the real one stays" with scenarios {
-  with_runs(() => {
+  with_disk(:two_runs, () => {
     write_file("costs.csv", "run,cost\na,9\nbb,4\n")
     result = run_command("runs -t 12K --costs costs.csv")
     expect result.exit_code == 1 and result.stdout.contains("  b  it has no cost")
@@ -92,7 +119,7 @@ test "a misspelled run gets a warning, and the real one stays" with scenarios {
 }
 
 test "a mistake in the costs is an error" with scenarios {
-  with_runs(() => {
+  with_disk(:two_runs, () => {
     write_file("costs.csv", "run,cost\na,9\n{each("a", "a/")},4\n")
     expect run_command("runs -t 1 --costs costs.csv")
       == refusal("costs.csv: \"a\" has more than one cost")
@@ -100,7 +127,7 @@ test "a mistake in the costs is an error" with scenarios {
 }
 
 test "a protected run is left out of the plans" with scenarios {
-  with_runs(() => {
+  with_disk(:two_runs, () => {
     report = run_command("runs -t 8K --protect runs/b").stdout
     expect report.contains("Runs that stay:\n  b  runs/b is protected\n")
     expect report.contains("Plan 1: remove 1 run at a cost of 1, to free 8.0 KiB")
@@ -111,14 +138,14 @@ test "a protected run is left out of the plans" with scenarios {
 }
 
 test "a disk that can share blocks gets a caution" with scenarios {
-  with_runs(() => {
+  with_disk(:two_runs, () => {
     write_file("/proc/self/mountinfo", "21 1 0:30 / / rw shared:1 - btrfs /dev/sda1 rw\n")
     expect run_command("runs -t 8K").stdout.contains("\nThis disk is btrfs. Space that a snapshot")
   })
 }
 
 test "a run with a bind mount in it stays" with scenarios {
-  with_runs(() => {
+  with_disk(:two_runs, () => {
     write_file("runs/a/in/winds", "x")
     point = "/here/runs/a/in"
     write_file("/proc/self/mountinfo", "21 1 8:1 /winds {point} rw - ext4 /dev/sda1 rw\n")
@@ -138,7 +165,7 @@ fn run_with_change(command: Str, operation: Int, change: concurrent fn()) -> Com
 test "a link in a folder that's moved during the survey doesn't stand in for a protected one"
     with scenarios {
   set_time_limit(120s)
-  with_runs(() => {
+  with_disk(:two_runs, () => {
     store(400 * kib, ["runs/a/in/winds", "case/winds"])
     operation = each(1..=60)
     result = run_with_change(
@@ -169,7 +196,7 @@ fn Move.make(self, from: Str, to: Str) {
 test "whatever moves during the survey, and whenever, no more is promised than the runs can free"
     with scenarios {
   set_time_limit(120s)
-  with_runs(() => {
+  with_disk(:two_runs, () => {
     other_link = each("", "runs/a/winds", "runs/c/winds", "case/winds")
     store(400 * kib, ["runs/b/in/winds", other_link].filter(path => path != ""))
     for folder in ["runs/b/out", "runs/c"] { io.make_folders(system.any_path(folder)) }
@@ -196,7 +223,7 @@ fn is_refused_for_protection(result: CommandResult) -> Bool {
 test "a protected link keeps its run though its folder is renamed during the survey"
     with scenarios {
   set_time_limit(120s)
-  with_runs(() => {
+  with_disk(:two_runs, () => {
     store(400 * kib, ["runs/a/winds"])
     symlink("case/draft/winds", to: "../../runs/a/winds")
     operation = each(1..=90)
@@ -213,7 +240,7 @@ test "a protected link keeps its run though its folder is renamed during the sur
 test "however a protected link moves during the survey, and whenever, no plan breaks it"
     with scenarios {
   set_time_limit(120s)
-  with_runs(() => {
+  with_disk(:two_runs, () => {
     store(400 * kib, ["runs/a/winds"])
     for folder in ["case/b", "case/y", "current"] { io.make_folders(system.any_path(folder)) }
     symlink("case/current", to: "/here/current")
@@ -245,7 +272,7 @@ fn repoint(link: Str, to: Str) {
 test "whenever the disk changes, a run stays if protection needs it at the start or at the end"
     with scenarios {
   set_time_limit(120s)
-  with_files(["runs/a/f", "runs/m/f", "runs/z/f", "charts/f"], () => {
+  with_disk(:files(["runs/a/f", "runs/m/f", "runs/z/f", "charts/f"]), () => {
     (was_needed, is_needed) = (each(false, true), each(false, true))
     symlink("case/in", to: "../current/f")
     symlink("current", to: if was_needed { "runs/m" } else { "charts" })
@@ -283,16 +310,6 @@ fn ending(lines: [Text]) -> Text {
     + "\nNo plan costs less than plan 1. Nothing was deleted.\n"
 }
 
-// The runs are a, b and case, and data/current has a link into a.
-fn with_case(scene: fn()) {
-  scenarios.run(main, autostart: false, files: [("data/runs/case/notes", "n")], () => {
-    store(4096 * kib, ["data/runs/a/winds"])
-    store(1024 * kib, ["data/runs/b/tides"])
-    symlink("data/current/winds", to: "../runs/a/winds")
-    scene()
-  })
-}
-
 fn survey_case(options: Str) -> CommandResult {
   run_command("data/runs -p data/runs/case {options}")
 }
@@ -304,7 +321,7 @@ fn is_plan_1(report: Str, run: Str) -> Bool {
 
 test "a link to a folder that holds all the runs gets one warning, which the report repeats"
     with scenarios {
-  with_case(() => {
+  with_disk(:linked_case, () => {
     symlink("data/runs/case/data", to: "../..")
     result = survey_case("-t 3M")
     expect result.exit_code == 0 and is_plan_1(result.stdout, "a")
@@ -316,7 +333,7 @@ test "a link to a folder that holds all the runs gets one warning, which the rep
 
 test "protecting what's used through that link keeps its run, and the warning stays"
     with scenarios {
-  with_case(() => {
+  with_disk(:linked_case, () => {
     symlink("data/runs/case/data", to: "../..")
     result = survey_case("-t 3M -p data/current")
     expect result.exit_code == 1
@@ -327,7 +344,7 @@ test "protecting what's used through that link keeps its run, and the warning st
 }
 
 test "such links are quoted, and come in the order of their paths' bytes" with scenarios {
-  with_case(() => {
+  with_disk(:linked_case, () => {
     for name in ["z z", "é", system.decode_file_name([0x80]), "a/up", "a-b", "B"] {
       symlink("data/runs/case/{name}", to: "/")
     }
@@ -345,7 +362,7 @@ test "such links are quoted, and come in the order of their paths' bytes" with s
 
 test "such a link gets one warning though its folder is renamed during the survey" with scenarios {
   set_time_limit(120s)
-  with_runs(() => {
+  with_disk(:two_runs, () => {
     symlink("case/draft/up", to: "/here")
     operation = each(1..=90)
     result = run_with_change(
@@ -363,7 +380,7 @@ test "such a link gets one warning though its folder is renamed during the surve
 
 test "the report stops at five warnings unless all are asked for, but standard error never does"
     with scenarios {
-  with_case(() => {
+  with_disk(:linked_case, () => {
     count = each(5, 6)
     for number in 1..=count { symlink("data/runs/case/l{number}", to: "..") }
     all = List.filled_by(count, at => too_broad("/here/data/runs/case/l{at + 1}"))
@@ -378,7 +395,7 @@ test "the report stops at five warnings unless all are asked for, but standard e
 
 test "what wasn't fully checked comes first, and a warning about costs isn't repeated"
     with scenarios {
-  with_case(() => {
+  with_disk(:linked_case, () => {
     symlink("data/runs/case/in", to: "../../current")
     symlink("data/current/root", to: "/")
     symlink("data/current/odd", to: "/proc/7/root/here")
@@ -398,14 +415,6 @@ test "what wasn't fully checked comes first, and a warning about costs isn't rep
   })
 }
 
-// Each file takes 4 KiB, as a short one does on a real disk. This machine's blocks are smaller.
-fn with_files(paths: [Str], scene: fn()) {
-  scenarios.run(main, autostart: false, () => {
-    for path in paths { store(4 * kib, [path]) }
-    scene()
-  })
-}
-
 test "protection with no gaps adds nothing to the report" with scenarios {
   expected = """
     Found 2 runs, holding 16.0 KiB. At most 8.0 KiB can be freed, and the target is 8.0 KiB.
@@ -420,7 +429,7 @@ test "protection with no gaps adds nothing to the report" with scenarios {
     No plan costs less than plan 1. Nothing was deleted.
 
     """
-  with_files(["runs/a/winds", "runs/case/notes"], () => {
+  with_disk(:files(["runs/a/winds", "runs/case/notes"]), () => {
     expect run_command("runs -t 8K -p runs/case") == CommandResult { stdout: expected }
   })
 }
@@ -439,7 +448,7 @@ test "a warning about costs adds nothing to the report" with scenarios {
     No plan costs less than plan 1. Nothing was deleted.
 
     """
-  with_files(["runs/a/winds", "runs/b/tides"], () => {
+  with_disk(:files(["runs/a/winds", "runs/b/tides"]), () => {
     write_file("costs.csv", "run,cost\na,7\nbb,1\n")
     expect run_command("runs -t 8K --costs costs.csv")
       == CommandResult { stdout: expected, stderr: warnings(["bb has a cost, but isn't a run"]) }
@@ -457,26 +466,16 @@ test "a hidden folder is a run, and a file isn't" with scenarios {
     No plan costs less than plan 1. Nothing was deleted.
 
     """
-  with_files(["runs/.old/winds", "runs/index"], () => {
+  with_disk(:files(["runs/.old/winds", "runs/index"]), () => {
     expect run_command("runs -t 8K") == CommandResult { stdout: expected }
   })
 }
 
 test "a missing protected folder gets no report" with scenarios {
-  with_files(["runs/a/winds"], () => {
+  with_disk(:files(["runs/a/winds"]), () => {
     expect run_command("runs -t 8K -p runs/case") == refusal(
       "can't tell what the protected folders need: \"runs/case\": no such file or folder"
     )
-  })
-}
-
-// Run b holds 12 KiB, and each of the others 8 KiB.
-fn with_archive(scene: fn()) {
-  files = ["a/winds", "b/tides", "b/tracks", "c/winds", "old run/winds", "case/notes"]
-  scenarios.run(main, autostart: false, () => {
-    for file in files { store(4 * kib, ["runs/{file}"]) }
-    write_file("costs.csv", "run,cost\na,2\nb,3\nc,5\nold run,1\n")
-    scene()
   })
 }
 
@@ -485,7 +484,7 @@ fn survey_archive(options: Str) -> CommandResult {
 }
 
 test "a plan can be printed as a list, with the report on standard error" with scenarios {
-  with_archive(() => {
+  with_disk(:archive, () => {
     report = survey_archive("-t 16K").stdout
     expect survey_archive("-t 16K --list 1")
       == CommandResult { stdout: "a\n'old run'\n", stderr: report }
@@ -495,7 +494,7 @@ test "a plan can be printed as a list, with the report on standard error" with s
 }
 
 test "there's no list for a number that the report doesn't have" with scenarios {
-  with_archive(() => {
+  with_disk(:archive, () => {
     (options, number) = each(
       ("-t 16K", 4),
       ("-t 16K --plans 1", 2),
@@ -530,7 +529,7 @@ test "an edited list that reaches the target passes" with scenarios {
     The list passes. Nothing was deleted.
 
     """
-  with_archive(() => {
+  with_disk(:archive, () => {
     expect check_list("# agreed on Monday\n'old run'\r\n\n  b\na\nb", "-t 20K")
       == CommandResult { stdout: expected }
   })
@@ -556,7 +555,7 @@ test "bad lines fail a list that frees enough, and all are shown safely and in o
     The list fails. Nothing was deleted.
 
     """
-  with_archive(() => {
+  with_disk(:archive, () => {
     write_file("costs.csv", "run,cost\na,2\nb,3\nold run,1\n")
     list =
       concat(["old run\ncase\n\u{1b}[2J", [0xff], "\nc\na\n'gone run'\n../runs/b\nold run\ncase\n"])
@@ -565,7 +564,7 @@ test "bad lines fail a list that frees enough, and all are shown safely and in o
 }
 
 test "a list that can't be read is an error" with scenarios {
-  with_archive(() => {
+  with_disk(:archive, () => {
     expect survey_archive("-t 8K --check list") == refusal("\"list\": no such file or folder")
     folder = survey_archive("-t 8K --check runs")
     expect folder.exit_code == 2 and folder.stdout == ""
@@ -574,7 +573,7 @@ test "a list that can't be read is an error" with scenarios {
 
 test "a report on a list repeats the warnings about protection, whether or not it passes"
     with scenarios {
-  with_archive(() => {
+  with_disk(:archive, () => {
     symlink("runs/case/up", to: "..")
     warning = too_broad("/here/runs/case/up")
     (list, target, outcome) =
@@ -610,7 +609,7 @@ test "a list that falls short gets as many top-ups as are asked for" with scenar
     The list fails. It's 8.0 KiB (8,192 bytes) short. No top-up costs less than top-up 1. Nothing was deleted.
 
     """
-  with_archive(() => {
+  with_disk(:archive, () => {
     expect check_list("zz\nb\ncase\n", "-t 20K --plans 2")
       == CommandResult { exit_code: 1, stdout: expected }
   })
@@ -627,13 +626,13 @@ test "a target out of reach gets no top-up" with scenarios {
     The list fails. It's 32.0 KiB (32,768 bytes) short. No top-up reaches the target. The closest is 4.0 KiB (4,096 bytes) short. Nothing was deleted.
 
     """
-  with_archive(() => {
+  with_disk(:archive, () => {
     expect check_list("a\n", "-t 40K") == CommandResult { exit_code: 1, stdout: expected }
   })
 }
 
 test "a list with no runs fails, and its top-ups are the usual plans" with scenarios {
-  with_archive(() => {
+  with_disk(:archive, () => {
     usual = survey_archive("-t 16K").stdout.replace("Plan ", "Top-up ").split_text("\n\n").list()
     result = check_list("# nothing yet\n", "-t 16K")
     sections = result.stdout.split_text("\n\n").list()
@@ -643,7 +642,7 @@ test "a list with no runs fails, and its top-ups are the usual plans" with scena
 }
 
 test "a list and its top-up can be printed as one list, which then passes" with scenarios {
-  with_archive(() => {
+  with_disk(:archive, () => {
     report = check_list("zz\nb\ncase\n", "-t 20K").stdout
     (number, expected) = each((1, "b\n'old run'\n"), (2, "a\nb\n"))
     expect check_list("zz\nb\ncase\n", "-t 20K --list {number}")
@@ -653,7 +652,7 @@ test "a list and its top-up can be printed as one list, which then passes" with 
 }
 
 test "there's no list if there's no such top-up, even if the list passes" with scenarios {
-  with_archive(() => {
+  with_disk(:archive, () => {
     (options, number) = each(("-t 20K", 4), ("-t 20K --plans 1", 2), ("-t 40K", 1), ("-t 12K", 1))
     report = check_list("b", options).stdout
     expect check_list("b", "{options} --list {number}")
@@ -662,7 +661,7 @@ test "there's no list if there's no such top-up, even if the list passes" with s
 }
 
 test "a list that passes gives its runs' real paths, in table order" with scenarios {
-  with_archive(() => {
+  with_disk(:archive, () => {
     report = check_list("'old run'\nb\na\nb\n", "-t 16K").stdout
     symlink("shortcut", to: "runs")
     folder = each("runs", "shortcut", "./runs/a/../")
@@ -675,7 +674,7 @@ test "a list that passes gives its runs' real paths, in table order" with scenar
 }
 
 test "a list that fails gives no paths" with scenarios {
-  with_archive(() => {
+  with_disk(:archive, () => {
     list = each("a\nb\nold run\n", "a\nb\ncase\n", "a\n", "")
     report = check_list(list, "-t 16K").stdout
     expect report.contains("\nThe list fails.")
@@ -684,7 +683,7 @@ test "a list that fails gives no paths" with scenarios {
 }
 
 test "paths are only for a check, and not for a list" with scenarios {
-  with_archive(() => {
+  with_disk(:archive, () => {
     expect survey_archive("-t 8K --paths") == refusal("--paths needs --check (see --help)")
     expect check_list("a", "-t 8K --paths --list 1")
       == refusal("--paths can't be used with --list (see --help)")
@@ -710,7 +709,7 @@ test "no top-up has a run that's struck out, but a comment is only a comment" wi
     The list fails. It's 8.0 KiB (8,192 bytes) short. No top-up costs less than top-up 1. Nothing was deleted.
 
     """
-  with_archive(() => {
+  with_disk(:archive, () => {
     expect check_list("b\n-'old run'\n# a\n", "-t 20K")
       == CommandResult { exit_code: 1, stdout: expected }
   })
@@ -728,7 +727,7 @@ test "striking runs out doesn't fail a list, or add to its paths" with scenarios
     The list passes. Nothing was deleted.
 
     """
-  with_archive(() => {
+  with_disk(:archive, () => {
     list = "a\nb\n-c\n-case\n-'old run'\n" + each("", "-c\n- c\n")
     expect check_list(list, "-t 20K") == CommandResult { stdout: expected }
     expect check_list(list, "-t 20K --paths")
@@ -752,14 +751,14 @@ test "a run that's both listed and struck out fails the list, and so does a typo
     The list fails. Nothing was deleted.
 
     """
-  with_archive(() => {
+  with_disk(:archive, () => {
     expect check_list("-a\n-zz\ncase\na\nb\n-case\n", "-t 12K")
       == CommandResult { exit_code: 1, stdout: expected }
   })
 }
 
 test "a list with a run that's also struck out gives no paths" with scenarios {
-  with_archive(() => {
+  with_disk(:archive, () => {
     result = check_list(each("a\nb\n-b\n", "-b\na\nb\n"), "-t 8K --paths")
     expect result.exit_code == 1 and result.stdout == ""
     expect result.stderr.contains("These can't be removed:\n  b  it's struck out\n\n")
@@ -767,7 +766,7 @@ test "a list with a run that's also struck out gives no paths" with scenarios {
 }
 
 test "a struck-out run with no cost keeps that reason" with scenarios {
-  with_archive(() => {
+  with_disk(:archive, () => {
     write_file("costs.csv", "run,cost\na,2\n")
     expect check_list("-b\nb\n", "-t 8K").stdout.contains("removed:\n  b  it has no cost")
   })
@@ -784,7 +783,7 @@ test "striking runs out can put the target out of reach" with scenarios {
     The list fails. It's 12.0 KiB (12,288 bytes) short. No top-up reaches the target. The closest is 4.0 KiB (4,096 bytes) short. Nothing was deleted.
 
     """
-  with_archive(() => {
+  with_disk(:archive, () => {
     expect check_list("b\n-a\n-'old run'\n", "-t 24K")
       == CommandResult { exit_code: 1, stdout: expected }
   })
@@ -792,7 +791,7 @@ test "striking runs out can put the target out of reach" with scenarios {
 
 test "a struck-out run is reported just as one with no cost is, and its links keep no run"
     with scenarios {
-  with_archive(() => {
+  with_disk(:archive, () => {
     store(400 * kib, ["runs/a/in", "runs/b/in", "runs/c/in"])
     symlink("runs/c/old", to: "../old run/winds")
     result = check_list("b\n-c\n", "-t 20K")
@@ -805,7 +804,7 @@ test "a struck-out run is reported just as one with no cost is, and its links ke
 }
 
 test "a topped-up list ends with the runs that were struck out, in table order" with scenarios {
-  with_archive(() => {
+  with_disk(:archive, () => {
     list = "  - 'old run'\r\nb\n-case\n-c\n-\tc\nzz-1\n# -zz\n" + each("", "c\n")
     report = check_list(list, "-t 20K").stdout
     expect report.contains("\nTop-up 1:")
@@ -817,7 +816,7 @@ test "a topped-up list ends with the runs that were struck out, in table order" 
 
 test "a run is still struck out in a topped-up list that has its name with a minus sign"
     with scenarios {
-  with_files(["runs/-a/winds", "runs/a/winds", "runs/b/winds"], () => {
+  with_disk(:files(["runs/-a/winds", "runs/a/winds", "runs/b/winds"]), () => {
     write_file("list", "b\n- a\n")
     topped_up = run_command("runs -t 16K --check list --list 1").stdout
     expect topped_up == "-a\nb\n- a\n"
@@ -854,7 +853,7 @@ test "a list with a mistyped strike-out isn't topped up, and its report is as us
     The list fails. It's 8.0 KiB (8,192 bytes) short. No top-up costs less than top-up 1. Nothing was deleted.
 
     """
-  with_archive(() => {
+  with_disk(:archive, () => {
     expect check_list("b\n-old run\n", "-t 20K --plans 1")
       == CommandResult { exit_code: 1, stdout: expected }
     expect check_list("b\n-old run\n", "-t 20K --plans 1 --list 1") == no_list(expected)
@@ -862,7 +861,7 @@ test "a list with a mistyped strike-out isn't topped up, and its report is as us
 }
 
 test "that's said whatever the mistake, and whether or not there's such a top-up" with scenarios {
-  with_archive(() => {
+  with_disk(:archive, () => {
     list = each(
       "  - 'old run'\r\nb\n-case\n-c\n-\tc\n-zz\n",
       "b\n-old run\n",
@@ -877,7 +876,7 @@ test "that's said whatever the mistake, and whether or not there's such a top-up
 }
 
 test "a run's own name with a minus sign only stops a top-up if that run stays" with scenarios {
-  with_files(["runs/-a/winds", "runs/a/winds", "runs/b/tides"], () => {
+  with_disk(:files(["runs/-a/winds", "runs/a/winds", "runs/b/tides"]), () => {
     write_file("list", "-a\n- a\n")
     result = run_command("runs -t 16K --check list --list 1")
     expect result.exit_code == 0 and result.stdout == "-a\nb\n- a\n"
@@ -905,7 +904,7 @@ test "a read-only run stays, so its partner isn't removed for nothing" with scen
     The list fails. It's 1020.0 KiB (1,044,480 bytes) short. No top-up reaches the target. The closest is 1020.0 KiB (1,044,480 bytes) short. Nothing was deleted.
 
     """
-  with_files([], () => {
+  with_disk(:files([]), () => {
     store(1024 * kib, ["runs/a/winds", "runs/b/winds"])
     file_details.chmod("runs/b", 0o555)
     write_file("list", "a\nb\n")
@@ -915,7 +914,7 @@ test "a read-only run stays, so its partner isn't removed for nothing" with scen
 }
 
 test "the first read-only folder is named, unless protection keeps the run too" with scenarios {
-  with_files(["runs/b/out/log", "runs/b/out/deep/log", "runs/b/z/log", "case/notes"], () => {
+  with_disk(:files(["runs/b/out/log", "runs/b/out/deep/log", "runs/b/z/log", "case/notes"]), () => {
     for folder in ["z", "out/deep", "out"] {
       file_details.chmod(system.any_path("runs/b/{folder}"), 0o555)
     }
@@ -935,7 +934,7 @@ test "the first read-only folder is named, unless protection keeps the run too" 
 }
 
 test "only --protect may be given twice" with scenarios {
-  with_archive(() => {
+  with_disk(:archive, () => {
     for (file, text) in [("keep", "-a\n"), ("list", "a\n"), ("cheap.csv", "run,cost\nb,5\n")] {
       write_file(file, text)
     }
@@ -960,7 +959,9 @@ test "only --protect may be given twice" with scenarios {
 }
 
 test "a folder that's named like a flag isn't a repeat of it" with scenarios {
-  with_files(["--all/a/winds"], () => { expect run_command("-t 8K --all -- --all").exit_code == 0 })
+  with_disk(:files(["--all/a/winds"]), () => {
+    expect run_command("-t 8K --all -- --all").exit_code == 0
+  })
 }
 
 test "a target that's 1 KiB out of reach is said to be that much short" with scenarios {
@@ -970,7 +971,7 @@ test "a target that's 1 KiB out of reach is said to be that much short" with sce
     No plan reaches the target. The closest is 1.0 KiB (1,024 bytes) short. Nothing was deleted.
 
     """
-  with_runs(() => {
+  with_disk(:two_runs, () => {
     expect run_command("runs -t 21K") == CommandResult { exit_code: 1, stdout: expected }
   })
 }
@@ -993,7 +994,7 @@ test "protection, listed costs and a default cost all shape the same plans" with
     No plan costs less than plan 1. Nothing was deleted.
 
     """
-  with_runs(() => {
+  with_disk(:two_runs, () => {
     for path in ["runs/c/winds", "runs/d/in/coast"] { store(4 * kib, [path]) }
     write_file("costs.csv", "run,cost\na/,1\nc,4\n")
     expect run_command("runs -t 8K -p runs/d/in --costs costs.csv --default-cost 2 --plans 2")
@@ -1023,7 +1024,7 @@ test "a list's runs are all shown, but only five to spare unless all are asked f
       r4  saves 2
 
     """
-  with_files([], () => {
+  with_disk(:files([]), () => {
     for number in 1..=7 { store(4 * kib, ["runs/r{number}/log"]) }
     write_file("costs.csv", "run,cost\nr1,1\nr2,5\nr3,5\nr4,2\nr5,9\nr6,0\nr7,3\n")
     write_file("list", "r7\nr6\nr5\nr4\nr3\nr2\nr1\n")
@@ -1045,7 +1046,7 @@ test "the report on a list with no runs has only its top-ups" with scenarios {
     The list fails. It's 12.0 KiB (12,288 bytes) short. No top-up costs less than top-up 1. Nothing was deleted.
 
     """
-  with_runs(() => {
+  with_disk(:two_runs, () => {
     write_file("list", "# nothing yet\n")
     expect run_command("runs -t 12K --check list")
       == CommandResult { exit_code: 1, stdout: expected }
