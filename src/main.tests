@@ -154,12 +154,15 @@ test "a run with a bind mount in it stays" with scenarios {
   })
 }
 
-// Runs the command, and makes a change just before one of its file operations. Returns none if it
-// ended before that one.
-fn run_with_change(command: Str, operation: Int, change: concurrent fn()) -> CommandResult? {
+// Runs the test once for each of the command's file operations, and makes the change just before
+// that one. There have to be fewer than `limit`. Returns none if the command ended first.
+fn run_with_change(command: Str, limit: Int, change: concurrent fn()) -> CommandResult? {
+  operation = each(1..=limit)
   (result, changed) =
     sim.pause_at_file_operation(operation, 1m, () => run_command(command), _ => change())
-  changed.map(_ => result)
+  if changed is none { return none }
+  expect operation < limit  // So none was left out.
+  result
 }
 
 test "a link in a folder that's moved during the survey doesn't stand in for a protected one"
@@ -167,13 +170,10 @@ test "a link in a folder that's moved during the survey doesn't stand in for a p
   set_time_limit(120s)
   with_disk(:two_runs, () => {
     store(400 * kib, ["runs/a/in/winds", "case/winds"])
-    operation = each(1..=60)
-    result = run_with_change(
-      "runs -t 400K -p case",
-      operation,
-      () => io.rename("runs/a/in", "runs/b/in"),
-    ) else return
-    expect operation < 60  // So none was left out.
+    result = run_with_change("runs -t 400K -p case", limit: 60, () => {
+      io.rename("runs/a/in", "runs/b/in")
+    }) else return
+
     expect result.exit_code == 1
     expect result.stdout.contains("Runs that stay")
       == result.stdout.contains("  b  b/in was moved or made during the survey (survey again)\n")
@@ -209,9 +209,7 @@ test "whatever moves during the survey, and whenever, no more is promised than t
       (Move.link_twice_and_remove, "runs/b/in/winds"),
     )
     to = "runs/{each("a", "b/out", "c")}/moved"
-    operation = each(1..=60)
-    result = run_with_change("runs -t {target}", operation, () => move.make(from, to)) else return
-    expect operation < 60  // So none was left out.
+    result = run_with_change("runs -t {target}", limit: 60, () => move.make(from, to)) else return
     expect result.exit_code == 1
   })
 }
@@ -226,13 +224,10 @@ test "a protected link keeps its run though its folder is renamed during the sur
   with_disk(:two_runs, () => {
     store(400 * kib, ["runs/a/winds"])
     symlink("case/draft/winds", to: "../../runs/a/winds")
-    operation = each(1..=90)
-    result = run_with_change(
-      "runs -t 400K -p case",
-      operation,
-      () => io.rename("case/draft", "case/final"),
-    ) else return
-    expect operation < 90  // So none was left out.
+    result = run_with_change("runs -t 400K -p case", limit: 90, () => {
+      io.rename("case/draft", "case/final")
+    }) else return
+
     expect result.exit_code == 1 or is_refused_for_protection(result)
   })
 }
@@ -249,10 +244,8 @@ test "however a protected link moves during the survey, and whenever, no plan br
 
     from = system.any_path("{home}/{each("m", "m/winds")}")
     to = system.any_path(each("case/a", "case/b/moved", "case/y/moved", "case/z", "current/z"))
-    operation = each(1..=120)
     result =
-      run_with_change("runs -t 400K -p case", operation, () => io.rename(from, to)) else return
-    expect operation < 120  // So none was left out.
+      run_with_change("runs -t 400K -p case", limit: 120, () => io.rename(from, to)) else return
     expect result.exit_code == 1 or is_refused_for_protection(result)
   })
 }
@@ -277,16 +270,13 @@ test "whenever the disk changes, a run stays if protection needs it at the start
     symlink("case/in", to: "../current/f")
     symlink("current", to: if was_needed { "runs/m" } else { "charts" })
     is_replaced = each(false, true)
-    operation = each(1..=120)
-    result = run_with_change("runs -t 1 -p case", operation, () => {
+    result = run_with_change("runs -t 1 -p case", limit: 120, () => {
       if is_replaced { replace_run("m") }
       repoint("current", to: if is_needed { "runs/m" } else { "charts" })
 
       // The report shows whether the first and the last run had been read by now.
       for run in ["a", "z"] { file_details.make_hard_link("charts/f", "runs/{run}/mark") }
     }) else return
-
-    expect operation < 120  // So none was left out.
 
     is_after_start = not result.stdout.contains(" a/mark")
     is_before_end = result.stdout.contains("also linked from outside the runs")
@@ -364,13 +354,10 @@ test "such a link gets one warning though its folder is renamed during the surve
   set_time_limit(120s)
   with_disk(:two_runs, () => {
     symlink("case/draft/up", to: "/here")
-    operation = each(1..=90)
-    result = run_with_change(
-      "runs -t 8K -p case",
-      operation,
-      () => io.rename("case/draft", "case/final"),
-    ) else return
-    expect operation < 90  // So none was left out.
+    result = run_with_change("runs -t 8K -p case", limit: 90, () => {
+      io.rename("case/draft", "case/final")
+    }) else return
+
     expect is_refused_for_protection(result)
       or ["draft", "final"].any(
         name => result.stderr == warnings([too_broad("/here/case/{name}/up")])
