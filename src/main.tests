@@ -107,7 +107,8 @@ test "the costs decide which run goes" with scenarios {
   })
 }
 
-test "a misspelled run gets a warning, and the real one stays" with scenarios {
+test "a cost for a misspelled run gets a warning, and the real run stays or gets the default"
+    with scenarios {
   with_disk(:two_runs, () => {
     write_file("costs.csv", "run,cost\na,9\nbb,4\n")
     result = run_command("runs -t 12K --costs costs.csv")
@@ -132,8 +133,6 @@ test "a protected run is left out of the plans" with scenarios {
     expect report.contains("Runs that stay:\n  b  runs/b is protected\n")
     expect report.contains("Plan 1: remove 1 run at a cost of 1, to free 8.0 KiB")
     expect run_command("runs -t 8K -p runs/b -p runs/a").exit_code == 1
-    expect run_command("runs -t 8K -p runs/bb")
-      == refusal("can't tell what the protected folders need: \"runs/bb\": no such file or folder")
   })
 }
 
@@ -321,7 +320,7 @@ test "a link to a folder that holds all the runs gets one warning, which the rep
   })
 }
 
-test "protecting what's used through that link keeps its run, and the warning stays"
+test "protecting what's used through a link above the runs keeps its run, and the warning stays"
     with scenarios {
   with_disk(:linked_case, () => {
     symlink("data/runs/case/data", to: "../..")
@@ -333,7 +332,7 @@ test "protecting what's used through that link keeps its run, and the warning st
   })
 }
 
-test "such links are quoted, and come in the order of their paths' bytes" with scenarios {
+test "warnings quote the links above the runs, in the order of their paths' bytes" with scenarios {
   with_disk(:linked_case, () => {
     for name in ["z z", "é", system.decode_file_name([0x80]), "a/up", "a-b", "B"] {
       symlink("data/runs/case/{name}", to: "/")
@@ -350,7 +349,8 @@ test "such links are quoted, and come in the order of their paths' bytes" with s
   })
 }
 
-test "such a link gets one warning though its folder is renamed during the survey" with scenarios {
+test "a link above the runs gets one warning though its folder is renamed during the survey"
+    with scenarios {
   set_time_limit(120s)
   with_disk(:two_runs, () => {
     symlink("case/draft/up", to: "/here")
@@ -380,7 +380,7 @@ test "the report stops at five warnings unless all are asked for, but standard e
   })
 }
 
-test "what wasn't fully checked comes first, and a warning about costs isn't repeated"
+test "what wasn't fully checked is warned of first, and the report leaves out a warning about costs"
     with scenarios {
   with_disk(:linked_case, () => {
     symlink("data/runs/case/in", to: "../../current")
@@ -459,10 +459,9 @@ test "a hidden folder is a run, and a file isn't" with scenarios {
 }
 
 test "a missing protected folder gets no report" with scenarios {
-  with_disk(:files(["runs/a/winds"]), () => {
-    expect run_command("runs -t 8K -p runs/case") == refusal(
-      "can't tell what the protected folders need: \"runs/case\": no such file or folder"
-    )
+  with_disk(:two_runs, () => {
+    expect run_command("runs -t 8K -p runs/bb")
+      == refusal("can't tell what the protected folders need: \"runs/bb\": no such file or folder")
   })
 }
 
@@ -638,7 +637,8 @@ test "a list and its top-up can be printed as one list, which then passes" with 
   })
 }
 
-test "there's no list if there's no such top-up, even if the list passes" with scenarios {
+test "--list prints nothing for a top-up that the report doesn't have, even if the list passes"
+    with scenarios {
   with_disk(:archive, () => {
     (options, number) = each(("-t 20K", 4), ("-t 20K --plans 1", 2), ("-t 40K", 1), ("-t 12K", 1))
     report = check_list("b", options).stdout
@@ -669,7 +669,7 @@ test "a list that fails gives no paths" with scenarios {
   })
 }
 
-test "paths are only for a check, and not for a list" with scenarios {
+test "--paths needs --check, and can't go with --list" with scenarios {
   with_disk(:archive, () => {
     expect survey_archive("-t 8K --paths") == refusal("--paths needs --check (see --help)")
     expect check_list("a", "-t 8K --paths --list 1")
@@ -752,7 +752,7 @@ test "a list with a run that's also struck out gives no paths" with scenarios {
   })
 }
 
-test "a struck-out run with no cost keeps that reason" with scenarios {
+test "a struck-out run with no cost is still said to have no cost" with scenarios {
   with_disk(:archive, () => {
     write_file("costs.csv", "run,cost\na,2\n")
     expect check_list("-b\nb\n", "-t 8K").stdout.contains("removed:\n  b  it has no cost")
@@ -847,7 +847,8 @@ test "a list with a mistyped strike-out isn't topped up, and its report is as us
   })
 }
 
-test "that's said whatever the mistake, and whether or not there's such a top-up" with scenarios {
+test "any bad line with a minus sign stops --list, whether or not there's such a top-up"
+    with scenarios {
   with_disk(:archive, () => {
     list = each(
       "  - 'old run'\r\nb\n-case\n-c\n-\tc\n-zz\n",

@@ -52,7 +52,7 @@ test "a run with another disk in it stays, and that disk's space isn't counted" 
   expect scan_runs().groups.sum(group => group.bytes) <= 4 * kib
 }
 
-test "so does a run with a folder or a file of the same disk mounted in it" {
+test "a run stays if a folder or a file of the same disk is mounted in it" {
   store(400 * kib, ["runs/a/in/winds"])
   mount_point = each("a/in", "a/in/winds")
   expect scan_runs([mount_point]).runs == [Run { name: "a", stay_reason: :mounted(mount_point) }]
