@@ -10,11 +10,11 @@ import random
 import re
 import shlex
 import shutil
-import subprocess
 
-from pausing import in_time, make_slow_run, run_with_changes
+import program
+from pausing import in_time, make_slow_run
+from program import Removal, sections
 
-Plan = collections.namedtuple("Plan", "runs cost freed")
 CAUTION = "A plan may break something that a protected folder uses:"
 SLOW_RUNS = ["first", "ultimate"]  # These are read before and after the others.
 
@@ -135,10 +135,8 @@ def make_world(rng, has_broad_links):
     return runs, ["world/case"] + rng.sample(folders, rng.randint(0, 1))
 
 
-def read_plan(section):
-    cost, freed = re.search(r"at a cost of (\d+), .*\(([\d,]+) bytes\)", section).groups()
-    runs = frozenset(re.findall(r"^  (r\d) ", section, re.M))
-    return Plan(runs, int(cost), int(freed.replace(",", "")))
+def read_plans(report, title):
+    return [plan._replace(runs=frozenset(plan.runs)) for plan in program.removals(report, title)]
 
 
 def make_costs(rng, runs):
@@ -149,8 +147,8 @@ def make_costs(rng, runs):
 
 
 def survey(target, protected, *options, changes=()):
-    command = [os.environ["PROGRAM"], "world/runs", "-t", str(target), "--costs", "costs.csv"]
-    return run_with_changes([*command, *(f"--protect={path}" for path in protected), *options], changes)
+    return program.survey("world/runs", "-t", str(target), "--costs", "costs.csv",
+                          *(f"--protect={path}" for path in protected), *options, changes=changes)
 
 
 def check(seed, has_broad_links=False):
@@ -167,18 +165,17 @@ def check(seed, has_broad_links=False):
     context = f"seed {seed}:\n{result.stdout}{result.stderr}"
     assert snapshot() == before, context
 
-    sections = result.stdout.split("\n\n")
-    held = "".join(section for section in sections if section.startswith("Runs that stay"))
+    held = "".join(sections(result.stdout, "Runs that stay"))
     assert [run for run in runs if f"\n  {run} " not in held] == spare, context
 
-    plans = [read_plan(section) for section in sections if section.startswith("Plan ")]
+    plans = read_plans(result.stdout, "Plan")
     possible = possible_plans(spare, target)
     warnings = expected_warnings(broad_links(paths))
     assert result.returncode == (0 if possible else 1), context
     assert result.stderr == "".join(f"make-room: warning: {text}\n" for text in warnings), context
     if plans and warnings:
         more = [f"and {len(warnings) - 5} more (--all lists them)"] if len(warnings) > 5 else []
-        assert sections[-2].split("\n  ") == [CAUTION] + warnings[:5] + more, context
+        assert sections(result.stdout)[-2].split("\n  ") == [CAUTION] + warnings[:5] + more, context
     else:
         assert CAUTION not in result.stdout, context
     assert len({plan.runs for plan in plans}) == len(plans) == min(3, len(possible)), context
@@ -229,18 +226,15 @@ def check_list(seed, has_strikes=False):
     assert result.returncode == (1 if refused or is_short else 0), context
     assert bool(result.stdout) == (result.returncode == 0), context
 
-    def sections(title):
-        return [section for section in result.stderr.split("\n\n") if section.startswith(title)]
-
-    assert re.findall(r"^  (\w+) ", "".join(sections("These can't")), re.M) == refused, context
-    yours = Plan(listed, sum(map(costs.get, listed)), freed[listed])
-    assert list(map(read_plan, sections("Your list"))) == ([yours] if listed else []), context
+    assert re.findall(r"^  (\w+) ", "".join(sections(result.stderr, "These can't")), re.M) == refused, context
+    yours = Removal(listed, sum(map(costs.get, listed)), freed[listed])
+    assert read_plans(result.stderr, "Your list") == ([yours] if listed else []), context
 
     # The top-ups are the plans that there would be if the listed runs were gone.
     possible = {added: freed[listed | added] - freed[listed] for added in freed
                 if is_short and freed[listed | added] >= target
                 and all(freed[listed | (added - {run})] < target for run in added)}
-    top_ups = list(map(read_plan, sections("Top-up")))
+    top_ups = read_plans(result.stderr, "Top-up")
     assert len({plan.runs for plan in top_ups}) == len(top_ups) == min(3, len(possible)), context
     assert all(plan.freed == possible.get(plan.runs) for plan in top_ups), context
     if is_short and not top_ups:

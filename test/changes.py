@@ -6,7 +6,8 @@ import pathlib
 import re
 import subprocess
 
-from pausing import in_time, make_slow_run, run_with_changes
+from pausing import in_time, make_slow_run
+from program import survey
 
 HERE = os.getcwd()
 SET_UP = """
@@ -29,10 +30,9 @@ def check(run, before="", early="", late="", cwd=None):
     def attempt():
         shell(SET_UP + before)
         pathlib.Path("list").write_text(run)
-        command = [os.environ["PROGRAM"], f"{HERE}/runs", "-t", "1M", "-p", f"{HERE}/runs/case",
-                   "--check", f"{HERE}/list", "--paths"]
         changes = [("runs/big", lambda: shell(early)), ("runs/vast", lambda: shell(late))]
-        return run_with_changes(command, changes, cwd)
+        return survey(f"{HERE}/runs", "-t", "1M", "-p", f"{HERE}/runs/case",
+                      "--check", f"{HERE}/list", "--paths", changes=changes, cwd=cwd)
     return in_time(attempt)
 
 

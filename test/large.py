@@ -2,8 +2,8 @@
 # Surveys 1,000 runs with 100,000 links, where the cheapest plan is hidden among the rest.
 import os
 import random
-import re
-import subprocess
+
+from program import removals, survey
 
 rng = random.Random(1)
 runs = [f"run-{number:04}" for number in range(1000)]
@@ -26,15 +26,12 @@ for number in range(10_000):
 hidden = sorted(rng.sample(runs, 30))
 share("winds", 8 << 20, hidden)
 
-report = subprocess.run([os.environ["PROGRAM"], "runs", "--target", "8M"],
-                        capture_output=True, text=True, check=True).stdout
-plans = [re.findall(r"^  (run-\d+) ", section, re.M)
-         for section in report.split("\n\n") if section.startswith("Plan ")]
-assert len(plans) == 3 and plans[0] == hidden, report
+report = survey("runs", "--target", "8M", code=0).stdout
+plans = removals(report, "Plan")
+assert len(plans) == 3 and plans[0].runs == hidden, report
 
 # Half of that plan is topped up with the other half.
 with open("list", "w") as file:
     file.write("\n".join(hidden[::2]))
-mended = subprocess.run([os.environ["PROGRAM"], "runs", "-t", "8M", "--check", "list", "--list", "1"],
-                        capture_output=True, text=True, check=True).stdout
+mended = survey("runs", "-t", "8M", "--check", "list", "--list", "1", code=0).stdout
 assert mended.splitlines() == hidden, mended

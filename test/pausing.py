@@ -32,8 +32,7 @@ def stop_in(process, run):
 
 def run_with_changes(command, changes, cwd=None):
     """Each change is a slow run, and a function to call while the survey is reading that run."""
-    with subprocess.Popen(command, cwd=cwd, stdout=subprocess.PIPE, stderr=subprocess.PIPE,
-                          text=True) as process:
+    with subprocess.Popen(command, cwd=cwd, stdout=subprocess.PIPE, stderr=subprocess.PIPE) as process:
         try:
             for run, change in changes:
                 stop_in(process, run)
