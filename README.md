@@ -155,11 +155,11 @@ Every plan frees at least the target, has no run that it doesn't need, and has t
 
 ## What's only tested
 
-- **Looking at the disk:** that every protected folder is read and every link in it is followed, that everything in a run is counted just once and for the right run, that a link is followed as the kernel follows it, and that no run stays without need. test/carry_out.py makes hundreds of random trees on a real disk, with links that go through /proc too. It asks the kernel which runs are needed, compares the plans with every set of the rest, carries one out, and checks the space freed to the byte and that every protected link still works. It also replaces runs and changes links during surveys, and asks the kernel what was needed at each end, and test/changes.py tries particular changes. Mount points, unreadable folders and things that are renamed during the survey are tested only on a simulated disk.
+- **Looking at the disk:** that every protected folder is read and every link in it is followed, that everything in a run is counted just once and for the right run, that a link is followed as the kernel follows it, and that no run stays without need. test/carry_out_plans.py makes hundreds of random trees on a real disk, with links that go through /proc too. It asks the kernel which runs are needed, compares the plans with every set of the rest, carries one out, and checks the space freed to the byte and that every protected link still works. test/random_changes.py replaces runs and changes links during surveys, and asks the kernel what was needed at each end, and test/changes.py tries particular changes. Mount points, unreadable folders and things that are renamed during the survey are tested only on a simulated disk.
 - **That a read-only folder keeps its run.** Random trees are surveyed on a simulated disk, and each run has to stay just when its owner then fails to remove it.
-- **The rest of the warnings:** telling which folders hold all the runs, that no other link gets that warning, that none is doubled, the words and their order, that they reach standard error, and the lines under the report's heading. test/carry_out.py checks those for such links on a real disk.
+- **The rest of the warnings:** telling which folders hold all the runs, that no other link gets that warning, that none is doubled, the words and their order, that they reach standard error, and the lines under the report's heading. test/carry_out_plans.py checks those for such links on a real disk.
 - **Reading the options and the costs,** rejecting a repeated option, giving each run its cost, and keeping a run that has none.
-- **Writing and reading lists:** that every line of your file is read, that no run is struck out by mistake, and that no two runs are spelled alike. Also that `--list` prints the right runs and strike-outs, that they read back the same whatever their names, and that `--paths` prints the right paths. test/lists.py tries odd names on a real disk. test/carry_out.py checks random lists against every set of runs, tops them up, removes the paths that are printed, and checks the space and the protected links.
+- **Writing and reading lists:** that every line of your file is read, that no run is struck out by mistake, and that no two runs are spelled alike. Also that `--list` prints the right runs and strike-outs, that they read back the same whatever their names, and that `--paths` prints the right paths. test/lists.py tries odd names on a real disk. test/carry_out_lists.py checks random lists against every set of runs, tops them up, removes the paths that are printed, and checks the space and the protected links.
 - **That plans and top-ups differ, and are cheap** where the report's last line doesn't promise it, that none is missing unless the report says so, and that the search ends. Small surveys are compared with trying every set of runs, and some of hundreds of runs with an exact method. On a large survey the search may stop early, and the report then says that a cheaper plan may exist.
 - **The printed report** and its explanations.
 
