@@ -7,7 +7,7 @@ None.
 1. Space is only promised if the plan removes every hard link to it, and no read-only folder in a run holds it back.
 2. No plan, top-up or printed path has a run that protection needs at the survey's start or at its end. So none touches a folder that I protected, or breaks a symbolic link in one.
 3. Every plan that I'm offered frees at least my target, and has no run that it doesn't need.
-4. The survey deletes nothing and changes nothing.
+4. The survey deletes nothing and changes nothing, though the kernel may update the access times of what it reads.
 5. If some set of runs would reach my target, I'm offered a plan.
 6. If I'm told that no plan costs less than plan 1, none does.
 7. I'm warned of every link from my protected folders to a folder that holds all the runs. Whenever I'm warned about protection, a report with a plan or on a list says so too.
@@ -55,9 +55,3 @@ None.
 - A list with no runs falls short by the whole target, so its top-ups are the usual plans.
 - A top-up may name a shared file by its path in one of the listed runs.
 - `--list N` with any number that the report doesn't have, even 0, prints nothing and exits with 1. With `--check`, that's so for a list that passes, since it has no top-ups.
-
-### Limits
-- A hidden folder or lost+found is a run.
-- A cost for a name that isn't a run gets a warning, which the report doesn't repeat.
-- A plan may break a symbolic link that isn't protected.
-- Only the ASCII `-` is a minus sign.

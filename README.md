@@ -1,11 +1,14 @@
 # make-room
 
-Finds cheap sets of old runs whose removal would free the space that you need, on Linux. Runs that share inputs through hard links often free nothing one at a time, so it looks for the combinations that do. It only reports, and deletes nothing.
+make-room helps you to choose which old simulation runs to remove when a Linux disk is short of space. You give it a folder of runs, the space that you need, the folders to protect and a rough cost for losing each run. It offers several plans, cheapest first, and each is a set of whole runs whose removal would free that space.
 
-## Running it
+Runs that share inputs through hard links often free nothing one at a time, so it looks for the combinations that do. It only reports, and deletes nothing. Read its [limits](#limits) before you remove anything.
 
-Build it with `stet build -o tmp/make-room`. Then try it on a few made-up runs:
+## Getting plans
 
+From the top of this project, build the program and try it on a few made-up runs:
+
+    stet build -o tmp/make-room
     mkdir -p tmp/demo && cd tmp/demo
     mkdir -p runs/case-41 runs/gale-a runs/gale-b runs/spill runs/tides
     head -c 40M /dev/urandom > runs/gale-a/winds.nc
@@ -16,7 +19,7 @@ Build it with `stet build -o tmp/make-room`. Then try it on a few made-up runs:
     printf 'run,cost\ngale-a,2\ngale-b,3\nspill,9\ntides,1\n' > costs.csv
     ../make-room runs --target 40M --protect runs/case-41 --costs costs.csv
 
-It prints:
+It prints this, with your own path in place of `…`. The byte counts can differ a little on another disk.
 
     Found 5 runs, holding 150.0 MiB. At most 90.0 MiB can be freed, and the target is 40.0 MiB.
 
@@ -41,7 +44,7 @@ It prints:
 
     No plan costs less than plan 1. Nothing was deleted.
 
-Each folder directly inside the one that you name is a run.
+Each folder directly inside the one that you name is a run. A run *stays* if no plan may remove it. Here case-41 stays because it's protected, and tides stays because a symbolic link in case-41 needs it. A run also stays if it has no cost, or if it is or contains a read-only folder, which is one that isn't empty and lacks its owner's write permission.
 
 | Option | Meaning |
 |-|-|
@@ -57,15 +60,7 @@ Each folder directly inside the one that you name is a run.
 
 Giving any option but `--protect` twice is an error.
 
-It exits with 0 if there's a plan, 1 if the target is out of reach, and 2 for an error. With `--check`, 0 means that the list passes and 1 that it fails. With `--list`, they mean that a list was printed, or that none was. With `--list` or `--paths`, the report goes to standard error.
-
-A million links in 2,000 runs took from 4 to 9 seconds and from 65 to 100 MB, on two made-up trees with a warm cache.
-
-A run stays if protection needs it either when the survey begins or once all the runs have been read, however often it's replaced between. Protection's errors and warnings cover both moments. **Later changes aren't seen,** so survey again if the runs or the protected folders have changed.
-
-A run also stays if it is, or has, a read-only folder: one that isn't empty and lacks its owner's write permission, whoever runs the survey. Read-only files and empty read-only folders keep no run, since `rm` removes those. **Nothing else about your right to remove a run is checked,** such as owners, `chattr +i` or the surveyed folder's own permissions.
-
-Space stays in use while a program has the file open, or a snapshot or a reflink copy shares its blocks. The survey can't see those.
+The program exits with 0 if there's a plan, 1 if the target is out of reach, and 2 for an error. With `--check`, 0 means that the list passes and 1 that it fails. With `--list`, they mean that a list was printed, or that none was. With `--list` or `--paths`, the report goes to standard error.
 
 ## From survey to removal
 
@@ -83,7 +78,7 @@ A minus sign before a run's name strikes that run out, as in `-gale-b` or `-'old
 
     sed -i 's/^gale-b$/-gale-b/' list
 
-When this list is checked, gale-b stays, just as a run with no cost does, so no top-up has it. A run that you only delete from the list, or comment out, may come back in a top-up. **A struck-out run isn't protected, so its symbolic links may still break.** Use `--protect` to keep those working.
+When this list is checked, gale-b stays, just as a run with no cost does, so no top-up has it. A run that you only delete from the list, or comment out, may come back in a top-up.
 
 A line that is a run's own name always lists that run. So if you have runs named both `a` and `-a`, strike out `a` with a space, as `- a`.
 
@@ -107,17 +102,43 @@ It prints:
 
     The list fails. It's 40.0 MiB (41,938,944 bytes) short. No top-up costs less than top-up 1. Nothing was deleted.
 
-The top-ups are the plans for the missing bytes, as if the listed runs were gone already. The report also names any lines that can't be removed, and any runs that you could spare.
+The top-ups are the plans for the missing bytes, as if the listed runs were gone already. The report also names any runs that you could spare. It puts any *bad lines*, which are those that fail the list, under "These can't be removed".
 
 **4. Top it up** if it falls short. This drops the comments and the bad lines, and ends with the struck-out runs, so that the next check knows of them too. But if a bad line begins with a minus sign, it prints no list, says so and exits with 1, since the top-up could have the run that you meant to keep. Write to a new file, or the shell will empty the list before it's read.
 
     room --check list --list 1 > agreed
 
-**5. Check it again and remove the runs,** in one go, so that the disk has little time to change. If the list fails, no paths are printed. Read any [warning about protection](#where-protection-stops) first, since it doesn't fail a list. Only `rm` deletes anything here, and it can't be undone.
+**5. Check it again and remove the runs,** in one go, so that the disk has little time to change. If the list fails, no paths are printed. Read any [warning about protection](#where-protection-stops) first. Only `rm` deletes anything here, and it can't be undone.
 
     room --check agreed --paths > paths && xargs -0 rm -rf -- < paths
 
-## Where protection stops
+## Limits
+
+### What the survey can't see
+
+- **It doesn't see later changes,** so survey again if the runs or the protected folders have changed. It looks at the protected folders twice, when it begins and once it has been through all the runs. A run stays if they need it at either time, however often it's replaced in between, and errors and warnings cover both times.
+- **Some space may not come back.** It stays in use while a program has the file open, or while a snapshot or a reflink copy shares its blocks. A file that had one hard link when the survey saw it counts as freed with its run, even if it's linked or moved afterwards.
+- **It checks nothing about your right to remove a run but read-only folders,** and it judges those alike whoever runs it. So it doesn't check owners, `chattr +i` or the permissions of the folder of runs itself. Read-only files and empty read-only folders don't make a run stay, since `rm` removes those.
+- Reading a folder may update its access time.
+
+### Runs, costs and plans
+
+- Hidden folders and lost+found are runs like any others.
+- A cost under a wrong name is only warned of on standard error. The real run then gets the default cost, or stays if there's none.
+- A plan may break a symbolic link that isn't protected.
+- On a large survey the search may stop early. The report then says that a cheaper plan may exist, or that there may be other plans.
+- The output of `--all` can be huge when thousands of runs share a file.
+- A million links in 2,000 runs took from 4 to 9 seconds and from 65 to 100 MB, on two made-up trees with a warm cache.
+
+### Lists
+
+- A list has only names, so it protects nothing unless you give the same options each time.
+- **A struck-out run isn't protected, so its symbolic links may still break.** Use `--protect` to keep those working.
+- **The line `'-old run'` strikes nothing out,** and nor does a name after any dash but the plain `-`. A top-up drops such a line, and may then have that very run.
+- A topped-up list may have a run to spare, as gale-a is in the example.
+- A warning about protection doesn't fail a list, since a busy folder would then block every removal.
+
+### Where protection stops
 
 The links in a folder that a protected link leads to are protected too. But if a link leads to the surveyed folder or to one above it, that folder isn't read, since it may be the whole machine. The link itself keeps working, but what you reach through it isn't protected.
 
@@ -129,40 +150,67 @@ Say that `data/runs/case` has the link `data -> ../..`, and reads `data/current/
 
 There's also a warning if a folder that a protected link leads to "wasn't fully checked", or if a folder "kept changing" while it was read. A plan may break a link there, so make it readable or wait until it's quiet, and survey again.
 
-Standard error has all of these warnings. A report with a plan, and any report on a list, repeats them just before its last line, under "A plan may break something that a protected folder uses". It lists the first five, or all of them with `--all`.
+Standard error has all of these warnings. A report with a plan, and any report on a list, repeats them just before its last line, under "A plan may break something that a protected folder uses". It lists the first five, or all of them with `--all`. One repeated warning can fill those five lines.
 
 ## What's proved
 
-The proofs cover what the survey decides from what it has read. Reading the disk and your files, and printing the answer, are [only tested](#whats-only-tested). **That includes the text that `--list` and `--paths` print.** The proofs say nothing of a survey that stops with an error or a panic.
+The compiler has proved the statements below for every input. They're about what the survey decides from what it has seen. Looking at the disk, reading your files and printing the answer are [only tested](#whats-only-tested), **and that includes the text that `--list` and `--paths` print.** The proofs say nothing of a survey that stops with an error or a crash.
 
-A run "stays" if the survey has ruled out removing it, as for one that's protected or has no cost.
+**The program changes no file.** It can only read them.
 
-- **Space.** A file with several hard links counts as freed exactly when the survey found them all, the file didn't change meanwhile, and the plan removes every run that they're in. A file that had one link when it was first seen counts as freed with its run.
-- **Protection.** A run stays if it is, or contains, a folder that the survey saw in a protected folder or on the way along a protected link. That holds even if the link can't be followed to its end. Protection is read both before and after the runs, and what either reading needs stays, including any run with a name that it noted. That it notes the right names, which is what keeps a replaced run, is only tested. No plan has a run that stays.
-- **Warnings.** If either reading finds that a protected link leads to a folder that holds all the runs, there's a warning. One case is only tested: a reading during which the protected folders changed and then settled. If there's any warning about protection, a report with a plan or on a list has the heading "A plan may break something that a protected folder uses".
-- **There's a plan** whenever the runs that don't stay could reach the target, however early the search stops.
-- **Costs.** A plan's cost is the sum of its runs' costs, and the plans are in order, cheapest first.
-- **"No plan costs less than plan 1"** is only said when no set of runs that don't stay reaches the target for less.
-- **A list passes** exactly when each line that was read either strikes out a run or names one that doesn't stay, and the named runs free the target. Without `--list`, the exit code is 0 only for a list that passes. A run only counts as listed if a line has its name as the report spells it. The list's cost, the space that it frees, its shortfall and which runs it could spare are right.
-- **Striking out.** A line that's a minus sign and a run's name strikes that run out, unless the whole line is another run's name. A struck-out run stays, so it's in no top-up and doesn't count as listed. If it stayed anyway it keeps its reason, and the other runs are unchanged. A topped-up list is only made if each line that begins with a minus sign strikes out a run or lists one, and those runs are all chosen for it. That they read back the same from its text is only tested.
-- **`--paths`** prints paths only for a list that passes, and the runs chosen for printing are just the listed ones. That each printed path is the right one for its run is only tested.
-- **There's a top-up** whenever further runs that don't stay could make up the shortfall. The space that it frees is just what it adds to the list. The rules above on protection, costs and "No plan costs less" hold for top-ups too.
-- **The program changes no file.** It can only read them.
+### Plans
+
+- A file with several hard links counts as freed exactly when the survey found all of its links, the file didn't change meanwhile, and the plan removes every run that they're in. A file that had one link when it was first seen counts as freed with its run.
+- No plan has a run that stays.
+- If the runs that don't stay could reach the target, there's a plan, however early the search stops.
+- A plan's cost is the sum of its runs' costs, and the cheapest plan comes first.
+- The report only says "No plan costs less than plan 1" if no set of runs that don't stay reaches the target for less.
+
+### Protection
+
+- The survey looks at the protected folders both before and after it goes through the runs. A run stays if it is or contains a folder that was seen, at either time, in a protected folder or on the way along a protected link. That holds even for a link that can't be followed to its end.
+- A run also stays if the survey found that protection needs its name. This is what saves a run that's replaced during the survey, but finding the right names is only tested.
+- You're warned if the survey finds a protected link that leads to a folder holding all the runs. This is only tested if the protected folders changed while it was looking at them, and then settled.
+- If there's any warning about protection, a report with a plan or on a list has the heading "A plan may break something that a protected folder uses".
+
+### Lists
+
+- A list passes exactly when each line that was read either strikes out a run or names one that doesn't stay, and the named runs free the target. Without `--list`, the exit code is 0 only for a list that passes.
+- A run only counts as listed if a line has its name as the report spells it.
+- The list's cost, the space that it frees, its shortfall and the runs that it could spare are worked out correctly.
+- A line with a minus sign and a run's name strikes that run out, unless the whole line is another run's name. That run stays, so it's in no top-up and doesn't count as listed. If it stayed anyway it keeps its reason, and the other runs are unchanged.
+- If further runs that don't stay could make up a shortfall, there's a top-up. The space that it frees is just what it adds to the list. What's said above of protection, costs and "No plan costs less" holds for top-ups too.
+- A topped-up list is only made if each line that begins with a minus sign strikes out a run or lists one. All of those runs are chosen for the new list.
+- `--paths` only prints paths for a list that passes, and the runs that it chooses to print are just the listed ones.
 
 ## What's checked in every survey
 
-Every plan frees at least the target, has no run that it doesn't need, and has the right figure for what it frees. The same goes for a top-up and the shortfall. A proved check tests each one before it's offered. If one failed, the program would panic before it printed any plan. That none ever fails is only tested.
+Every plan frees at least the target, has no run that it doesn't need, and has the right figure for what it frees. The same goes for a top-up and the shortfall. A proved check tests each one before it's offered, and if one failed, the program would crash before it printed any plan. Only tests show that none does fail.
 
 ## What's only tested
 
-- **Looking at the disk:** that every protected folder is read and every link in it is followed, that everything in a run is counted just once and for the right run, that a link is followed as the kernel follows it, and that no run stays without need. test/carry_out_plans.py makes hundreds of random trees on a real disk, with links that go through /proc too. It asks the kernel which runs are needed, compares the plans with every set of the rest, carries one out, and checks the space freed to the byte and that every protected link still works. test/random_changes.py replaces runs and changes links during surveys, and asks the kernel what was needed at each end, and test/changes.py tries particular changes. Mount points, unreadable folders and things that are renamed during the survey are tested only on a simulated disk.
-- **That a read-only folder keeps its run.** Random trees are surveyed on a simulated disk, and each run has to stay just when its owner then fails to remove it.
-- **The rest of the warnings:** telling which folders hold all the runs, that no other link gets that warning, that none is doubled, the words and their order, that they reach standard error, and the lines under the report's heading. test/carry_out_plans.py checks those for such links on a real disk.
-- **Reading the options and the costs,** rejecting a repeated option, giving each run its cost, and keeping a run that has none.
-- **Writing and reading lists:** that every line of your file is read, that no run is struck out by mistake, and that no two runs are spelled alike. Also that `--list` prints the right runs and strike-outs, that they read back the same whatever their names, and that `--paths` prints the right paths. test/lists.py tries odd names on a real disk. test/carry_out_lists.py checks random lists against every set of runs, tops them up, removes the paths that are printed, and checks the space and the protected links.
-- **That plans and top-ups differ, and are cheap** where the report's last line doesn't promise it, that none is missing unless the report says so, and that the search ends. Small surveys are compared with trying every set of runs, and some of hundreds of runs with an exact method. On a large survey the search may stop early, and the report then says that a cheaper plan may exist.
-- **The printed report** and its explanations.
+- **Finding what's on the disk.** Tests check that every protected folder is read, that each link in it is followed as the kernel follows it, that everything in a run is counted once and for the right run, and that no run stays without need. They carry out plans on hundreds of random trees on a real disk, and check the space freed to the byte and that every protected link still works. They also replace runs and change links there during surveys. Mount points, unreadable folders and things that are renamed during a survey are tested only on a simulated disk.
+- **Read-only folders.** Tests survey random trees on a simulated disk, and each run has to stay just when its owner then fails to remove it.
+- **The details of warnings.** Tests check which folders count as holding all the runs, that no other link gets that warning, and that no link gets it twice. They also check the words and their order, both on standard error and in the report.
+- **Options and costs.** Tests check that these are read correctly, that a repeated option is rejected, that each run gets its cost, and that a run with none stays.
+- **The text of lists and paths.** Tests check that every line of your file is read, that no run is struck out by mistake, and that no two runs are spelled alike. They check that `--list` prints the right runs and strike-outs, that those read back the same whatever their names, and that `--paths` prints the right path for each run. On a real disk, they top up random lists, remove the printed paths, and check the space and the protected links.
+- **How good the plans are.** Tests check that plans and top-ups differ from each other, that they're cheap even where the report doesn't promise it, that none is missing unless the report says so, and that the search ends. They compare small surveys with trying every set of runs, and some of hundreds of runs with an exact method.
+- **The report.** Tests check its wording, its layout and its explanations.
 
-## The code
+## For programmers
 
-In src/, `reading` and `route` find what the protected folders need, `protection` makes those runs stay, `scan` walks the runs and remembers what it has seen in an `inode_set`, and `ledger` groups their data. `search` proposes sets of runs, by way of `peel`, `improve` and `branch`, whose bound is in `shares`. `plan` checks them, and `report` words them. `run_list` writes and reads lists and makes the runs that they strike out stay, and `check` judges one and finds its top-ups.
+Run `stet prove` for the proofs, and `stet test --scripts` for the tests. NOTES.md has the finer rules.
+
+| In src/ | What it does |
+|-|-|
+| `main` | It reads the options and runs each step. The claims about the whole program are at its end. |
+| `reading`, `route` | They find what the protected folders need, by following each link. |
+| `scan`, `inode_set`, `mounts` | They walk the runs, and see that nothing is counted twice. |
+| `ledger` | It groups the data by the runs that hold it. |
+| `protection`, `costs`, `survey` | They decide which runs stay, and what each one costs. |
+| `search` | It proposes sets of runs for a `problem`, by way of `peel`, `improve` and `branch`, whose bound is in `shares`. |
+| `plan` | It checks each set before that's offered. |
+| `run_list`, `check` | They read and write lists, judge one and find its top-ups. |
+| `report`, `words` | They word the answer. |
+
+The .tests files in src/ use a simulated disk, and those whose names begin with `main` run the whole program on it. The scripts in test/ run the built program on a real disk. Each begins by saying what it tries, and program.py, pausing.py and worlds.py are their helpers.
