@@ -65,7 +65,8 @@ pub fn Reading.of(folders: [Text], surveyed: Str) -> Reading {
 
 fn merge(take later: BroadLinks, earlier: BroadLinks) -> BroadLinks {
   claim every link: Text {
-    result.has(link) == ((old later).has(link) or earlier.has(link))
+    result.get(link)
+      == if (old later).has(link) { (old later).get(link) } else { earlier.get(link) }
   }
 
   for link, id in earlier {
